@@ -1,0 +1,52 @@
+// Writes the files that Linux would show for a process.
+import io
+import ./limits { Limit, unlimited }
+
+pub const no_limit = Limit { soft: unlimited, hard: unlimited }
+
+pub data FakeProcess {
+  pid: Int,
+  name: Text = "api",
+  state: Text = "S",
+  threads: Int = 1,
+  started: Int = 5000,
+  descriptors: Int = 3,
+  bytes: Int = 1 << 20,
+  user_ticks: Int = 0,
+  system_ticks: Int = 0,
+  files: Limit = Limit { soft: 100, hard: 1000 },
+  memory: Limit = no_limit,
+  cpu: Limit = no_limit,
+}
+
+pub fn FakeProcess.show(self) { @show_in("/proc/{@pid}") }
+
+pub fn FakeProcess.show_in(self, folder: Path) {
+  io.remove_tree("{folder}/fd")
+  io.make_folders("{folder}/fd")
+  for number in 0..@descriptors { io.save("{folder}/fd/{number}", "") }
+  io.save("{folder}/stat", @stat())
+  io.save("{folder}/limits", @limits())
+}
+
+// The 77 and 88 are its children's processor time, which doesn't count against its limit.
+pub fn FakeProcess.stat(self) -> Text {
+  "{@pid} ({@name}) {@state} 1 2 2 0 -1 4194560 5073 181915 0 11 {@user_ticks} {@system_ticks} "
+    + "77 88 20 0 {@threads} 0 {@started} {@bytes} 955 18446744073709551615 0 0\n"
+}
+
+pub fn FakeProcess.limits(self) -> Text {
+  "Limit                     Soft Limit           Hard Limit           Units     \n"
+    + limit_line("Max cpu time", @cpu, "seconds")
+    + limit_line("Max file size", Limit { soft: 1, hard: 2 }, "bytes")
+    + limit_line("Max open files", @files, "files")
+    + limit_line("Max address space", @memory, "bytes")
+}
+
+fn limit_line(label: Str, limit: Limit, unit: Str) -> Text {
+  "{label.pad_end(25)} {value_text(limit.soft)} {value_text(limit.hard)} {unit.pad_end(10)}\n"
+}
+
+fn value_text(value: u64) -> Text {
+  (if value == unlimited { "unlimited" } else { "{value}" }).pad_end(20)
+}

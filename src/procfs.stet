@@ -1,0 +1,145 @@
+// Reads a process's limits and use from /proc. The formats are those of proc(5).
+import io
+import ./limits { Limit, Resource, unlimited }
+
+pub type Pid = Int where 1 <= it <= 0x7fff_ffff, "isn't a process ID"
+
+// A PID may be reused, so a process is known by the time that it started too.
+pub data Identity { pid: Pid, started: u64 }
+
+// `used` is none if the system won't show it, as with the descriptors of another user's process.
+pub data Gauge { resource: Resource, limit: Limit, used: Size? }
+
+// There's a gauge for each resource, in the order of `Resource.all`.
+pub data Reading { process: Identity, name: Text, gauges: List<Gauge> }
+
+pub type ReadError = gone | unreadable(Text)
+
+data Stat {
+  name: Text,
+  has_exited: Bool,
+  threads: u64,
+  started: u64,
+  cpu_ticks: Size,
+  address_space: Size,
+}
+
+// Reads whichever process has this PID now.
+pub fn read_any(pid: Pid) -> Reading {
+  read_process(Identity { pid, started: read_stat("/proc/{pid}").started })
+}
+
+// Fails with `gone` once the process has exited, even if another has its PID.
+pub fn read_process(process: Identity) -> Reading {
+  leader = read_running(process)
+  gauges = read_gauges(process.pid, leader) catch e {
+    // A process that exits partway leaves files that are missing, empty or refused.
+    check_running(process)
+    fail ReadError.unreadable(if e is :unreadable(why) { why } else { "a thread of it exited" })
+  }
+
+  // If it's still there, then all that was read is its own.
+  check_running(process)
+  Reading { process, name: leader.name, gauges }
+}
+
+pub fn check_running(process: Identity) { _ = read_running(process) }
+
+fn read_running(process: Identity) -> Stat {
+  stat = read_stat("/proc/{process.pid}")
+  is_zombie = stat.has_exited and stat.threads <= 1
+  if stat.started != process.started or is_zombie { fail ReadError.gone }
+  stat
+}
+
+fn read_gauges(pid: Pid, leader: Stat) -> List<Gauge> {
+  folder = live_folder(pid, leader)
+  listing = read_file("/proc/{pid}/limits").utf8_lossy()
+  var gauges = List<Gauge>()
+  for resource in Resource.all {
+    limit = parse_limit(listing, resource)
+      else fail ReadError.unreadable("its limit on {resource.title} isn't listed")
+    used: Size? = match resource {
+      :files => count_descriptors(folder, limit.soft)
+      :memory => read_stat(folder).address_space
+      :cpu => leader.cpu_ticks
+    }
+
+    gauges.push(Gauge { resource, limit, used })
+  }
+
+  gauges
+}
+
+// When only the main thread has exited, the process's own folder shows no memory or descriptors,
+// but the folder of any other thread does.
+fn live_folder(pid: Pid, leader: Stat) -> Path {
+  if not leader.has_exited { return "/proc/{pid}" }
+  threads = io.list_names("/proc/{pid}/task") catch e { fail read_error(e) }
+  thread = threads.first_where(name => name != "{pid}") else fail ReadError.gone
+  "/proc/{pid}/task/{thread}"
+}
+
+// The limit is on a descriptor's number, and a new one gets the lowest that's free. So one that's
+// numbered above the limit, because the limit was lowered later, takes up none of the room.
+fn count_descriptors(folder: Path, soft_limit: u64) -> Size? {
+  names = io.list_names("{folder}/fd") catch e {
+    if e.reason is :denied { return none }
+    fail read_error(e)
+  }
+
+  names.count(name => name.to_u64() is some(number) and number < soft_limit)
+}
+
+fn read_stat(folder: Path) -> Stat {
+  parse_stat(read_file("{folder}/stat").utf8_lossy())
+    else fail ReadError.unreadable("its stat file isn't in Linux's format")
+}
+
+fn read_file(path: Path) -> List<u8> {
+  io.read(path) catch e { fail read_error(e) }
+}
+
+fn read_error(e: io.Error) -> ReadError {
+  if e.reason is :missing { :gone } else { :unreadable(e.unquoted()) }
+}
+
+fn parse_stat(text: Str) -> Stat? {
+  // A process can put anything in its name, including spaces, line breaks and parentheses.
+  (head, some(tail)) = text.cut_last(')') else return none
+  (_, some(name)) = head.cut('(') else return none
+  fields = tail.words().list()
+  user_ticks = try Size.of(try stat_field(fields, 14))
+  system_ticks = try Size.of(try stat_field(fields, 15))
+  Stat {
+    name,
+    has_exited: (try fields.first()) is "Z" | "X",
+    threads: try stat_field(fields, 20),
+    started: try stat_field(fields, 22),
+    cpu_ticks: try Size.of(user_ticks + system_ticks),
+    address_space: try Size.of(try stat_field(fields, 23)),
+  }
+}
+
+// `number` is the field's number in proc(5), where the first one after the name is 3.
+fn stat_field(fields: [Str], number: Size) -> u64? { (try fields.get(number - 3)).to_u64() }
+
+table limit_label(resource: Resource) -> Str {
+  :files  => "Max open files"
+  :memory => "Max address space"
+  :cpu    => "Max cpu time"
+}
+
+fn parse_limit(listing: Str, resource: Resource) -> Limit? {
+  for line in listing.lines() {
+    values = line.strip_prefix(limit_label(resource)) else continue
+    [soft, hard, ..] = values.words().list() else return none
+    return Limit { soft: try parse_limit_value(soft), hard: try parse_limit_value(hard) }
+  }
+
+  none
+}
+
+fn parse_limit_value(word: Str) -> u64? {
+  if word == "unlimited" { unlimited } else { word.to_u64() }
+}

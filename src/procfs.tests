@@ -1,0 +1,60 @@
+import system { FakeDisk }
+import ./fake_proc { FakeProcess, no_limit }
+
+with Fs, Disk, FileInfo, FileControl = FakeDisk.new()
+
+test "a reading has each limit and its use" {
+  cpu = Limit { soft: 60, hard: unlimited }
+  FakeProcess { pid: 7, descriptors: 12, user_ticks: 150, system_ticks: 25, cpu }.show()
+  expect read_any(7) == Reading {
+    process: Identity { pid: 7, started: 5000 },
+    name: "api",
+    gauges: [
+      Gauge { resource: :files, limit: Limit { soft: 100, hard: 1000 }, used: 12 },
+      Gauge { resource: :memory, limit: no_limit, used: 1 << 20 },
+      Gauge { resource: :cpu, limit: cpu, used: 175 },
+    ],
+  }
+}
+
+test "descriptors above a lowered limit take up none of its room" {
+  FakeProcess { pid: 7, descriptors: 12, files: Limit { soft: 10, hard: 10 } }.show()
+  io.remove("/proc/7/fd/4")
+  expect read_any(7).gauges[0].used == 9
+}
+
+test "a name can't pass for other fields" (text: Text) {
+  name = each(text, ") Z 1 2 (", "a\nb", "")
+  stat = parse_stat(FakeProcess { pid: 7, name }.stat()) else panic("it wasn't parsed")
+  expect stat.name == name and not stat.has_exited and stat.started == 5000
+}
+
+test "any limit reads back" (limit: Limit) {
+  expect parse_limit(FakeProcess { pid: 7, memory: limit }.limits(), :memory) == limit
+}
+
+test "a process that's missing or a zombie is gone" {
+  expect read_any(7) fails :gone
+  FakeProcess { pid: 7, state: "Z" }.show()
+  expect read_any(7) fails :gone
+}
+
+test "a process is gone though another has its PID" {
+  FakeProcess { pid: 7 }.show()
+  process = read_any(7).process
+  FakeProcess { pid: 7, started: 5001 }.show()
+  expect read_process(process) fails :gone
+}
+
+test "a process whose main thread has exited is read through another" {
+  FakeProcess { pid: 7, state: "Z", threads: 2, descriptors: 0, bytes: 0, user_ticks: 90 }.show()
+  FakeProcess { pid: 7, state: "Z", descriptors: 0, bytes: 0 }.show_in("/proc/7/task/7")
+  FakeProcess { pid: 8, descriptors: 5, bytes: 4096, user_ticks: 40 }.show_in("/proc/7/task/8")
+  expect read_any(7).gauges.filter_map(gauge => gauge.used) == [5, 4096, 90]
+}
+
+test "a damaged file is reported, and isn't taken for an exit" {
+  FakeProcess { pid: 7 }.show()
+  io.save("/proc/7/{each("stat", "limits")}", "7 (api) S 1")
+  expect read_any(7) fails :unreadable(_)
+}
