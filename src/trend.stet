@@ -1,0 +1,93 @@
+// Fits a trend to a resource's use, in a way that isolated bursts don't move.
+//
+// The samples are cut into 16 stretches, and each is summed up by its median, which hides a short
+// spike. Growth is measured from each stretch to the next but one, which gives 14 slopes. A burst
+// that stays, as one of processor time does, spoils only the two or three slopes that span it. So
+// the rate is the median slope, and the range leaves out the three lowest and the three highest.
+
+pub data Sample { at: MonotonicTime, used: Size }
+
+// The rates are in units of use per second. `level` is the use at the last sample, without any
+// burst that was under way.
+pub data Trend { level: F64, slow: F64, typical: F64, fast: F64 }
+
+const stretch_count = 16
+const slope_lag = 2
+const slope_count = stretch_count - slope_lag
+const outlier_count = 3
+const level_stretches = 3
+
+pub const min_samples = stretch_count
+
+// Returns none unless use is rising steadily. Each sample has to be later than the one before.
+pub fn fit(samples: [Sample]) -> Trend? {
+  require samples.size >= min_samples
+
+  // Flat or falling use has no trend.
+  claim if never_rises(samples) { result is none }
+
+  middles = List.filled_by(stretch_count, i => middle(stretches(samples, i, i + 1)))
+  if not mostly_rises(middles) { return none }
+
+  slopes = List.filled_by(slope_count, i => slope(middles[i], middles[i + slope_lag])).sorted()
+  typical = slopes[(slope_count - 1) / 2]
+
+  // A sawtooth, such as a garbage collector makes, rises most of the time and gets nowhere.
+  if floor_slope(samples) < typical / 3.0 { return none }
+
+  Trend {
+    level: level(samples, typical),
+    slow: slopes[outlier_count],
+    typical,
+    fast: slopes[slope_count - 1 - outlier_count],
+  }
+}
+
+pub spec fn never_rises(samples: [Sample]) -> Bool {
+  every later in 0..samples.size {
+    every earlier in 0..later { samples[later].used <= samples[earlier].used }
+  }
+}
+
+// Returns the samples of the stretches `from..to`.
+fn stretches(samples: [Sample], from: Int, to: Int) -> [Sample] {
+  samples[samples.size * from / stretch_count..samples.size * to / stretch_count]
+}
+
+fn middle(samples: [Sample]) -> Sample { ranked(samples, (samples.size - 1) / 2) }
+
+// Returns the use that has this rank, at the time that steady growth would have reached it.
+fn ranked(samples: [Sample], rank: Int) -> Sample {
+  Sample { at: samples[rank].at, used: samples.map(sample => sample.used).sorted()[rank] }
+}
+
+// Noise around a flat line falls about as often as it rises, so it seldom passes this. Growth that
+// comes in steps has slopes that do neither.
+fn mostly_rises(middles: [Sample]) -> Bool {
+  var rises = 0, falls = 0
+  for i in 0..slope_count {
+    change = middles[i + slope_lag].used - middles[i].used
+    if change > 0 { rises += 1 } else if change < 0 { falls += 1 }
+  }
+
+  rises > slope_count / 2 and falls <= outlier_count
+}
+
+fn slope(from: Sample, to: Sample) -> F64 {
+  F64(to.used - from.used) / (to.at - from.at).float_seconds()
+}
+
+// How fast the lower quartile moved, from the first half of the samples to the second.
+fn floor_slope(samples: [Sample]) -> F64 {
+  earlier = samples[..samples.size / 2]
+  later = samples[samples.size / 2..]
+  slope(ranked(earlier, earlier.size / 4), ranked(later, later.size / 4))
+}
+
+// Carries each recent sample forward to the time of the last one, and returns the median.
+fn level(samples: [Sample], rate: F64) -> F64 {
+  now = samples[samples.size - 1].at
+  recent = stretches(samples, stretch_count - level_stretches, stretch_count)
+  carried = recent.map(sample => F64(sample.used) + rate * (now - sample.at).float_seconds())
+  carried.sorted()[(carried.size - 1) / 2]
+}

@@ -1,0 +1,105 @@
+import random
+
+// Makes one sample each second.
+fn series(count: Int, used: fn(Int) -> Int) -> List<Sample> {
+  start = Clock.monotonic()
+  List.filled_by(count, i => Sample { at: start + 1s * i, used: used(i) })
+}
+
+fn rising(samples: [Sample]) -> Trend { fit(samples) else panic("there's no trend") }
+
+test "a straight line is fitted exactly" {
+  count = each(16, 17, 31, 181)
+  expect fit(series(count, i => 100 + 3 * i))
+    == Trend { level: F64(100 + 3 * (count - 1)), slow: 3.0, typical: 3.0, fast: 3.0 }
+}
+
+test "flat or falling use has no trend" (drops: List<u8>) {
+  expect fit(series(16 + drops.size, i => 1_000_000 - drops.first_items(i).sum(d => Int(d))))
+    is none
+}
+
+type Burst = spike | dip | step | ramp
+
+// A spike, a dip or a ramp lasts for a sixteenth of the samples. A step and a ramp stay up.
+fn Burst.added(self, count: Int, start: Int, i: Int) -> Int {
+  width = count / 16
+  match self {
+    :spike => if start <= i < start + width { 5000 } else { 0 }
+    :dip => if start <= i < start + width { -900 } else { 0 }
+    :step => if i >= start { 5000 } else { 0 }
+    :ramp => 5000 * (i - start).clamp(0, width)
+  }
+}
+
+test "a burst doesn't give flat use a trend, wherever it comes" {
+  burst = each(Burst.all)
+  count = each(16, 50, 181)
+  for start in 0..count {
+    expect fit(series(count, i => 1000 + burst.added(count, start, i))) is none
+  }
+}
+
+test "nor do two bursts" {
+  (first, second) = (each(Burst.all), each(Burst.all))
+  for a in 0..48 {
+    for b in 0..48 {
+      expect fit(series(48, i => 2000 + first.added(48, a, i) + second.added(48, b, i))) is none
+    }
+  }
+}
+
+test "a burst doesn't change the rate of a leak, wherever it comes" {
+  burst = each(Burst.all)
+  count = each(16, 50, 181)
+  for start in 0..count {
+    trend = rising(series(count, i => 1000 + 2 * i + burst.added(count, start, i)))
+    expect trend.typical == 2.0 and trend.slow == 2.0 and trend.fast == 2.0
+  }
+}
+
+test "a spike in the last sample doesn't move the level" {
+  count = each(16, 181)
+  expect rising(series(count, i => if i == count - 1 { 9000 } else { i })).level == F64(count - 1)
+}
+
+test "growth in steps is a trend, at about the right rate" {
+  period = each(2..=36)
+  for phase in 0..period {
+    trend = rising(series(181, i => 1000 * ((i + phase) / period)))
+    rate = 1000.0 / F64(period)
+    expect rate / 2.0 <= trend.typical <= rate * 2.0
+  }
+}
+
+test "a sawtooth that gets nowhere has no trend" {
+  period = each(2..=90)
+  for phase in 0..period {
+    expect fit(series(181, i => 100 * ((i + phase) % period))) is none
+  }
+}
+
+test "a leak is found under noise, and its range holds the real rate" {
+  var rng = random.new(1)
+  for _ in 0..200 {
+    trend = rising(series(181, i => 2 * i + rng.below(100)))
+    expect trend.slow < 2.0 < trend.fast and 1.0 < trend.typical < 3.0
+  }
+}
+
+test "noise alone is seldom taken for a trend" {
+  var rng = random.new(1), mistakes = 0
+  spread = each(2, 5, 1000)
+  for _ in 0..2000 {
+    if fit(series(181, _ => rng.below(spread))) is not none { mistakes += 1 }
+  }
+
+  expect mistakes <= 4
+}
+
+test "any trend rises, and its rates are in order" (amounts: List<Size>, step: u8) {
+  samples = series(16 + amounts.size, i => amounts.get(i) else i * Int(step))
+  if fit(samples) is some(trend) {
+    expect 0.0 <= trend.slow <= trend.typical <= trend.fast and trend.typical > 0.0
+  }
+}
