@@ -1,0 +1,92 @@
+// Keeps one resource's recent use, and works out when it will meet its limit.
+import ./limits { Limit, Resource, unlimited }
+import ./procfs { Gauge }
+import ./trend { Sample, Trend }
+
+// The times are counted from the last reading. `latest` is none if it may never come.
+pub data Collision { trend: Trend, soonest: Duration, expected: Duration, latest: Duration? }
+  where 0s <= soonest <= expected <= (latest else expected)
+
+pub type Outlook =
+  | collision(Collision)
+  | no_limit
+  | hidden          // The system won't show the use.
+  | learning(Size)  // There are only this many samples so far.
+  | not_rising
+  | far_off
+
+pub data Forecast { gauge: Gauge, outlook: Outlook }
+
+// Dates are only written up to the year 9999, so a collision has to stop counting somewhere.
+pub const far_off_years = 1000
+pub const year = 24h * 365
+
+pub type Track { pub readonly gauge: Gauge, pub readonly samples: List<Sample> = [] }
+
+pub fn Track.new(gauge: Gauge, at: MonotonicTime) -> Track {
+  var track = Track { gauge }
+  track.record(gauge, at, 0s)
+  track
+}
+
+// Adds a reading, and forgets those that are older than `window`.
+pub fn Track.record(edit self, gauge: Gauge, at: MonotonicTime, window: Duration) {
+  claim @gauge == gauge
+
+  @gauge = gauge
+  @samples.retain(sample => sample.at >= at - window)
+  used = gauge.used else return
+
+  // A slope needs time to have passed, so two readings at one instant count as one.
+  if @samples.last() is some(last) and last.at >= at { _ = @samples.pop() }
+  @samples.push(Sample { at, used })
+}
+
+pub fn Track.set_limit(edit self, limit: Limit) {
+  claim @gauge == Gauge { ..old @gauge, limit }
+
+  @gauge.limit = limit
+}
+
+// Nothing of a forecast is kept, so none can outlive the limit that it was made for.
+pub fn Track.forecast(self) -> Forecast {
+  claim result.gauge == @gauge
+  claim if trend.never_rises(@samples) { result.outlook is not :collision(_) }
+  claim if result.outlook is :collision(collision) {
+    time_left(@gauge.resource, collision.trend, @gauge.limit.soft) == some(collision.expected)
+  }
+
+  Forecast { gauge: @gauge, outlook: @outlook() }
+}
+
+fn Track.outlook(self) -> Outlook {
+  (resource, soft) = (@gauge.resource, @gauge.limit.soft)
+  if soft == unlimited { return :no_limit }
+  used = F64(@gauge.used else return :hidden)
+  if @samples.size < trend.min_samples { return :learning(@samples.size) }
+  var fitted = trend.fit(@samples) else return :not_rising
+
+  // Processor time that a burst has spent is never given back.
+  if resource is :cpu { fitted.level = used }
+
+  // If the last reading is off the trend, the range allows for it to stay that way.
+  expected = time_left(resource, fitted, soft) else return :far_off
+  soonest = time_to_reach(resource, soft, max(fitted.level, used), fitted.fast)
+    else panic("faster growth from a higher level can't take longer")
+  latest = time_to_reach(resource, soft, min(fitted.level, used), fitted.slow)
+  :collision(Collision { trend: fitted, soonest, expected, latest })
+}
+
+// Returns how long a soft limit is expected to last, or none if its end is too far off to date.
+pub fn time_left(resource: Resource, fitted: Trend, soft: u64) -> Duration? {
+  if soft == unlimited { return none }
+  time_to_reach(resource, soft, fitted.level, fitted.typical)
+}
+
+fn time_to_reach(resource: Resource, soft: u64, level: F64, rate: F64) -> Duration? {
+  room = F64(soft) * F64(resource.scale) - level
+  if room <= 0.0 { return 0s }
+  if rate <= 0.0 { return none }
+  time = try Duration.from_float_seconds(room / rate)
+  if time < year * far_off_years { time } else { none }
+}
