@@ -2,6 +2,7 @@
 import ./limits { Limit, Resource, unlimited }
 import ./procfs { Gauge }
 import ./trend { Sample, Trend }
+import ./units { year }
 
 // The times are counted from the last reading. `latest` is none if it may never come.
 pub data Collision { trend: Trend, soonest: Duration, expected: Duration, latest: Duration? }
@@ -19,7 +20,6 @@ pub data Forecast { gauge: Gauge, outlook: Outlook }
 
 // Dates are only written up to the year 9999, so a collision has to stop counting somewhere.
 pub const far_off_years = 1000
-pub const year = 24h * 365
 
 pub type Track { pub readonly gauge: Gauge, pub readonly samples: List<Sample> = [] }
 

@@ -2,9 +2,9 @@
 import cli
 import io
 import system
-import unicode
+import ./forecast { Track }
 import ./procfs { Pid }
-import ./units { amount_text, limit_text }
+import ./report { Row }
 
 // Shows how much of its limits each process uses.
 data Options { pids: Pids }
@@ -15,7 +15,7 @@ Options is cli.Cli { pids as "PID" }
 
 fn main() -> u8 {
   options = cli.read<Options>("timeleft") catch e { return cli.report(e) }
-  var rows: List<List<Text>> = [["PID", "NAME", "LIMIT", "USE", "SOFT", "HARD"]]
+  var rows = List<Row>()
   for pid in options.pids {
     reading = procfs.read_any(pid) catch e {
       why = if e is :unreadable(reason) { reason } else { "no such process" }
@@ -23,14 +23,11 @@ fn main() -> u8 {
     }
 
     for gauge in reading.gauges {
-      resource = gauge.resource
-      used = gauge.used.map(amount => amount_text(resource, resource.in_limit_units(F64(amount))))
-      soft = limit_text(resource, gauge.limit.soft)
-      hard = limit_text(resource, gauge.limit.hard)
-      rows.push(["{pid}", reading.name, resource.title, used else "?", soft, hard])
+      outlook = Track.new(gauge, Clock.monotonic()).forecast()
+      rows.push(Row { pid, name: reading.name, forecast: outlook })
     }
   }
 
-  io.write_stdout(unicode.format_table(rows, [])) catch e { return io.report(1, "timeleft: {e}") }
+  io.write_stdout(report.render(rows, Clock.now())) catch e { return io.report(1, "timeleft: {e}") }
   0
 }

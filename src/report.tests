@@ -1,0 +1,43 @@
+import ./forecast { Track }
+import ./limits { Limit, unlimited }
+import ./sample_tracks { leak, track_of }
+
+fn row(pid: Pid, name: Str, track: Track) -> Row { Row { pid, name, forecast: track.forecast() } }
+fn soft(value: u64) -> Limit { Limit { soft: value, hard: unlimited } }
+
+test "collisions come soonest first, and each process's first is marked" {
+  rows = [
+    row(7, "api", leak(:files, Limit { soft: 1000, hard: 4096 }, 400, 2)),
+    row(7, "api", leak(:memory, soft(unlimited), 1 << 29, 1 << 20)),
+    row(7, "api", leak(:cpu, soft(60), 2000, 50)),
+    row(8, "db", track_of(:files, soft(35), 32, i => i / 6)),
+    row(8, "db", leak(:memory, soft(4096), 4096, 0)),
+    row(8, "db", track_of(:cpu, soft(60), 3, i => i)),
+  ]
+
+  expect render(rows, Moment.epoch()) == """
+    1970-01-01T00:00:00Z expected collisions: 3
+    PID  NAME  LIMIT           USE  SOFT  HARD       GROWTH  LEFT   RANGE           DATE                  NOTE
+    7    api   processor time  20s  60s   unlimited  +30s/m  1m20s  1m20s to 1m20s  1970-01-01T00:01:20Z  its first
+    8    db    open files      5    35    unlimited  +15/m   2m00s  2m00s to never  1970-01-01T00:02:00Z  its first
+    7    api   open files      400  1000  4096       +2/s    5m00s  5m00s to 5m00s  1970-01-01T00:05:00Z
+
+    PID  NAME  LIMIT           USE     SOFT       HARD       OUTLOOK
+    7    api   address space   512MiB  unlimited  unlimited  no limit
+    8    db    address space   4KiB    4KiB       unlimited  no steady rise; AT ITS LIMIT
+    8    db    processor time  0.02s   60s        unlimited  learning, with 3 of 16 readings
+
+
+    """
+}
+
+test "use that can't be seen isn't shown as zero" {
+  track = Track.new(Gauge { resource: :files, limit: soft(9), used: none }, Clock.monotonic())
+  expect render([row(7, "api", track)], Moment.epoch()).lines()[2]
+    == "7    api   open files  ?    9     unlimited  not permitted to see its use"
+}
+
+test "a process's name can't forge a line or control the terminal" {
+  text = render([row(7, "a\n\x1b[2J", leak(:files, soft(9), 3, 0))], Moment.epoch())
+  expect text.lines().size == 4 and not text.contains("\x1b")
+}
