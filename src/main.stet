@@ -1,33 +1,39 @@
-// timeleft PID...
+// timeleft [OPTIONS] PID...
+//
+// Forecasts which resource limit each process will hit first.
 import cli
 import io
+import sockets
 import system
-import ./forecast { Track }
-import ./procfs { Pid }
-import ./report { Row }
+import ./options { Options }
+import ./procfs
+import ./watched { Watched }
+import ./watcher
 
-// Shows how much of its limits each process uses.
-data Options { pids: Pids }
+// How long the last reading and report may take after a signal.
+const grace = 5s
 
-type Pids = List<Pid> where it.size > 0
-
-Options is cli.Cli { pids as "PID" }
-
-fn main() -> u8 {
-  options = cli.read<Options>("timeleft") catch e { return cli.report(e) }
-  var rows = List<Row>()
-  for pid in options.pids {
+fn run(given: Options) -> u8 {
+  var processes = List<Watched>()
+  for pid in Set.of(given.pids) {
     reading = procfs.read_any(pid) catch e {
-      why = if e is :unreadable(reason) { reason } else { "no such process" }
+      why = if e is :unreadable(reason) { reason } else { "no such process is running" }
       return io.report(1, "timeleft: can't watch {pid}: {system.unquoted_line(why)}")
     }
 
-    for gauge in reading.gauges {
-      outlook = Track.new(gauge, Clock.monotonic()).forecast()
-      rows.push(Row { pid, name: reading.name, forecast: outlook })
-    }
+    processes.push(Watched.new(reading))
   }
 
-  io.write_stdout(report.render(rows, Clock.now())) catch e { return io.report(1, "timeleft: {e}") }
+  watcher.watch(processes, given.schedule()) catch e {
+    return io.report(1, "timeleft: output was lost: {e}")
+  }
+
   0
+}
+
+fn main() -> u8 {
+  given = cli.read<Options>("timeleft") catch e { return cli.report(e) }
+  (exit_code, received) = sockets.until_signal([:int, :term, :hup], grace, () => run(given))
+  if received is some(signal) { Signals.exit_with_signal(signal) }
+  exit_code
 }

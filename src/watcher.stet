@@ -1,0 +1,49 @@
+// The loop that reads the processes and reports on them.
+import io
+import tasks
+import ./report
+import ./watched { Watched }
+
+// With no `run_for`, it watches until every process has exited.
+pub data Schedule { every: Duration, window: Duration, report_every: Duration, run_for: Duration? }
+  where every > 0s and report_every > 0s
+
+// Each process has just been read for the first time. If the task is canceled, this ends with one
+// more reading and a report.
+pub fn watch(take processes: List<Watched>, schedule: Schedule) {
+  start = Clock.monotonic()
+  var report_due = 0s, is_last = schedule.run_for == some(0s)
+  loop {
+    elapsed = Clock.monotonic() - start
+    if is_last or elapsed >= report_due {
+      uninterrupted(() => print_report(processes))
+      report_due = next_multiple(elapsed, schedule.report_every)
+    }
+
+    if is_last { return }
+
+    // Readings keep to a grid, so a slow round neither shifts the later ones nor bunches them up.
+    var wake = next_multiple(Clock.monotonic() - start, schedule.every)
+    if schedule.run_for is some(end) and end <= wake {
+      wake = end
+      is_last = true
+    }
+
+    if tasks.sleep(max(start + wake - Clock.monotonic(), 0s)) is not :woke { is_last = true }
+    uninterrupted(() => {
+      for edit process in processes { process.refresh(schedule.window) }
+    })
+
+    processes.retain(process => process.state is not :exited)
+    if processes.is_empty() { return }
+  }
+}
+
+// A signal would otherwise make reads fail, and lose what's being printed.
+fn uninterrupted(work: fn() fails io.Error) { tasks.uncanceled(forever, work) }
+
+fn next_multiple(elapsed: Duration, step: Duration) -> Duration { elapsed.round_down(step) + step }
+
+fn print_report(processes: [Watched]) {
+  io.write_stdout(report.render(processes.flat_map(process => process.rows()), Clock.now()))
+}
