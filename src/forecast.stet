@@ -20,6 +20,7 @@ pub data Forecast { gauge: Gauge, outlook: Outlook }
 
 // Dates are only written up to the year 9999, so a collision has to stop counting somewhere.
 pub const far_off_years = 1000
+pub const far_off = year * far_off_years
 
 pub type Track { pub readonly gauge: Gauge, pub readonly samples: List<Sample> = [] }
 
@@ -88,5 +89,5 @@ fn time_to_reach(resource: Resource, soft: u64, level: F64, rate: F64) -> Durati
   if room <= 0.0 { return 0s }
   if rate <= 0.0 { return none }
   time = try Duration.from_float_seconds(room / rate)
-  if time < year * far_off_years { time } else { none }
+  if time < far_off { time } else { none }
 }

@@ -1,0 +1,95 @@
+// Decides whether to raise a soft limit, and how far.
+import ./forecast { Forecast, far_off, time_left }
+import ./limits { Limit, Resource, unlimited }
+import ./trend { Trend }
+
+// The highest soft limits that the user allows, in the kernel's units. None allows no change.
+pub data Allowance { files: u64? = none, memory: u64? = none, cpu: u64? = none }
+
+pub fn Allowance.of(self, resource: Resource) -> u64? {
+  match resource {
+    :files => @files
+    :memory => @memory
+    :cpu => @cpu
+  }
+}
+
+// A limit is raised when it's expected to last no longer than `lead`, if that buys `min_gain`.
+pub data Policy { allowance: Allowance, lead: Duration, min_gain: Duration }
+
+// Only this module can make a Raise, and it has no way to ask for another hard limit.
+pub type Raise { pub readonly resource: Resource, pub readonly from: Limit, pub readonly soft: u64 }
+  claim @from.soft < @soft <= @from.hard
+
+// `before` and `after` are the time left under the old and the new limit. `bought` is less than
+// their difference if the process will be stopped by another limit, `cut_short_by`, in between.
+pub data Gain { before: Duration, after: Duration, bought: Duration, cut_short_by: Resource? }
+
+pub type Decision = leave | hold(Obstacle) | raise(Raise, Gain)
+
+// Why a limit that's about to be hit isn't raised, though the user gave an allowance for it.
+pub type Obstacle = hard_limit | allowance | too_little(Gain)
+
+// `all` has the forecasts for each of the process's resources, including `subject`.
+pub fn Policy.decide(self, subject: Forecast, all: [Forecast]) -> Decision {
+  claim if result is :raise(raise, _) {
+    raise.resource == subject.gauge.resource and raise.from == subject.gauge.limit
+  }
+
+  // A raise needs an allowance, and stays within it.
+  claim if result is :raise(raise, _) {
+    @allowance.of(raise.resource) is some(allowed) and raise.soft <= allowed
+  }
+
+  // A raise needs a collision that's near, and buys useful time.
+  claim if result is :raise(_, gain) {
+    subject.outlook is :collision(collision)
+      and gain.before == collision.expected
+      and gain.before <= @lead
+      and @min_gain <= gain.bought <= gain.after - gain.before
+  }
+
+  (resource, limit) = (subject.gauge.resource, subject.gauge.limit)
+  allowed = @allowance.of(resource) else return :leave
+  :collision(collision) = subject.outlook else return :leave
+  if collision.expected > @lead { return :leave }
+  if limit.soft >= limit.hard { return :hold(:hard_limit) }
+  if limit.soft >= allowed { return :hold(:allowance) }
+
+  // Aiming for twice the lead leaves a whole lead before the next raise, and gives a leak no more
+  // than it's about to need.
+  soft = min(limit_to_last(resource, collision.trend, @lead * 2), min(allowed, limit.hard))
+  after = time_left(resource, collision.trend, soft) else far_off
+  var gain = Gain {
+    before: collision.expected,
+    after,
+    bought: after - collision.expected,
+    cut_short_by: none,
+  }
+
+  for other in all {
+    if other.gauge.resource == resource { continue }
+    gap = @longest_life(other) - gain.before
+    if gap < gain.bought {
+      gain.bought = gap
+      gain.cut_short_by = other.gauge.resource
+    }
+  }
+
+  if soft <= limit.soft or gain.bought < @min_gain { return :hold(:too_little(gain)) }
+  :raise(Raise { resource, from: limit, soft }, gain)
+}
+
+// Returns how long a resource would last if its limit were raised as far as it may be.
+fn Policy.longest_life(self, subject: Forecast) -> Duration {
+  :collision(collision) = subject.outlook else return far_off
+  (resource, limit) = (subject.gauge.resource, subject.gauge.limit)
+  allowed = @allowance.of(resource) else return collision.expected
+  time_left(resource, collision.trend, max(limit.soft, min(allowed, limit.hard))) else far_off
+}
+
+// Returns the soft limit that's expected to last for `span`.
+fn limit_to_last(resource: Resource, fitted: Trend, span: Duration) -> u64 {
+  needed = resource.in_limit_units(fitted.level + fitted.typical * span.float_seconds())
+  if needed.ceil().to_int(low: 0) is some(whole) { u64(whole) } else { unlimited }
+}

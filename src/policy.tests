@@ -1,0 +1,83 @@
+import ./sample_tracks { leak }
+
+fn policy(allowance: Allowance) -> Policy { Policy { allowance, lead: 10m, min_gain: 1m } }
+
+// 400 are open, and it opens two more each second.
+fn files(soft: u64, hard: u64) -> Forecast { leak(:files, Limit { soft, hard }, 400, 2).forecast() }
+
+// It has used 100 seconds, and uses a whole core.
+fn cpu(soft: u64, hard: u64) -> Forecast {
+  leak(:cpu, Limit { soft, hard }, 10_000, 100).forecast()
+}
+
+// Returns the new soft limit and the time that it buys.
+fn raised(decision: Decision) -> (u64, Duration) {
+  :raise(raise, gain) = decision else panic("it isn't raised")
+  (raise.soft, gain.bought)
+}
+
+test "a limit is raised to last for twice the lead" {
+  generous = policy(Allowance { files: 9000, cpu: 9000 })
+  expect raised(generous.decide(files(1000, 9000), [])) == (2800, 15m)
+  expect raised(generous.decide(files(1600, 9000), [])) == (2800, 10m)
+  expect raised(generous.decide(cpu(160, unlimited), [])) == (1300, 19m)
+}
+
+test "a raise stops at the allowance or the hard limit, whichever is lower" {
+  expect raised(policy(Allowance { files: 1500 }).decide(files(1000, 2000), [])) == (1500, 250s)
+  expect raised(policy(Allowance { files: 2000 }).decide(files(1000, 1500), [])) == (1500, 250s)
+}
+
+test "a limit is left alone with no allowance for it, no trend, or plenty of time" {
+  expect policy(Allowance { memory: 9000, cpu: 9000 }).decide(files(1000, 9000), []) is :leave
+  generous = policy(Allowance { files: 9000 })
+  expect generous.decide(files(1602, 9000), []) is :leave
+  expect generous.decide(leak(:files, Limit { soft: 9, hard: 99 }, 8, 0).forecast(), []) is :leave
+}
+
+test "an allowance below the limit doesn't lower it" {
+  expect policy(Allowance { files: each(0, 999, 1000) }).decide(files(1000, 9000), [])
+    is :hold(:allowance)
+  expect policy(Allowance { files: 9000 }).decide(files(1000, 1000), []) is :hold(:hard_limit)
+}
+
+test "a raise has to buy the least gain" {
+  expect raised(policy(Allowance { files: 1120 }).decide(files(1000, 9000), [])) == (1120, 1m)
+  expect policy(Allowance { files: 1119 }).decide(files(1000, 9000), []) is :hold(:too_little(_))
+}
+
+test "a raise that leaves use above the limit buys nothing" {
+  subject = leak(:memory, Limit { soft: 100, hard: 9000 }, 4000, 1).forecast()
+  expect policy(Allowance { memory: 3000 }).decide(subject, [])
+    is :hold(:too_little(Gain { bought: 0s, .. }))
+}
+
+test "no time is bought beyond another limit that can't be raised" {
+  (subject, only_files) = (files(1000, 9000), policy(Allowance { files: 9000 }))
+  expect only_files.decide(subject, [subject, cpu(160, 9000)])
+    is :hold(:too_little(Gain { cut_short_by: :cpu, .. }))
+  expect raised(only_files.decide(subject, [subject, cpu(700, 9000)])) == (2800, 5m)
+}
+
+test "two limits that can both be raised don't hold each other back" {
+  both = policy(Allowance { files: 9000, cpu: 9000 })
+  all = [files(1000, 9000), cpu(400, 9000)]
+  expect all.map(subject => raised(both.decide(subject, all))) == [(2800, 15m), (1300, 15m)]
+}
+
+test "the time bought is what the next forecast gains" (
+  resource: Resource,
+  soft: u16,
+  hard: u32,
+  allowed: u32,
+  rate: u8,
+) {
+  var track = leak(resource, Limit { soft, hard }, 4000, Int(rate))
+  allowance = Allowance { files: allowed, memory: allowed, cpu: allowed }
+  :raise(raise, gain) = policy(allowance).decide(track.forecast(), []) else return
+  track.set_limit(Limit { soft: raise.soft, hard })
+  expect track.forecast().outlook is :collision(next) and next.expected == gain.before + gain.bought
+
+  // One raise is enough for now.
+  expect policy(allowance).decide(track.forecast(), []) is not :raise(_, _)
+}
