@@ -3,6 +3,7 @@ stet 55 sha384:26ddffcae810c9e652173bd82c143449b901fbec22662ef3d37be99e9c436ea6b
 // All that this program may access. If its code needs more, stet check says what to add.
 limits src/main.stet
   may read /proc
+  only src/raising may use src/kernel.Kernel
 
 // A sandboxed library can't call prlimit on another process.
 foreign src/kernel trusted

@@ -1,6 +1,7 @@
 // timeleft [OPTIONS] PID...
 //
-// Forecasts which resource limit each process will hit first.
+// Forecasts which resource limit each process will hit first, and raises soft limits within an
+// allowance when that would buy useful time.
 import cli
 import io
 import sockets
@@ -24,7 +25,7 @@ fn run(given: Options) -> u8 {
     processes.push(Watched.new(reading))
   }
 
-  watcher.watch(processes, given.schedule()) catch e {
+  watcher.watch(processes, given.schedule(), given.policy()) catch e {
     return io.report(1, "timeleft: output was lost: {e}")
   }
 

@@ -4,11 +4,14 @@ import sim
 import sockets { FakeSignals }
 import system { FakeDisk, FakeEnv, FakeLog, FakeStdout }
 import tasks
-import ./fake_proc { FakeProcess }
+import ./fake_kernel { FakeKernel }
+import ./fake_proc { FakeProcess, no_limit }
+import ./kernel { Kernel }
 import ./limits { Limit }
 
 with Env = FakeEnv.new(),
   Fs, Disk, FileInfo, FileControl = FakeDisk.new(),
+  Kernel = FakeKernel {},
   Signals = FakeSignals.new(),
   Log = FakeLog.new(),
   Stdout, Console = FakeStdout.new()
@@ -113,4 +116,96 @@ test "a process that isn't running is refused" {
 test "a bad command line is refused" {
   arguments = each("", "0", "-1", "2147483648", "x", "7 --every 0s", "7 --every 1m", "7 --for=-1s")
   expect run_with(arguments, second => leaker(second).show()) == 2
+}
+
+// Shows a process with the limits that the fake kernel has for it, which begin as its own.
+fn show_with_kernel(process: FakeProcess) {
+  files = copy Kernel.limits.get_or_insert(:files, process.files)
+  memory = copy Kernel.limits.get_or_insert(:memory, process.memory)
+  cpu = copy Kernel.limits.get_or_insert(:cpu, process.cpu)
+  FakeProcess { ..process, files, memory, cpu }.show()
+}
+
+fn run_leaker(options: Str) -> u8 {
+  run_with("7 --every 1s {options}", second => show_with_kernel(leaker(second)))
+}
+
+test "nothing is changed without an allowance for that resource" {
+  expect run_leaker("--for 30s {each("", "--allow-memory 1G --allow-cpu 1h")}") == 0
+  expect Kernel.swap_limit never called
+}
+
+test "a limit is raised in steps, up to the allowance" {
+  expect run_leaker("--for 2m --lead 1m --allow-files 175") == 0
+  expect lines_with("raised") == [
+    "7 (api) open files: raised the soft limit from 100 to 160, which bought 1m00s "
+      + "(it had 1m00s left, and now has 2m00s)",
+    "7 (api) open files: raised the soft limit from 160 to 175, which bought 15s "
+      + "(it had 1m00s left, and now has 1m15s)",
+    "7 api open files 130 175 1000 +1/s 45s 45s to 45s its first; not raised: the allowance is used up",
+  ]
+
+  expect Kernel.limits.get(:files) == Limit { soft: 175, hard: 1000 }
+  expect lines_with("someone else").is_empty()
+}
+
+test "each allowance is read in its own units, and a gain ends where another limit does" {
+  code = run_with("7 --every 1s --for 15s --allow-memory 1G --allow-cpu 10m", second => {
+    show_with_kernel(FakeProcess {
+      pid: 7,
+      bytes: (second + 1) << 20,
+      user_ticks: second * 100,
+      memory: Limit { ..no_limit, soft: 100 << 20 },
+      cpu: Limit { soft: 60, hard: 900 },
+    })
+  })
+
+  expect code == 0
+    and lines_with("raised") == [
+      "7 (api) address space: raised the soft limit from 100MiB to 1GiB, which bought 8m21s before "
+        + "processor time runs out (it had 1m24s left, and now has 16m48s)",
+      "7 (api) processor time: raised the soft limit from 60s to 600s, which bought 9m00s "
+        + "(it had 45s left, and now has 9m45s)",
+    ]
+}
+
+test "a raise that buys too little is explained" {
+  expect run_leaker("--for 15s --allow-files 110") == 0 and Kernel.swap_limit never called
+  expect lines_with("not raised: it would buy only 10s").size == 1
+}
+
+test "a refusal is announced once, and the watch goes on" {
+  Kernel.is_denied = true
+  expect run_leaker("--for 30s --allow-files 1000") == 0
+  expect lines_with("denied") == [
+    "7 (api) open files: couldn't raise the limit: permission denied",
+    "7 api open files 40 100 1000 +1/s 1m00s 1m00s to 1m00s its first; not raised: permission denied",
+  ]
+}
+
+test "a limit that a rival sets during a raise is used for the forecast" {
+  Kernel.rivals = [Limit { soft: 900, hard: 1000 }]
+  expect run_leaker("--for 15s --allow-files 500") == 0
+  expect lines_with("open files")[1..] == [
+    "7 (api) open files: someone else changed the limit from 100 (hard 1000) to 900 (hard 1000)",
+    "7 api open files 25 900 1000 +1/s 14m35s 14m35s to 14m35s its first",
+  ]
+}
+
+test "a rival's limit that's lost gets a warning" {
+  Kernel.rivals = [Limit { soft: 100, hard: 2000 }]
+  expect run_leaker("--for 15s --allow-files 500") == 0
+  expect lines_with("WARNING: a raise replaced the limit 100 (hard 2000)").size == 1
+}
+
+test "a bad allowance is refused" {
+  option = each(
+    "--allow-files=-1",
+    "--allow-memory lots",
+    "--allow-memory=-1G",
+    "--allow-cpu 18446744074s",
+    "--lead 1m --min-gain 2m",
+  )
+
+  expect run_leaker(option) == 2
 }

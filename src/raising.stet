@@ -6,8 +6,8 @@ import ./procfs { Identity }
 
 pub type Outcome =
   | raised
-  | changed(Limit)       // Someone else has set this limit, and it stands.
-  | not_restored(Limit)  // Someone else had set this limit, and it couldn't be put back.
+  | changed(Limit)                            // Someone else has set this limit, and it stands.
+  | not_restored(theirs: Limit, ours: Limit)  // Ours replaced theirs, which couldn't be put back.
 
 // Fails if the process is gone or can't be read, or if the kernel refuses. Nothing is changed then.
 pub fn apply(process: Identity, raise: Raise) -> Outcome {
@@ -43,7 +43,7 @@ fn restore(process: Identity, resource: Resource, ours: Limit, theirs: Limit) ->
   var written = ours, wanted = theirs
   loop {
     replaced = Kernel.swap_limit(process.pid, resource, wanted) catch _ {
-      return :not_restored(wanted)
+      return :not_restored(wanted, written)
     }
 
     if replaced == written { return :changed(wanted) }

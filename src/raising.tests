@@ -60,5 +60,6 @@ test "a hard limit that's lowered during a raise stays lowered" {
 
 test "a rival's limit that can't be put back is reported" {
   Kernel.rivals = [Limit { soft: 100, hard: 2000 }]
-  expect try_raise(planned_on) == :not_restored(Limit { soft: 100, hard: 2000 })
+  expect try_raise(planned_on)
+    == :not_restored(Limit { soft: 100, hard: 2000 }, Limit { soft: 500, hard: 1000 })
 }

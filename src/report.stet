@@ -5,7 +5,8 @@ import ./procfs { Gauge, Pid }
 import ./trend
 import ./units { amount_text, duration_text, limit_text, moment_text, rate_text }
 
-pub data Row { pid: Pid, name: Text, forecast: Forecast }
+// `not_raised` says why a limit that needs raising is still as it was.
+pub data Row { pid: Pid, name: Text, forecast: Forecast, not_raised: Text? = none }
 
 const gauge_headings: List<Text> = ["PID", "NAME", "LIMIT", "USE", "SOFT", "HARD"]
 
@@ -26,6 +27,7 @@ pub fn render(rows: [Row], now: Moment) -> Text {
     }
 
     if is_at_limit(gauge) { notes.push("AT ITS LIMIT") }
+    if row.not_raised is some(why) { notes.push("not raised: {why}") }
     if row.forecast.outlook is :collision(collision) {
       collisions.push(
         gauge_cells(row) + collision_cells(gauge, collision, now) + [notes.join("; ")]

@@ -2,16 +2,21 @@
 import io
 import printf
 import ./forecast { Track }
+import ./kernel { Refusal }
 import ./limits { Limit, Resource }
-import ./procfs { Identity, Reading }
+import ./policy { Gain, Obstacle, Policy, Raise }
+import ./procfs { Identity, ReadError, Reading }
+import ./raising
 import ./report { Row }
-import ./units { limit_text, moment_text }
+import ./units { duration_text, limit_text, moment_text }
 
 // There's a track for each resource, in the order of `Resource.all`.
 pub type Watched {
   process: Identity,
   name: Text,
   tracks: List<Track>,
+  // Why each limit that needed raising in the last round wasn't raised.
+  not_raised: Map<Resource, Text> = Map(),
   pub readonly state: State = :running,
 }
 
@@ -26,14 +31,7 @@ pub fn Watched.new(reading: Reading) -> Watched {
 // Takes a new reading.
 pub fn Watched.refresh(edit self, window: Duration) {
   reading = procfs.read_process(@process) catch e {
-    match e {
-      :gone => @mark_exited()
-      :unreadable(why) => {
-        if @state is :running { @announce("can't be read for now: {why}") }
-        @state = :unreadable
-      }
-    }
-
+    @notice_failure(e)
     return
   }
 
@@ -47,9 +45,17 @@ pub fn Watched.refresh(edit self, window: Duration) {
   }
 }
 
-fn Watched.mark_exited(edit self) {
-  @state = :exited
-  @announce("has exited")
+fn Watched.notice_failure(edit self, failure: ReadError) {
+  match failure {
+    :gone => {
+      @state = :exited
+      @announce("has exited")
+    }
+    :unreadable(why) => {
+      if @state is :running { @announce("can't be read for now: {why}") }
+      @state = :unreadable
+    }
+  }
 }
 
 // Takes in a limit that has just been read.
@@ -65,10 +71,91 @@ fn pair_text(resource: Resource, limit: Limit) -> Text {
   "{limit_text(resource, limit.soft)} (hard {limit_text(resource, limit.hard)})"
 }
 
+pub fn Watched.raise_limits(edit self, rules: Policy) {
+  // Fitting trends is most of a round's work, so it's skipped if nothing could come of it.
+  if Resource.all.all(resource => rules.allowance.of(resource) is none) { return }
+
+  for resource in Resource.all {
+    if @state is not :running { return }
+
+    // These are made afresh, since the last raise may have changed a limit, or found it changed.
+    forecasts = @tracks.map(track => track.forecast())
+    earlier = @not_raised.swap_remove(resource)
+    why: Text? = match rules.decide(forecasts[Int(resource)], forecasts) {
+      :leave => none
+      :hold(obstacle) => obstacle_text(obstacle)
+      :raise(raise, gain) => {
+        refusal = @carry_out(raise, gain)
+        if refusal is some(text) and refusal != earlier {
+          @announce("{resource.title}: couldn't raise the limit: {text}")
+        }
+
+        refusal
+      }
+    }
+
+    if why is some(text) { @not_raised[resource] = text }
+  }
+}
+
+// Returns the kernel's reason, if it refuses.
+fn Watched.carry_out(edit self, raise: Raise, gain: Gain) -> Text? {
+  resource = raise.resource
+  outcome = raising.apply(@process, raise) catch e {
+    match e {
+      ReadError(failure) => @notice_failure(failure)
+      Refusal(:gone) => @notice_failure(:gone)
+      Refusal(:denied) => return "permission denied"
+      Refusal(:other(errno)) => return "system error {errno}"
+    }
+
+    return none
+  }
+
+  match outcome {
+    :raised => {
+      @tracks[Int(resource)].set_limit(Limit { ..raise.from, soft: raise.soft })
+      @announce("{resource.title}: {raise_text(raise, gain)}")
+    }
+    :changed(limit) => @notice_limit(resource, limit)
+    :not_restored(theirs, ours) => {
+      @tracks[Int(resource)].set_limit(ours)
+      @announce(
+        "{resource.title}: WARNING: a raise replaced the limit {pair_text(resource, theirs)} that "
+          + "someone else had just set, and the kernel refused to put it back"
+      )
+    }
+  }
+
+  none
+}
+
+fn raise_text(raise: Raise, gain: Gain) -> Text {
+  from = limit_text(raise.resource, raise.from.soft)
+  to = limit_text(raise.resource, raise.soft)
+  cut = if gain.cut_short_by is some(other) { " before {other.title} runs out" } else { "" }
+  "raised the soft limit from {from} to {to}, which bought {duration_text(gain.bought)}{cut} "
+    + "(it had {duration_text(gain.before)} left, and now has {duration_text(gain.after)})"
+}
+
+fn obstacle_text(obstacle: Obstacle) -> Text {
+  match obstacle {
+    :hard_limit => "it's at the hard limit"
+    :allowance => "the allowance is used up"
+    :too_little(Gain { cut_short_by: some(other), .. }) => "{other.title} would run out anyway"
+    :too_little(gain) => "it would buy only {duration_text(gain.bought)}"
+  }
+}
+
 // A process that couldn't be read has no rows, since its limits and its use may be out of date.
 pub fn Watched.rows(self) -> List<Row> {
   if @state is not :running { return [] }
-  @tracks.map(track => Row { pid: @process.pid, name: @name, forecast: track.forecast() })
+  @tracks.map(track => Row {
+    pid: @process.pid,
+    name: @name,
+    forecast: track.forecast(),
+    not_raised: copy @not_raised.get(track.gauge.resource),
+  })
 }
 
 fn Watched.announce(self, news: Str) {

@@ -1,6 +1,7 @@
-// The loop that reads the processes and reports on them.
+// The loop that reads the processes, raises their limits and reports on them.
 import io
 import tasks
+import ./policy { Policy }
 import ./report
 import ./watched { Watched }
 
@@ -10,7 +11,7 @@ pub data Schedule { every: Duration, window: Duration, report_every: Duration, r
 
 // Each process has just been read for the first time. If the task is canceled, this ends with one
 // more reading and a report.
-pub fn watch(take processes: List<Watched>, schedule: Schedule) {
+pub fn watch(take processes: List<Watched>, schedule: Schedule, rules: Policy) {
   start = Clock.monotonic()
   var report_due = 0s, is_last = schedule.run_for == some(0s)
   loop {
@@ -31,7 +32,10 @@ pub fn watch(take processes: List<Watched>, schedule: Schedule) {
 
     if tasks.sleep(max(start + wake - Clock.monotonic(), 0s)) is not :woke { is_last = true }
     uninterrupted(() => {
-      for edit process in processes { process.refresh(schedule.window) }
+      for edit process in processes {
+        process.refresh(schedule.window)
+        process.raise_limits(rules)
+      }
     })
 
     processes.retain(process => process.state is not :exited)
