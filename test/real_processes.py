@@ -1,0 +1,123 @@
+#!/usr/bin/env python3
+"""Runs the built program against real processes, and asks the kernel what became of their limits."""
+import os
+import re
+import subprocess
+import sys
+import time
+from resource import RLIMIT_CPU, RLIMIT_NOFILE, prlimit
+
+LEAKER = """
+import ctypes, os, sys, threading, time
+def leak():
+    while True:
+        if "--cpu-only" not in sys.argv:
+            os.open("/dev/null", os.O_RDONLY)
+        spent = time.process_time()
+        while time.process_time() < spent + 0.005:
+            pass
+        time.sleep(0.04)
+if "--in-thread" in sys.argv:
+    threading.Thread(target=leak).start()
+    ctypes.CDLL(None).pthread_exit(None)
+leak()
+"""
+HOARDER = """
+import os, resource, time
+soft, _ = resource.getrlimit(resource.RLIMIT_NOFILE)
+for _ in range(min(soft, 20000) - 10):
+    os.open("/dev/null", os.O_RDONLY)
+print(len(os.listdir("/proc/self/fd")) - 1, flush=True)
+time.sleep(300)
+"""
+QUICKLY = ["--every", "100ms", "--window", "4s", "--report-every", "200ms", "--min-gain", "1ms"]
+children = []
+
+
+def start(command, **options):
+    children.append(subprocess.Popen(command, **options))
+    return children[-1]
+
+
+def start_limited(command):
+    pid = start(command).pid
+    prlimit(pid, RLIMIT_NOFILE, (700, 1000))
+    prlimit(pid, RLIMIT_CPU, (30, 90))
+    return pid
+
+
+def start_leaker(*arguments):
+    return start_limited([sys.executable, "-c", LEAKER, *arguments])
+
+
+class Watcher:
+    def __init__(self, *arguments):
+        self.path = f"output{len(children)}"
+        with open(self.path, "w") as output:
+            start([os.environ["PROGRAM"], *QUICKLY, *map(str, arguments)], stdout=output)
+
+    def output(self):
+        with open(self.path) as output:
+            return output.read()
+
+    def wait_for(self, pattern):
+        deadline = time.monotonic() + 25
+        while not re.search(pattern, self.output(), re.MULTILINE):
+            assert time.monotonic() < deadline, f"never saw {pattern} in:\n{self.output()[-3000:]}"
+            time.sleep(0.05)
+
+
+def raises_stop_at_the_allowance_or_the_hard_limit():
+    leaker, burner = start_leaker(), start_leaker("--cpu-only")
+    idler = start_limited(["sleep", "300"])
+    watcher = Watcher(leaker, burner, idler, "--allow-files", 900, "--allow-cpu", "1h")
+    watcher.wait_for(rf"{leaker} .* open files: raised the soft limit from 700 to 900, which bought")
+    watcher.wait_for(rf"{burner} .* processor time: raised the soft limit from 30s to 90s")
+    assert prlimit(leaker, RLIMIT_NOFILE) == (900, 1000)
+    assert prlimit(burner, RLIMIT_CPU) == (90, 90)
+    watcher.wait_for(rf"^{leaker} .* processor time .* not raised: open files would run out anyway")
+    assert prlimit(leaker, RLIMIT_CPU) == (30, 90)
+    watcher.wait_for(rf"^{idler} +sleep +open files .* no steady rise")
+    assert prlimit(idler, RLIMIT_NOFILE) == (700, 1000)
+    assert prlimit(idler, RLIMIT_CPU) == (30, 90)
+
+
+def a_change_by_someone_else_is_followed():
+    leaker = start_leaker("--in-thread")
+    watcher = Watcher(leaker)
+    watcher.wait_for(r"open files +\d+ +700 +1000 +\+.* its first")
+    assert prlimit(leaker, RLIMIT_NOFILE) == (700, 1000)
+    prlimit(leaker, RLIMIT_NOFILE, (650, 800))
+    watcher.wait_for(r"someone else changed the limit from 700 \(hard 1000\) to 650 \(hard 800\)")
+    watcher.wait_for(r"open files +\d+ +650 +800 +\+")
+
+
+def several_watchers_leave_the_highest_allowance():
+    leaker = start_leaker()
+    watchers = [Watcher(leaker, "--allow-files", allowed) for allowed in (750, 950, 800, 850)]
+    for watcher in watchers:
+        watcher.wait_for(r"open files +\d+ +950 +1000 .* the allowance is used up")
+    assert prlimit(leaker, RLIMIT_NOFILE) == (950, 1000)
+
+
+def many_processes_and_many_descriptors():
+    hoarder = start([sys.executable, "-c", HOARDER], stdout=subprocess.PIPE)
+    count = int(hoarder.stdout.readline())
+    pids = [str(start(["sleep", "300"]).pid) for _ in range(500)]
+    output = subprocess.check_output([os.environ["PROGRAM"], "--for", "1s", str(hoarder.pid), *pids])
+    assert re.search(rf"^{hoarder.pid} .* open files +{count} ", output.decode(), re.MULTILINE)
+    assert output.count(b"open files") == 2 * 501
+
+
+for check in (
+    raises_stop_at_the_allowance_or_the_hard_limit,
+    a_change_by_someone_else_is_followed,
+    several_watchers_leave_the_highest_allowance,
+    many_processes_and_many_descriptors,
+):
+    try:
+        check()
+    finally:
+        for child in children:
+            child.kill()
+            child.wait()
