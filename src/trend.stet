@@ -26,7 +26,7 @@ pub fn fit(samples: [Sample]) -> Trend? {
   // Flat or falling use has no trend.
   claim if never_rises(samples) { result is none }
 
-  middles = List.filled_by(stretch_count, i => middle(stretches(samples, i, i + 1)))
+  middles = stretch_middles(samples)
   if not mostly_rises(middles) { return none }
 
   slopes = List.filled_by(slope_count, i => slope(middles[i], middles[i + slope_lag])).sorted()
@@ -49,6 +49,29 @@ pub spec fn never_rises(samples: [Sample]) -> Bool {
   }
 }
 
+fn stretch_middles(samples: [Sample]) -> List<Sample> {
+  require samples.size >= min_samples
+  claim result.size == stretch_count
+  claim if never_rises(samples) { never_rises(result) }
+
+  var middles = List<Sample>()
+  for i in 0..stretch_count {
+    // Every middle so far is at least as high as every sample that's still to come.
+    invariant middles.size == i
+    invariant if never_rises(samples) {
+      never_rises(middles) and every earlier in middles {
+        every at in samples.size * i / stretch_count..samples.size {
+          samples[at].used <= earlier.used
+        }
+      }
+    }
+
+    middles.push(middle(stretches(samples, i, i + 1)))
+  }
+
+  middles
+}
+
 // Returns the samples of the stretches `from..to`.
 fn stretches(samples: [Sample], from: Int, to: Int) -> [Sample] {
   samples[samples.size * from / stretch_count..samples.size * to / stretch_count]
@@ -58,12 +81,16 @@ fn middle(samples: [Sample]) -> Sample { ranked(samples, (samples.size - 1) / 2)
 
 // Returns the use that has this rank, at the time that steady growth would have reached it.
 fn ranked(samples: [Sample], rank: Int) -> Sample {
+  claim any at in 0..samples.size { samples[at].used == result.used }
+
   Sample { at: samples[rank].at, used: samples.map(sample => sample.used).sorted()[rank] }
 }
 
 // Noise around a flat line falls about as often as it rises, so it seldom passes this. Growth that
 // comes in steps has slopes that do neither.
 fn mostly_rises(middles: [Sample]) -> Bool {
+  claim if never_rises(middles) { not result }
+
   var rises = 0, falls = 0
   for i in 0..slope_count {
     change = middles[i + slope_lag].used - middles[i].used
