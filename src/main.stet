@@ -6,10 +6,28 @@ import cli
 import io
 import sockets
 import system
+import ./kernel { Kernel }
 import ./options { Options }
+import ./policy { Raise }
 import ./procfs
+import ./raising
 import ./watched { Watched }
 import ./watcher
+
+// Every raise is within what the command line allows, and there's no other way to change a limit.
+claim before raising.apply(_, raise) {
+  any cli.read<Options>(_, _, _, _, _) returned given { is_allowed(given, raise) }
+}
+
+claim never uses Kernel except [raising.apply]
+
+spec fn is_allowed(given: Options, raise: Raise) -> Bool {
+  match raise.resource {
+    :files => given.allow_files is some(count) and raise.soft <= count
+    :memory => given.allow_memory is some(size) and raise.soft <= size.bytes
+    :cpu => given.allow_cpu is some(span) and raise.soft * 1_000_000 <= span.micros()
+  }
+}
 
 // How long the last reading and report may take after a signal.
 const grace = 5s
