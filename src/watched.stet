@@ -75,17 +75,18 @@ pub fn Watched.raise_limits(edit self, rules: Policy) {
   // Fitting trends is most of a round's work, so it's skipped if nothing could come of it.
   if Resource.all.all(resource => rules.allowance.of(resource) is none) { return }
 
+  var forecasts = @tracks.map(track => track.forecast())
   for resource in Resource.all {
     if @state is not :running { return }
-
-    // These are made afresh, since the last raise may have changed a limit, or found it changed.
-    forecasts = @tracks.map(track => track.forecast())
     earlier = @not_raised.swap_remove(resource)
     why: Text? = match rules.decide(forecasts[Int(resource)], forecasts) {
       :leave => none
       :hold(obstacle) => obstacle_text(obstacle)
       :raise(raise, gain) => {
         refusal = @carry_out(raise, gain)
+
+        // That may have changed the limit, or found it changed, and the next decision has to know.
+        forecasts[Int(resource)] = @tracks[Int(resource)].forecast()
         if refusal is some(text) and refusal != earlier {
           @announce("{resource.title}: couldn't raise the limit: {text}")
         }
