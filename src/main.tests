@@ -209,3 +209,8 @@ test "a bad allowance is refused" {
 
   expect run_leaker(option) == 2
 }
+
+test "a lead that's shorter than the readings' interval still comes in time" {
+  expect run_leaker("--for 89s --lead 10ms --allow-files 500") == 0
+  expect lines_with("raised the soft limit from 100 to 102").size == 1
+}

@@ -58,3 +58,9 @@ test "a damaged file is reported, and isn't taken for an exit" {
   io.save("/proc/7/{each("stat", "limits")}", "7 (api) S 1")
   expect read_any(7) fails :unreadable(_)
 }
+
+test "descriptors that can't be listed don't hide the rest" {
+  FakeProcess { pid: 7 }.show()
+  Fs.list.answer_next(:failed(:denied))
+  expect read_any(7).gauges.map(gauge => gauge.used) == [none, 1 << 20, 0]
+}
