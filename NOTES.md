@@ -19,3 +19,20 @@
 5. Collisions are listed soonest first, and each lies within its range.
 6. A limit is only raised when that buys useful time, and I'm told of each raise and what it bought.
 7. A stranger that gets the PID of a process that I watched is left alone.
+
+## Other rules
+- If someone's limit is replaced during a raise and the kernel won't let it be put back, as when they
+  raised the hard limit and we lack the privilege, a warning names their limit.
+- A limit that someone else lowers may be raised again, within the allowance.
+- Use that's stuck at its limit is flat, so it has no date and isn't raised. It's marked AT ITS LIMIT.
+- A collision that's over 1,000 years away gets no date. A range ends in "never" if growth often pauses.
+- Open files are the descriptors numbered below the soft limit, since only those take up its room.
+- Processor time is that of all the process's threads, without its children's.
+- A zombie has exited. A process whose main thread has exited is watched until its last thread does.
+- A process that can't be read is announced once, and has no forecast or raise until it can be.
+- A raise that the kernel refuses is announced once, and tried again at each reading.
+- The lead is never less than two readings, whatever `--lead` says.
+- `--window` has to hold 16 readings, and `--min-gain` can't be more than `--lead`.
+- `--allow-cpu` can't be over 584 years, since Linux would wrap such a limit round to a low one.
+- SIGINT, SIGTERM and SIGHUP get one last reading and report, and then end the program by that signal.
+- Times are printed in UTC, and time left is rounded down.
