@@ -15,8 +15,13 @@ test "a straight line is fitted exactly" {
 }
 
 test "flat or falling use has no trend" (drops: List<u8>) {
-  expect fit(series(16 + drops.size, i => 1_000_000 - drops.first_items(i).sum(d => Int(d))))
-    is none
+  var used = drops.sum(drop => Int(drop)), amounts = List<Int>()
+  for i in 0..16 + drops.size {
+    amounts.push(used)
+    if i < drops.size { used -= Int(drops[i]) }
+  }
+
+  expect fit(series(amounts.size, i => amounts[i])) is none
 }
 
 type Burst = spike | dip | step | ramp
