@@ -26,7 +26,9 @@
 - A limit that someone else lowers may be raised again, within the allowance.
 - Use that's stuck at its limit is flat, so it has no date and isn't raised. It's marked AT ITS LIMIT.
 - A collision that's over 1,000 years away gets no date. A range ends in "never" if growth often pauses.
-- Open files are the descriptors numbered below the soft limit, since only those take up its room.
+- The use that's shown for open files is the descriptors numbered below the soft limit, since only
+  those take up its room. The trend is of all that are open, so a change of limit isn't growth.
+- A raise buys no time for the numbers that are already taken by descriptors above the old limit.
 - Processor time is that of all the process's threads, without its children's.
 - A zombie has exited. A process whose main thread has exited is watched until its last thread does.
 - A process that can't be read is announced once, and has no forecast or raise until it can be.

@@ -1,5 +1,5 @@
 // Keeps one resource's recent use, and works out when it will meet its limit.
-import ./limits { Limit, Resource, unlimited }
+import ./limits { Limit, unlimited }
 import ./procfs { Gauge }
 import ./trend { Sample, Trend }
 import ./units { year }
@@ -54,38 +54,38 @@ pub fn Track.forecast(self) -> Forecast {
   claim result.gauge == @gauge
   claim if trend.never_rises(@samples) { result.outlook is not :collision(_) }
   claim if result.outlook is :collision(collision) {
-    time_left(@gauge.resource, collision.trend, @gauge.limit.soft) == some(collision.expected)
+    time_left(@gauge, collision.trend, @gauge.limit.soft) == some(collision.expected)
   }
 
   Forecast { gauge: @gauge, outlook: @outlook() }
 }
 
 fn Track.outlook(self) -> Outlook {
-  (resource, soft) = (@gauge.resource, @gauge.limit.soft)
+  soft = @gauge.limit.soft
   if soft == unlimited { return :no_limit }
   used = F64(@gauge.used else return :hidden)
   if @samples.size < trend.min_samples { return :learning(@samples.size) }
   var fitted = trend.fit(@samples) else return :not_rising
 
   // Processor time that a burst has spent is never given back.
-  if resource is :cpu { fitted.level = used }
+  if @gauge.resource is :cpu { fitted.level = used }
 
   // If the last reading is off the trend, the range allows for it to stay that way.
-  expected = time_left(resource, fitted, soft) else return :far_off
-  soonest = time_to_reach(resource, soft, max(fitted.level, used), fitted.fast)
+  expected = time_left(@gauge, fitted, soft) else return :far_off
+  soonest = time_to_reach(@gauge, soft, max(fitted.level, used), fitted.fast)
     else panic("faster growth from a higher level can't take longer")
-  latest = time_to_reach(resource, soft, min(fitted.level, used), fitted.slow)
+  latest = time_to_reach(@gauge, soft, min(fitted.level, used), fitted.slow)
   :collision(Collision { trend: fitted, soonest, expected, latest })
 }
 
 // Returns how long a soft limit is expected to last, or none if its end is too far off to date.
-pub fn time_left(resource: Resource, fitted: Trend, soft: u64) -> Duration? {
+pub fn time_left(gauge: Gauge, fitted: Trend, soft: u64) -> Duration? {
   if soft == unlimited { return none }
-  time_to_reach(resource, soft, fitted.level, fitted.typical)
+  time_to_reach(gauge, soft, fitted.level, fitted.typical)
 }
 
-fn time_to_reach(resource: Resource, soft: u64, level: F64, rate: F64) -> Duration? {
-  room = F64(soft) * F64(resource.scale) - level
+fn time_to_reach(gauge: Gauge, soft: u64, level: F64, rate: F64) -> Duration? {
+  room = F64(soft) * F64(gauge.resource.scale) + F64(gauge.outside(soft)) - level
   if room <= 0.0 { return 0s }
   if rate <= 0.0 { return none }
   time = try Duration.from_float_seconds(room / rate)

@@ -1,3 +1,4 @@
+import ./limits { Resource }
 import ./sample_tracks { leak, track_of }
 
 fn soft(value: u64) -> Limit { Limit { soft: value, hard: unlimited } }

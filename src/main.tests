@@ -76,6 +76,19 @@ test "the next forecast uses a limit that someone else has changed" {
     ]
 }
 
+test "flat use gets no date while someone raises a limit that it's already over" {
+  code = run_with("7 --every 1s --for 30s --report-every 10s", second => {
+    files = Limit { soft: u64(10 + second / 2 * 3), hard: 1000 }
+    FakeProcess { pid: 7, descriptors: 60, files }.show()
+  })
+
+  expect code == 0
+    and lines_with("7 api open files")[2..] == [
+      "7 api open files 40 40 1000 no steady rise; AT ITS LIMIT",
+      "7 api open files 55 55 1000 no steady rise; AT ITS LIMIT",
+    ]
+}
+
 test "it reports as often as it's asked to, and once more at the end" {
   expect run_with("7 --every 1s --report-every 4s --for 9.5s", second => leaker(second).show()) == 0
   expect lines_with("open files").map(line => line.words().get(4) else "")
@@ -213,4 +226,18 @@ test "a bad allowance is refused" {
 test "a lead that's shorter than the readings' interval still comes in time" {
   expect run_leaker("--for 89s --lead 10ms --allow-files 500") == 0
   expect lines_with("raised the soft limit from 100 to 102").size == 1
+}
+
+test "descriptors that a raise brings under the limit aren't counted as time bought" {
+  code = run_with("7 --every 1s --for 31s --lead 1m --allow-files 500", second => {
+    show_with_kernel(leaker(second))
+    for number in 100..150 { io.save("/proc/7/fd/{number}", "") }
+  })
+
+  expect code == 0
+    and lines_with("open files")[1..] == [
+      "7 (api) open files: raised the soft limit from 100 to 210, which bought 1m00s "
+        + "(it had 1m00s left, and now has 2m00s)",
+      "7 api open files 91 210 1000 +1/s 1m59s 1m59s to 1m59s its first",
+    ]
 }

@@ -1,6 +1,7 @@
 // Decides whether to raise a soft limit, and how far.
 import ./forecast { Forecast, far_off, time_left }
 import ./limits { Limit, Resource, unlimited }
+import ./procfs { Gauge }
 import ./trend { Trend }
 
 // The highest soft limits that the user allows, in the kernel's units. None allows no change.
@@ -58,8 +59,8 @@ pub fn Policy.decide(self, subject: Forecast, all: [Forecast]) -> Decision {
 
   // Aiming for twice the lead leaves a whole lead before the next raise, and gives a leak no more
   // than it's about to need.
-  soft = min(limit_to_last(resource, collision.trend, @lead * 2), min(allowed, limit.hard))
-  after = time_left(resource, collision.trend, soft) else far_off
+  soft = min(limit_to_last(subject.gauge, collision.trend, @lead * 2), min(allowed, limit.hard))
+  after = time_left(subject.gauge, collision.trend, soft) else far_off
   var gain = Gain {
     before: collision.expected,
     after,
@@ -85,11 +86,18 @@ fn Policy.longest_life(self, subject: Forecast) -> Duration {
   :collision(collision) = subject.outlook else return far_off
   (resource, limit) = (subject.gauge.resource, subject.gauge.limit)
   allowed = @allowance.of(resource) else return collision.expected
-  time_left(resource, collision.trend, max(limit.soft, min(allowed, limit.hard))) else far_off
+  time_left(subject.gauge, collision.trend, max(limit.soft, min(allowed, limit.hard))) else far_off
 }
 
 // Returns the soft limit that's expected to last for `span`.
-fn limit_to_last(resource: Resource, fitted: Trend, span: Duration) -> u64 {
-  needed = resource.in_limit_units(fitted.level + fitted.typical * span.float_seconds())
-  if needed.ceil().to_int(low: 0) is some(whole) { u64(whole) } else { unlimited }
+fn limit_to_last(gauge: Gauge, fitted: Trend, span: Duration) -> u64 {
+  used = gauge.resource.in_limit_units(fitted.level + fitted.typical * span.float_seconds())
+
+  // A high descriptor only needs room if the new limit passes it.
+  var needed = used.ceil() - F64(gauge.high_descriptors.size)
+  for number in gauge.high_descriptors {
+    if F64(number) < needed { needed += 1.0 }
+  }
+
+  if needed.to_int(low: 0) is some(whole) { u64(whole) } else { unlimited }
 }

@@ -81,3 +81,32 @@ test "the time bought is what the next forecast gains" (
   // One raise is enough for now.
   expect policy(allowance).decide(track.forecast(), []) is not :raise(_, _)
 }
+
+// Counts how many more descriptors Linux would hand out, one by one.
+fn free_numbers(held: [u64], soft: u64) -> Int {
+  var free = 0
+  for number in 0..soft {
+    if not held.has(number) { free += 1 }
+  }
+
+  free
+}
+
+test "a raise buys a second for each number that it frees" (offsets: List<u8>, extra: u8) {
+  // It opens one descriptor each second. It has 0 to 49 open, and some more from 100 up.
+  high_descriptors = Set.of(offsets.map(offset => 100 + u64(offset))).keys().sorted()
+  held = List.filled_by(50, number => u64(number)) + high_descriptors
+  var track = leak(:files, Limit { soft: 100, hard: 9000 }, held.size, 1)
+  track.record(Gauge { ..track.gauge, high_descriptors }, Clock.monotonic() + 15s, 31s)
+
+  allowed = 101 + u64(extra)
+  rules = Policy { allowance: Allowance { files: allowed }, lead: 1m, min_gain: 1s }
+  decision = rules.decide(track.forecast(), [])
+  reachable = min(free_numbers(held, allowed), 120)
+  if reachable == 50 {
+    expect decision is :hold(:too_little(_))
+  } else {
+    (soft, bought) = raised(decision)
+    expect free_numbers(held, soft) == reachable and bought == 1s * (reachable - 50)
+  }
+}

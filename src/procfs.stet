@@ -8,7 +8,19 @@ pub type Pid = Int where 1 <= it <= 0x7fff_ffff, "isn't a process ID"
 pub data Identity { pid: Pid, started: u64 }
 
 // `used` is none if the system won't show it, as with the descriptors of another user's process.
-pub data Gauge { resource: Resource, limit: Limit, used: Size? }
+// It mustn't depend on the limit, or a change of limit would pass for growth.
+//
+// The limit on open files is on a descriptor's number, and a new one gets the lowest that's free.
+// So one that's numbered at or above the limit, because the limit was lowered later, takes up none
+// of the room. `high_descriptors` has those numbers, lowest first. They're part of `used`.
+pub data Gauge { resource: Resource, limit: Limit, used: Size?, high_descriptors: List<u64> = [] }
+  where high_descriptors.size <= (used else 0)
+
+// Returns how much of the use would take up no room under this soft limit.
+pub fn Gauge.outside(self, soft: u64) -> Size { @high_descriptors.count(number => number >= soft) }
+
+// Returns the use that takes up room under the limit.
+pub fn Gauge.counted(self) -> Size? { (try @used) - @outside(@limit.soft) }
 
 // There's a gauge for each resource, in the order of `Resource.all`.
 pub data Reading { process: Identity, name: Text, gauges: List<Gauge> }
@@ -59,13 +71,11 @@ fn read_gauges(pid: Pid, leader: Stat) -> List<Gauge> {
   for resource in Resource.all {
     limit = parse_limit(listing, resource)
       else fail ReadError.unreadable("its limit on {resource.title} isn't listed")
-    used: Size? = match resource {
-      :files => count_descriptors(folder, limit.soft)
-      :memory => read_stat(folder).address_space
-      :cpu => leader.cpu_ticks
-    }
-
-    gauges.push(Gauge { resource, limit, used })
+    gauges.push(match resource {
+      :files => read_descriptors(folder, limit)
+      :memory => Gauge { resource, limit, used: read_stat(folder).address_space }
+      :cpu => Gauge { resource, limit, used: leader.cpu_ticks }
+    })
   }
 
   gauges
@@ -80,15 +90,15 @@ fn live_folder(pid: Pid, leader: Stat) -> Path {
   "/proc/{pid}/task/{thread}"
 }
 
-// The limit is on a descriptor's number, and a new one gets the lowest that's free. So one that's
-// numbered above the limit, because the limit was lowered later, takes up none of the room.
-fn count_descriptors(folder: Path, soft_limit: u64) -> Size? {
+fn read_descriptors(folder: Path, limit: Limit) -> Gauge {
   names = io.list_names("{folder}/fd") catch e {
-    if e.reason is :denied { return none }
+    if e.reason is :denied { return Gauge { resource: :files, limit, used: none } }
     fail read_error(e)
   }
 
-  names.count(name => name.to_u64() is some(number) and number < soft_limit)
+  numbers = names.filter_map(name => name.to_u64())
+  high_descriptors = numbers.filter(number => number >= limit.soft).sorted()
+  Gauge { resource: :files, limit, used: numbers.size, high_descriptors }
 }
 
 fn read_stat(folder: Path) -> Stat {

@@ -20,7 +20,8 @@ test "a reading has each limit and its use" {
 test "descriptors above a lowered limit take up none of its room" {
   FakeProcess { pid: 7, descriptors: 12, files: Limit { soft: 10, hard: 10 } }.show()
   io.remove("/proc/7/fd/4")
-  expect read_any(7).gauges[0].used == 9
+  gauge = read_any(7).gauges[0]
+  expect gauge.counted() == 9 and gauge.used == 11 and gauge.high_descriptors == [10, 11]
 }
 
 test "a name can't pass for other fields" (text: Text) {

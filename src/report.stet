@@ -69,11 +69,12 @@ fn urgency(row: Row) -> (Bool, Duration) {
 
 // Use that's stuck at its limit is flat, and so has no date, but it mustn't look healthy.
 fn is_at_limit(gauge: Gauge) -> Bool {
-  gauge.used is some(used) and u64(used / gauge.resource.scale) >= gauge.limit.soft
+  gauge.counted() is some(used) and u64(used / gauge.resource.scale) >= gauge.limit.soft
 }
 
 fn gauge_cells(row: Row) -> List<Text> {
-  Gauge { resource, limit, used } = row.forecast.gauge
+  gauge = row.forecast.gauge
+  (resource, limit, used) = (gauge.resource, gauge.limit, gauge.counted())
   use_text = used.map(amount => amount_text(resource, resource.in_limit_units(F64(amount))))
   soft = limit_text(resource, limit.soft)
   ["{row.pid}", row.name, resource.title, use_text else "?", soft, limit_text(resource, limit.hard)]

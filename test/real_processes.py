@@ -92,6 +92,18 @@ def a_change_by_someone_else_is_followed():
     watcher.wait_for(r"open files +\d+ +650 +800 +\+")
 
 
+def flat_use_has_no_date_while_its_limit_rises():
+    hoarder = start([sys.executable, "-c", HOARDER], stdout=subprocess.PIPE)
+    hoarder.stdout.readline()
+    prlimit(hoarder.pid, RLIMIT_NOFILE, (100, 1000))
+    watcher = Watcher(hoarder.pid)
+    for soft in range(130, 500, 30):
+        time.sleep(0.2)
+        prlimit(hoarder.pid, RLIMIT_NOFILE, (soft, 1000))
+    watcher.wait_for(r"open files +490 +490 +1000 +no steady rise; AT ITS LIMIT")
+    assert not re.search(r"open files +\d+ +\d+ +1000 +\+", watcher.output()), watcher.output()
+
+
 def several_watchers_leave_the_highest_allowance():
     leaker = start_leaker()
     watchers = [Watcher(leaker, "--allow-files", allowed) for allowed in (750, 950, 800, 850)]
@@ -112,6 +124,7 @@ def many_processes_and_many_descriptors():
 for check in (
     raises_stop_at_the_allowance_or_the_hard_limit,
     a_change_by_someone_else_is_followed,
+    flat_use_has_no_date_while_its_limit_rises,
     several_watchers_leave_the_highest_allowance,
     many_processes_and_many_descriptors,
 ):
