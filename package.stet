@@ -5,5 +5,10 @@ limits src/main.stet
   may read /proc
   only src/raising may use src/kernel.Kernel
 
+limits test/kernel_wrapper.stet
+  may read /proc
+  may run sleep 60, prlimit *
+  only test/kernel_wrapper may use src/kernel.Kernel
+
 // A sandboxed library can't call prlimit on another process.
 foreign src/kernel trusted
