@@ -9,6 +9,9 @@
   resource and each process. An allowance such as "twice what it was" would grow at each restart.
 - **What is useful time?** It's taken to be time for the process, and not for one limit. So a limit
   isn't raised if another, which can't be raised, would stop the process about as soon anyway.
+- **Should a new watch wait for a full window before it raises?** It's taken that it shouldn't, since
+  a leaking process could die in those 15 minutes. The price is that a warm-up which fills half of the
+  first 16 readings can't be told from a leak, and may get a raise that it didn't need.
 
 ## Rules that must always hold
 1. A limit is never lowered, and a hard limit is never changed.

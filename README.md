@@ -39,13 +39,22 @@ option. Run it as the processes' own user. Raising another user's limits takes C
 
 ## Reading a forecast
 
-The window is cut into 16 stretches, and the rate is the median of the slopes between their medians.
-So a spike or a one-off jump neither makes a trend nor changes one. The range comes from the slower
-and the faster of those slopes, and assumes that the process goes on as it has.
+The readings in the window are cut into 16 stretches, and the rate is the median of the slopes between
+their medians. So a spike or a one-off jump neither makes a trend nor changes one. The range comes
+from the slower and the faster of those slopes, and assumes that the process goes on as it has.
 
-Use counts as rising once it has risen for over half the window, or in about five steps across it.
-So choose a long window for a slow leak, and a short one to catch a sudden leak. A cycle of growth
-and release, such as a garbage collector's, has to fit in the window twice to be seen as flat.
+Use counts as rising once it has risen across about half of the readings in the window, or in about
+five steps across them. So choose a long window for a slow leak, and a short one to catch a sudden
+leak. A cycle of growth and release, such as a garbage collector's, has to fit in the window twice to
+be seen as flat.
+
+**A new watch doesn't wait for its window to fill.** From the 16th reading, which by default is 75s
+in, it judges by the readings that it has, and it may raise a limit on them. So a process that's
+still warming up looks like a leak, and can have its limit raised by enough to keep up that rate for
+twice the lead, within the allowance. The date goes once use has been flat for over half of the
+readings, but the raise stays. To avoid that, start the watch after the warm-up, or choose an
+`--every` that's over a quarter of the warm-up's length. The same goes for a process that couldn't
+be read for most of a window.
 
 Choose allowances that the process can live with. One that calls `select` can't use descriptors from
 1024 up. One whose soft limit on processor time equals its hard limit is killed there with no SIGXCPU

@@ -241,3 +241,26 @@ test "descriptors that a raise brings under the limit aren't counted as time bou
       "7 api open files 91 210 1000 +1/s 1m59s 1m59s to 1m59s its first",
     ]
 }
+
+// From second `start`, it opens two descriptors each second for 15 seconds, and then no more.
+fn run_warm_up(start: Int, options: Str) -> u8 {
+  run_with("7 --every 1s --window 3m --lead 5m --allow-files 1000 {options}", second => {
+    show_with_kernel(FakeProcess { pid: 7, descriptors: 3 + 2 * (second - start).clamp(0, 15) })
+  })
+}
+
+test "a new watch takes a warm-up for a leak, and drops the date but not the raise when it's over" {
+  expect run_warm_up(0, "--for 40s --report-every 15s") == 0
+  expect lines_with("open files")[1..] == [
+    "7 (api) open files: raised the soft limit from 100 to 1000, which bought 7m30s "
+      + "(it had 33s left, and now has 8m03s)",
+    "7 api open files 33 1000 1000 +2/s 8m03s 8m03s to 8m03s its first",
+    "7 api open files 33 1000 1000 +1/s 16m05s 8m02s to never its first",
+    "7 api open files 33 1000 1000 no steady rise",
+  ]
+}
+
+test "the same rise is a burst once there are enough readings before it" {
+  expect run_warm_up(30, "--for 70s --report-every 1s") == 0
+  expect Kernel.swap_limit never called and lines_with("its first").is_empty()
+}

@@ -54,6 +54,10 @@ test "nor do two bursts" {
   }
 }
 
+test "a warm-up that lasts for four of the first readings is never a trend" {
+  for count in 16..=181 { expect fit(series(count, i => 100 * min(i, 4))) is none }
+}
+
 test "a burst doesn't change the rate of a leak, wherever it comes" {
   burst = each(Burst.all)
   count = each(16, 50, 181)
