@@ -22,8 +22,17 @@ pub fn Gauge.outside(self, soft: u64) -> Size { @high_descriptors.count(number =
 // Returns the use that takes up room under the limit.
 pub fn Gauge.counted(self) -> Size? { (try @used) - @outside(@limit.soft) }
 
-// There's a gauge for each resource, in the order of `Resource.all`.
-pub data Reading { process: Identity, name: Text, gauges: List<Gauge> }
+pub type Reading {
+  pub readonly process: Identity,
+  pub readonly name: Text,
+  pub readonly gauges: List<Gauge>,
+}
+  claim has_each_resource(@gauges)
+
+// Whether there's a gauge for each resource, in the order of `Resource.all`.
+spec fn has_each_resource(gauges: [Gauge]) -> Bool {
+  gauges.size == Resource.all.size and every at, gauge in gauges { Int(gauge.resource) == at }
+}
 
 pub type ReadError = gone | unreadable(Text)
 
@@ -38,11 +47,21 @@ data Stat {
 
 // Reads whichever process has this PID now.
 pub fn read_any(pid: Pid) -> Reading {
-  read_process(Identity { pid, started: read_stat("/proc/{pid}").started })
+  read_process(Identity { pid, started: read_leader(pid).started })
 }
 
 // Fails with `gone` once the process has exited, even if another has its PID.
 pub fn read_process(process: Identity) -> Reading {
+  claim if succeeds { result.process == process }
+  claim if succeeds {
+    any read_gauges(pid, _) returned gauges { pid == process.pid and gauges == result.gauges }
+  }
+
+  // What's read is only used if the PID is still this process's afterward.
+  claim if succeeds {
+    after read_gauges returned _ { check_running(process) returned _ }
+  }
+
   leader = read_running(process)
   gauges = read_gauges(process.pid, leader) catch e {
     // A process that exits partway leaves files that are missing, empty or refused.
@@ -55,18 +74,33 @@ pub fn read_process(process: Identity) -> Reading {
   Reading { process, name: leader.name, gauges }
 }
 
-pub fn check_running(process: Identity) { _ = read_running(process) }
+pub fn check_running(process: Identity) {
+  // A stranger with the same PID started at another time.
+  claim if succeeds {
+    last read_leader(process.pid) returned stat and stat.started == process.started
+  }
+
+  _ = read_running(process)
+}
 
 fn read_running(process: Identity) -> Stat {
-  stat = read_stat("/proc/{process.pid}")
+  stat = read_leader(process.pid)
   is_zombie = stat.has_exited and stat.threads <= 1
   if stat.started != process.started or is_zombie { fail ReadError.gone }
   stat
 }
 
 fn read_gauges(pid: Pid, leader: Stat) -> List<Gauge> {
+  claim if succeeds { has_each_resource(result) }
+
+  // Each gauge has the limit that's listed for its own resource.
+  claim if succeeds {
+    last read_limits(pid) returned listing
+      and every gauge in result { parse_limit(listing, gauge.resource) == gauge.limit }
+  }
+
   folder = live_folder(pid, leader)
-  listing = read_file("/proc/{pid}/limits").utf8_lossy()
+  listing = read_limits(pid)
   var gauges = List<Gauge>()
   for resource in Resource.all {
     limit = parse_limit(listing, resource)
@@ -91,6 +125,15 @@ fn live_folder(pid: Pid, leader: Stat) -> Path {
 }
 
 fn read_descriptors(folder: Path, limit: Limit) -> Gauge {
+  claim if succeeds { result.resource == :files and result.limit == limit }
+
+  // Every descriptor is counted, whatever the limit is.
+  claim if succeeds {
+    every io.list_names(_) returned names {
+      result.used == names.count(name => name.to_u64() is not none)
+    }
+  }
+
   names = io.list_names("{folder}/fd") catch e {
     if e.reason is :denied { return Gauge { resource: :files, limit, used: none } }
     fail read_error(e)
@@ -100,6 +143,10 @@ fn read_descriptors(folder: Path, limit: Limit) -> Gauge {
   high_descriptors = numbers.filter(number => number >= limit.soft).sorted()
   Gauge { resource: :files, limit, used: numbers.size, high_descriptors }
 }
+
+fn read_leader(pid: Pid) -> Stat { read_stat("/proc/{pid}") }
+
+fn read_limits(pid: Pid) -> Text { read_file("/proc/{pid}/limits").utf8_lossy() }
 
 fn read_stat(folder: Path) -> Stat {
   parse_stat(read_file("{folder}/stat").utf8_lossy())

@@ -10,7 +10,6 @@ import ./raising
 import ./report { Row }
 import ./units { duration_text, limit_text, moment_text }
 
-// There's a track for each resource, in the order of `Resource.all`.
 pub type Watched {
   process: Identity,
   name: Text,
@@ -19,17 +18,36 @@ pub type Watched {
   not_raised: Map<Resource, Text> = Map(),
   pub readonly state: State = :running,
 }
+  // There's a track for each resource, in the order of `Resource.all`.
+  claim @tracks.size == Resource.all.size
+  claim every at, track in @tracks { Int(track.gauge.resource) == at }
 
 pub type State = running | unreadable | exited
 
 pub fn Watched.new(reading: Reading) -> Watched {
+  claim result.process == reading.process and result.has_recorded(reading)
+
   now = Clock.monotonic()
   tracks = reading.gauges.map(gauge => Track.new(gauge, now))
   Watched { process: reading.process, name: reading.name, tracks }
 }
 
+// Whether each track has the limit and the use that were read for its resource.
+spec fn Watched.has_recorded(self, reading: Reading) -> Bool {
+  every at, gauge in reading.gauges { @tracks[at].gauge == gauge }
+}
+
 // Takes a new reading.
 pub fn Watched.refresh(edit self, window: Duration) {
+  claim @process == old @process
+
+  // It only counts as running if it has just been read, and then it has all that was read.
+  claim if succeeds and @state is :running {
+    last procfs.read_process(old @process) returned reading and @has_recorded(reading)
+  }
+
+  claim if succeeds and @state is not :running { procfs.read_process(old @process) failed _ }
+
   reading = procfs.read_process(@process) catch e {
     @notice_failure(e)
     return
@@ -39,7 +57,11 @@ pub fn Watched.refresh(edit self, window: Duration) {
   @name = reading.name
   if @state is :unreadable { @announce("can be read again") }
   @state = :running
-  for gauge in reading.gauges {
+  gauges = reading.gauges
+  for at, gauge in gauges {
+    // The tracks before this one are done.
+    invariant every done in 0..at { @tracks[done].gauge == gauges[done] }
+
     @notice_limit(gauge.resource, gauge.limit)
     @tracks[Int(gauge.resource)].record(gauge, now, window)
   }
