@@ -33,6 +33,8 @@ pub fn Track.new(gauge: Gauge, at: MonotonicTime) -> Track {
 // Adds a reading, and forgets those that are older than `window`.
 pub fn Track.record(edit self, gauge: Gauge, at: MonotonicTime, window: Duration) {
   claim @gauge == gauge
+  claim if gauge.used is some(used) { @samples.last() == Sample { at, used } }
+  claim if (old self).stays_flat(gauge) { trend.never_rises(@samples) }
 
   @gauge = gauge
   @samples.retain(sample => sample.at >= at - window)
@@ -43,8 +45,13 @@ pub fn Track.record(edit self, gauge: Gauge, at: MonotonicTime, window: Duration
   @samples.push(Sample { at, used })
 }
 
+// Whether use has been flat or falling, and still is with this reading.
+pub spec fn Track.stays_flat(self, gauge: Gauge) -> Bool {
+  trend.never_rises(@samples) and every sample in @samples { (gauge.used else 0) <= sample.used }
+}
+
 pub fn Track.set_limit(edit self, limit: Limit) {
-  claim @gauge == Gauge { ..old @gauge, limit }
+  claim @gauge == Gauge { ..old @gauge, limit } and @samples == old @samples
 
   @gauge.limit = limit
 }

@@ -8,6 +8,7 @@ import ./policy { Gain, Obstacle, Policy, Raise }
 import ./procfs { Identity, ReadError, Reading }
 import ./raising
 import ./report { Row }
+import ./trend
 import ./units { duration_text, limit_text, moment_text }
 
 pub type Watched {
@@ -48,6 +49,13 @@ pub fn Watched.refresh(edit self, window: Duration) {
 
   claim if succeeds and @state is not :running { procfs.read_process(old @process) failed _ }
 
+  // Flat or falling use stays that way in its track, whatever has become of the limit.
+  claim if succeeds {
+    every at, track in @tracks {
+      if (old @tracks)[at].stays_flat(track.gauge) { trend.never_rises(track.samples) }
+    }
+  }
+
   reading = procfs.read_process(@process) catch e {
     @notice_failure(e)
     return
@@ -59,8 +67,12 @@ pub fn Watched.refresh(edit self, window: Duration) {
   @state = :running
   gauges = reading.gauges
   for at, gauge in gauges {
-    // The tracks before this one are done.
     invariant every done in 0..at { @tracks[done].gauge == gauges[done] }
+    invariant every done in 0..at {
+      if (old @tracks)[done].stays_flat(gauges[done]) { trend.never_rises(@tracks[done].samples) }
+    }
+
+    invariant every next in at..gauges.size { @tracks[next].samples == (old @tracks)[next].samples }
 
     @notice_limit(gauge.resource, gauge.limit)
     @tracks[Int(gauge.resource)].record(gauge, now, window)
@@ -172,6 +184,17 @@ fn obstacle_text(obstacle: Obstacle) -> Text {
 
 // A process that couldn't be read has no rows, since its limits and its use may be out of date.
 pub fn Watched.rows(self) -> List<Row> {
+  claim result.size == if @state is :running { @tracks.size } else { 0 }
+  claim every at, row in result {
+    row.pid == @process.pid and identical(row.forecast, @tracks[at].forecast())
+  }
+
+  // So a row has the last limit that was recorded, and no date for flat or falling use.
+  claim every at, row in result {
+    row.forecast.gauge == @tracks[at].gauge
+      and if trend.never_rises(@tracks[at].samples) { row.forecast.outlook is not :collision(_) }
+  }
+
   if @state is not :running { return [] }
   @tracks.map(track => Row {
     pid: @process.pid,
