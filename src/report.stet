@@ -1,6 +1,6 @@
 // Lays out the forecasts: the expected collisions, soonest first, and then the other limits.
 import unicode
-import ./forecast { Collision, Forecast }
+import ./forecast { Collision, Forecast, Outlook }
 import ./procfs { Gauge, Pid }
 import ./trend
 import ./units { amount_text, duration_text, limit_text, moment_text, rate_text }
@@ -11,52 +11,115 @@ pub data Row { pid: Pid, name: Text, forecast: Forecast, not_raised: Text? = non
 const gauge_headings: List<Text> = ["PID", "NAME", "LIMIT", "USE", "SOFT", "HARD"]
 
 pub fn render(rows: [Row], now: Moment) -> Text {
-  var collisions: List<List<Text>> = [gauge_headings + ["GROWTH", "LEFT", "RANGE", "DATE", "NOTE"]]
-  var others: List<List<Text>> = [gauge_headings + ["OUTLOOK"]]
+  // The text is a heading and two tables. The first lists each collision once, soonest first, and
+  // the second lists the other rows.
+  claim last collision_table(due, now) returned first
+    and last outlook_table(others) returned second
+    and result == heading(due.size, now) + table_text(first) + table_text(second)
+    and is_permutation(due, rows.filter(has_collision))
+    and is_soonest_first(due)
+    and identical(others, rows.filter(row => not has_collision(row)))
+
+  due = soonest_first(rows).filter(has_collision)
+  others = rows.filter(row => not has_collision(row))
+  heading(due.size, now) + table_text(collision_table(due, now)) + table_text(outlook_table(others))
+}
+
+fn has_collision(row: Row) -> Bool { row.forecast.outlook is :collision(_) }
+
+fn heading(count: Int, now: Moment) -> Text { "{moment_text(now)} expected collisions: {count}\n" }
+
+// The first line has the headings. A table with nothing below them isn't shown.
+fn table_text(lines: [List<Text>]) -> Text {
+  claim if lines.size > 1 { result == "{unicode.format_table(lines, [])}\n" }
+
+  if lines.size > 1 { "{unicode.format_table(lines, [])}\n" } else { "" }
+}
+
+fn collision_table(rows: [Row], now: Moment) -> List<List<Text>> {
+  proved require rows.all(has_collision)
+  claim result.size == 1 + rows.size
+  claim every at, row in rows {
+    shows_limit(result[1 + at], row) and shows_time(result[1 + at], row, now)
+  }
+
+  var lines: List<List<Text>> = [gauge_headings + ["GROWTH", "LEFT", "RANGE", "DATE", "NOTE"]]
   var listed = Set<Int>()
-  for row in soonest_first(rows) {
-    gauge = row.forecast.gauge
-    var notes = List<Text>()
-    match row.forecast.outlook {
-      :collision(_) => if listed.add(row.pid) { notes.push("its first") }
-      :no_limit => notes.push("no limit")
-      :hidden => notes.push("not permitted to see its use")
-      :learning(count) => notes.push("learning, with {count} of {trend.min_samples} readings")
-      :not_rising => notes.push("no steady rise")
-      :far_off => notes.push("over {forecast.far_off_years} years away")
-    }
-
-    if is_at_limit(gauge) { notes.push("AT ITS LIMIT") }
-    if row.not_raised is some(why) { notes.push("not raised: {why}") }
-    if row.forecast.outlook is :collision(collision) {
-      collisions.push(
-        gauge_cells(row) + collision_cells(gauge, collision, now) + [notes.join("; ")]
-      )
-    } else {
-      others.push(gauge_cells(row) + [notes.join("; ")])
-    }
+  for row in rows {
+    :collision(collision) = row.forecast.outlook else panic("it belongs in the other table")
+    remark: Text? = if listed.add(row.pid) { "its first" } else { none }
+    cells = gauge_cells(row) + collision_cells(row.forecast.gauge, collision, now)
+    lines.push(cells + [notes(row, remark)])
   }
 
-  var text = "{moment_text(now)} expected collisions: {collisions.size - 1}\n"
-  for cells in [collisions, others] {
-    if cells.size > 1 { text.add("{unicode.format_table(cells, [])}\n") }
+  lines
+}
+
+fn outlook_table(rows: [Row]) -> List<List<Text>> {
+  claim result.size == 1 + rows.size
+  claim every at, row in rows { shows_limit(result[1 + at], row) }
+
+  var lines: List<List<Text>> = [gauge_headings + ["OUTLOOK"]]
+  for row in rows {
+    lines.push(gauge_cells(row) + [notes(row, why_no_date(row.forecast.outlook))])
   }
 
-  text
+  lines
+}
+
+// Whether a line has this row's values under PID, LIMIT, SOFT and HARD.
+spec fn shows_limit(line: [Text], row: Row) -> Bool {
+  gauge = row.forecast.gauge
+  line.size > 5
+    and line[0] == "{row.pid}"
+    and line[2] == gauge.resource.title
+    and line[4] == limit_text(gauge.resource, gauge.limit.soft)
+    and line[5] == limit_text(gauge.resource, gauge.limit.hard)
+}
+
+// Whether it has this row's expected time under LEFT and DATE.
+spec fn shows_time(line: [Text], row: Row, now: Moment) -> Bool {
+  line.size > 9
+    and row.forecast.outlook is :collision(collision)
+    and line[7] == duration_text(collision.expected)
+    and line[9] == moment_text(now + collision.expected)
+}
+
+fn why_no_date(outlook: Outlook) -> Text? {
+  match outlook {
+    :collision(_) => none
+    :no_limit => "no limit"
+    :hidden => "not permitted to see its use"
+    :learning(count) => "learning, with {count} of {trend.min_samples} readings"
+    :not_rising => "no steady rise"
+    :far_off => "over {forecast.far_off_years} years away"
+  }
+}
+
+fn notes(row: Row, remark: Text?) -> Text {
+  var parts = List<Text>()
+  if remark is some(text) { parts.push(text) }
+  if is_at_limit(row.forecast.gauge) { parts.push("AT ITS LIMIT") }
+  if row.not_raised is some(why) { parts.push("not raised: {why}") }
+  parts.join("; ")
 }
 
 // The rows that have no collision go last. Ties keep their order.
 fn soonest_first(rows: [Row]) -> List<Row> {
   claim is_permutation(result, rows)
-  claim every later in 0..result.size {
+  claim is_soonest_first(result)
+
+  rows.sorted_by(row => urgency(row))
+}
+
+spec fn is_soonest_first(rows: [Row]) -> Bool {
+  every later in 0..rows.size {
     every earlier in 0..later {
-      if result[later].forecast.outlook is :collision(second) {
-        result[earlier].forecast.outlook is :collision(first) and first.expected <= second.expected
+      if rows[later].forecast.outlook is :collision(second) {
+        rows[earlier].forecast.outlook is :collision(first) and first.expected <= second.expected
       }
     }
   }
-
-  rows.sorted_by(row => urgency(row))
 }
 
 fn urgency(row: Row) -> (Bool, Duration) {

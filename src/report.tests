@@ -31,6 +31,11 @@ test "collisions come soonest first, and each process's first is marked" {
     """
 }
 
+test "a collision that's too far off has no date" {
+  expect render([row(7, "api", leak(:memory, soft(1 << 63), 400, 1))], Moment.epoch()).lines()[2]
+    == "7    api   address space  400B  8EiB  unlimited  over 1000 years away"
+}
+
 test "use that can't be seen isn't shown as zero" {
   track = Track.new(Gauge { resource: :files, limit: soft(9), used: none }, Clock.monotonic())
   expect render([row(7, "api", track)], Moment.epoch()).lines()[2]

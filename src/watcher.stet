@@ -49,5 +49,12 @@ fn uninterrupted(work: fn() fails io.Error) { tasks.uncanceled(forever, work) }
 fn next_multiple(elapsed: Duration, step: Duration) -> Duration { elapsed.round_down(step) + step }
 
 fn print_report(processes: [Watched]) {
+  // What's printed is the report on every process's rows, and nothing else.
+  claim if succeeds {
+    last report.render(rows, _) returned text
+      and identical(rows, processes.flat_map(process => process.rows()))
+      and io.printed() == text.bytes
+  }
+
   io.write_stdout(report.render(processes.flat_map(process => process.rows()), Clock.now()))
 }
