@@ -50,6 +50,42 @@ pub fn Policy.decide(self, subject: Forecast, all: [Forecast]) -> Decision {
       and @min_gain <= gain.bought <= gain.after - gain.before
   }
 
+  // The gain is worked out for the very limit that's to be set.
+  claim if result is :raise(raise, gain) {
+    subject.outlook is :collision(collision)
+      and gain.after == (time_left(subject.gauge, collision.trend, raise.soft) else far_off)
+      and if gain.cut_short_by is none { gain.bought == gain.after - gain.before }
+  }
+
+  // It only falls short of that where another limit would stop the process, even if that's raised.
+  claim if result is :raise(raise, gain) {
+    every other in all {
+      if other.gauge.resource != raise.resource {
+        gain.bought <= @longest_life(other) - gain.before
+      }
+    }
+  }
+
+  claim if result is :raise(_, gain) and gain.cut_short_by is some(resource) {
+    any other in all {
+      other.gauge.resource == resource and gain.bought == @longest_life(other) - gain.before
+    }
+  }
+
+  // With an allowance, a collision that's near gets a raise, or else a reason that's true.
+  claim if @allowance.of(subject.gauge.resource) is some(allowed)
+      and subject.outlook is :collision(collision)
+      and collision.expected <= @lead {
+    match result {
+      :leave => false
+      :hold(:hard_limit) => subject.gauge.limit.soft >= subject.gauge.limit.hard
+      :hold(:allowance) => subject.gauge.limit.soft >= allowed
+      :hold(:too_little(gain)) => gain.bought < @min_gain
+        or limit_to_last(subject.gauge, collision.trend, @lead * 2) <= subject.gauge.limit.soft
+      :raise(_, _) => true
+    }
+  }
+
   (resource, limit) = (subject.gauge.resource, subject.gauge.limit)
   allowed = @allowance.of(resource) else return :leave
   :collision(collision) = subject.outlook else return :leave
@@ -83,6 +119,11 @@ pub fn Policy.decide(self, subject: Forecast, all: [Forecast]) -> Decision {
 
 // Returns how long a resource would last if its limit were raised as far as it may be.
 fn Policy.longest_life(self, subject: Forecast) -> Duration {
+  claim if subject.outlook is :collision(collision)
+      and @allowance.of(subject.gauge.resource) is none {
+    result == collision.expected
+  }
+
   :collision(collision) = subject.outlook else return far_off
   (resource, limit) = (subject.gauge.resource, subject.gauge.limit)
   allowed = @allowance.of(resource) else return collision.expected

@@ -82,6 +82,26 @@ test "the time bought is what the next forecast gains" (
   expect policy(allowance).decide(track.forecast(), []) is not :raise(_, _)
 }
 
+// This works in whole numbers, and shares no arithmetic with the code.
+test "a limit is raised just when there's room for the least gain" (left: u8, room: u8, rate: u8) {
+  resource = each(Resource.all)
+  is_hard = each(false, true)
+  per_second = 1 + Int(rate) % 4
+  soft = 4000 + 10 * Int(left)
+  ceiling = soft + 2 * Int(room)
+  (hard, allowed) = if is_hard { (u64(ceiling), u64(99_999)) } else { (u64(99_999), u64(ceiling)) }
+  ticks = if resource is :cpu { 100 } else { 1 }
+  track = leak(resource, Limit { soft: u64(soft), hard }, 4000 * ticks, per_second * ticks)
+  rules = policy(Allowance { files: allowed, memory: allowed, cpu: allowed })
+
+  is_useful = soft - 4000 <= 600 * per_second and ceiling - soft >= 60 * per_second
+  decision = rules.decide(track.forecast(), [])
+  expect (decision is :raise(_, _)) == is_useful
+  if is_useful {
+    expect raised(decision).0 == u64(min(ceiling, 4000 + 1200 * per_second))
+  }
+}
+
 // Counts how many more descriptors Linux would hand out, one by one.
 fn free_numbers(held: [u64], soft: u64) -> Int {
   var free = 0

@@ -28,6 +28,28 @@ pub fn apply(process: Identity, raise: Raise) -> Outcome {
     }
   }
 
+  // The outcome says what the kernel was left with, and a raise that stands is never hidden.
+  claim if fails { Kernel.swap_limit never returned _ }
+  claim if succeeds {
+    match result {
+      :raised => Kernel.swap_limit.calls.size == 1
+        and last Kernel.swap_limit(_, _, wanted) returned replaced
+        and replaced == raise.from
+        and wanted == Limit { ..raise.from, soft: raise.soft }
+      :changed(limit) => if Kernel.swap_limit.calls.size == 0 {
+        last Kernel.limit returned seen and seen == limit
+      } else {
+        Kernel.swap_limit.calls.size > 1
+          and last Kernel.swap_limit(_, _, wanted) returned _
+          and wanted == limit
+      }
+      :not_restored(theirs, ours) => Kernel.swap_limit failed _
+        and any Kernel.swap_limit(_, _, wanted) returned replaced {
+          wanted == ours and replaced == theirs
+        }
+    }
+  }
+
   procfs.check_running(process)
   current = Kernel.limit(process.pid, raise.resource)
   if current != raise.from { return :changed(current) }
