@@ -8,7 +8,7 @@ import sockets
 import system
 import ./kernel { Kernel }
 import ./options { Options }
-import ./policy { Raise }
+import ./policy { Policy, Raise }
 import ./procfs
 import ./raising
 import ./watched { Watched }
@@ -20,6 +20,17 @@ claim before raising.apply(_, raise) {
 }
 
 claim never uses Kernel except [raising.apply]
+claim never uses raising.apply except [Watched.carry_out]
+claim never uses Watched.carry_out except [Watched.raise_limits]
+
+// A raise is chosen by the command line's lead and least gain.
+claim before Policy.decide(rules, _, _) {
+  any cli.read<Options>(_, _, _, _, _) returned given {
+    rules.lead == max(given.lead, given.every * 2)
+      and rules.min_gain > 0s
+      and if given.min_gain is some(least) { rules.min_gain == least }
+  }
+}
 
 spec fn is_allowed(given: Options, raise: Raise) -> Bool {
   match raise.resource {

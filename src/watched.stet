@@ -5,8 +5,8 @@ import ./forecast { Track }
 import ./kernel { Refusal }
 import ./limits { Limit, Resource }
 import ./policy { Gain, Obstacle, Policy, Raise }
-import ./procfs { Identity, ReadError, Reading }
-import ./raising
+import ./procfs { Gauge, Identity, ReadError, Reading }
+import ./raising { Outcome }
 import ./report { Row }
 import ./trend
 import ./units { duration_text, limit_text, moment_text }
@@ -22,6 +22,7 @@ pub type Watched {
   // There's a track for each resource, in the order of `Resource.all`.
   claim @tracks.size == Resource.all.size
   claim every at, track in @tracks { Int(track.gauge.resource) == at }
+  claim every method { @process == old @process }
 
 pub type State = running | unreadable | exited
 
@@ -40,8 +41,6 @@ spec fn Watched.has_recorded(self, reading: Reading) -> Bool {
 
 // Takes a new reading.
 pub fn Watched.refresh(edit self, window: Duration) {
-  claim @process == old @process
-
   // It only counts as running if it has just been read, and then it has all that was read.
   claim if succeeds and @state is :running {
     last procfs.read_process(old @process) returned reading and @has_recorded(reading)
@@ -106,18 +105,59 @@ fn pair_text(resource: Resource, limit: Limit) -> Text {
 }
 
 pub fn Watched.raise_limits(edit self, rules: Policy) {
+  // A raise is the one that these rules have just chosen, from this process's own forecast.
+  claim before Watched.carry_out(target, raise, gain) {
+    target.process == (old self).process
+      and last Policy.decide(rules, subject, all) returned :raise(chosen, promised)
+      and chosen == raise
+      and promised == gain
+      and identical(subject, target.tracks[Int(raise.resource)].forecast())
+      and identical(all, target.tracks.map(track => track.forecast()))
+  }
+
+  // Each limit that has an allowance is considered, and each raise that's chosen is tried.
+  claim if succeeds and @state is :running {
+    every resource in Resource.all {
+      rules.allowance.of(resource) is none or was_considered(resource)
+    }
+  }
+
+  claim after Policy.decide returned :raise(raise, _) { Watched.carry_out(_, raise) called }
+
+  // The next forecasts will use the limits that the kernel was left with.
+  claim every raising.apply(_, raise) returned outcome { @follows(raise, outcome) }
+  claim @keeps_other_tracks(old self)
+
   // Fitting trends is most of a round's work, so it's skipped if nothing could come of it.
   if Resource.all.all(resource => rules.allowance.of(resource) is none) { return }
 
   var forecasts = @tracks.map(track => track.forecast())
-  for resource in Resource.all {
+  for next, resource in Resource.all {
+    invariant forecasts.size == @tracks.size
+    invariant every at, track in @tracks { identical(forecasts[at], track.forecast()) }
+    invariant every raising.apply(_, raise) returned outcome {
+      Int(raise.resource) < next and @follows(raise, outcome)
+    }
+
+    invariant @keeps_other_tracks(old self)
+    invariant every done in Resource.all { Int(done) >= next or was_considered(done) }
+
     if @state is not :running { return }
     earlier = @not_raised.swap_remove(resource)
     why: Text? = match rules.decide(forecasts[Int(resource)], forecasts) {
       :leave => none
       :hold(obstacle) => obstacle_text(obstacle)
       :raise(raise, gain) => {
+        prove raise.resource == resource and Int(resource) == next
+        spec tracks_before = @tracks
         refusal = @carry_out(raise, gain)
+        prove every at, track in @tracks {
+          if at != next { identical(track, tracks_before[at]) }
+        }
+
+        prove every at, track in @tracks {
+          if at != next { identical(forecasts[at], track.forecast()) }
+        }
 
         // That may have changed the limit, or found it changed, and the next decision has to know.
         forecasts[Int(resource)] = @tracks[Int(resource)].forecast()
@@ -133,8 +173,41 @@ pub fn Watched.raise_limits(edit self, rules: Policy) {
   }
 }
 
+spec fn was_considered(resource: Resource) -> Bool {
+  any Policy.decide(_, subject, _) returned _ { subject.gauge.resource == resource }
+}
+
+// Whether a raise's track has the limit that the raise ended with.
+spec fn Watched.follows(self, raise: Raise, outcome: Outcome) -> Bool {
+  @tracks[Int(raise.resource)].gauge.limit == match outcome {
+    :raised => Limit { ..raise.from, soft: raise.soft }
+    :changed(limit) => limit
+    :not_restored(_, ours) => ours
+  }
+}
+
+// Whether all that has changed in the tracks is limits on which the kernel has just reported.
+spec fn Watched.keeps_other_tracks(self, before: Watched) -> Bool {
+  every at, track in @tracks {
+    earlier = before.tracks[at]
+    track.samples == earlier.samples
+      and track.gauge == Gauge { ..earlier.gauge, limit: track.gauge.limit }
+      and (track.gauge.limit == earlier.gauge.limit
+        or any raising.apply(_, raise) returned _ { Int(raise.resource) == at })
+  }
+}
+
 // Returns the kernel's reason, if it refuses.
 fn Watched.carry_out(edit self, raise: Raise, gain: Gain) -> Text? {
+  claim before raising.apply(process, asked) { process == (old self).process and asked == raise }
+  claim raising.apply.calls.size == 1
+
+  claim every raising.apply returned outcome { @follows(raise, outcome) }
+  claim @keeps_other_tracks(old self)
+  claim every at, track in @tracks {
+    if at != Int(raise.resource) { identical(track, (old @tracks)[at]) }
+  }
+
   resource = raise.resource
   outcome = raising.apply(@process, raise) catch e {
     match e {
