@@ -41,6 +41,8 @@ spec fn Watched.has_recorded(self, reading: Reading) -> Bool {
 
 // Takes a new reading.
 pub fn Watched.refresh(edit self, window: Duration) {
+  claim if succeeds { io.write_stdout never failed }
+
   // It only counts as running if it has just been read, and then it has all that was read.
   claim if succeeds and @state is :running {
     last procfs.read_process(old @process) returned reading and @has_recorded(reading)
@@ -105,6 +107,10 @@ fn pair_text(resource: Resource, limit: Limit) -> Text {
 }
 
 pub fn Watched.raise_limits(edit self, rules: Policy) {
+  claim before Policy.decide(asked, _, _) { asked == rules }
+  claim before raising.apply(_, _) { io.write_stdout never failed }
+  claim if succeeds { io.write_stdout never failed }
+
   // A raise is the one that these rules have just chosen, from this process's own forecast.
   claim before Watched.carry_out(target, raise, gain) {
     target.process == (old self).process
@@ -202,6 +208,13 @@ fn Watched.carry_out(edit self, raise: Raise, gain: Gain) -> Text? {
   claim before raising.apply(process, asked) { process == (old self).process and asked == raise }
   claim raising.apply.calls.size == 1
 
+  // A raise is announced if it was made, and only then. So is one that couldn't be taken back.
+  claim after raising.apply returned :raised { Watched.announce(_, raise_text(raise, gain)) called }
+  claim before raise_text(_, _) { raising.apply returned :raised }
+  claim after raising.apply returned :not_restored(theirs, _) {
+    Watched.announce(_, warning_text(raise.resource, theirs)) called
+  }
+
   claim every raising.apply returned outcome { @follows(raise, outcome) }
   claim @keeps_other_tracks(old self)
   claim every at, track in @tracks {
@@ -223,15 +236,12 @@ fn Watched.carry_out(edit self, raise: Raise, gain: Gain) -> Text? {
   match outcome {
     :raised => {
       @tracks[Int(resource)].set_limit(Limit { ..raise.from, soft: raise.soft })
-      @announce("{resource.title}: {raise_text(raise, gain)}")
+      @announce(raise_text(raise, gain))
     }
     :changed(limit) => @notice_limit(resource, limit)
     :not_restored(theirs, ours) => {
       @tracks[Int(resource)].set_limit(ours)
-      @announce(
-        "{resource.title}: WARNING: a raise replaced the limit {pair_text(resource, theirs)} that "
-          + "someone else had just set, and the kernel refused to put it back"
-      )
+      @announce(warning_text(resource, theirs))
     }
   }
 
@@ -242,8 +252,14 @@ fn raise_text(raise: Raise, gain: Gain) -> Text {
   from = limit_text(raise.resource, raise.from.soft)
   to = limit_text(raise.resource, raise.soft)
   cut = if gain.cut_short_by is some(other) { " before {other.title} runs out" } else { "" }
-  "raised the soft limit from {from} to {to}, which bought {duration_text(gain.bought)}{cut} "
+  "{raise.resource.title}: raised the soft limit from {from} to {to}, "
+    + "which bought {duration_text(gain.bought)}{cut} "
     + "(it had {duration_text(gain.before)} left, and now has {duration_text(gain.after)})"
+}
+
+fn warning_text(resource: Resource, theirs: Limit) -> Text {
+  "{resource.title}: WARNING: a raise replaced the limit {pair_text(resource, theirs)} that "
+    + "someone else had just set, and the kernel refused to put it back"
 }
 
 fn obstacle_text(obstacle: Obstacle) -> Text {
@@ -278,6 +294,13 @@ pub fn Watched.rows(self) -> List<Row> {
 }
 
 fn Watched.announce(self, news: Str) {
-  line = "{moment_text(Clock.now())} {@process.pid} ({@name}) {news}"
-  io.write_stdout("{printf.replace_control_chars(line)}\n")
+  claim if succeeds {
+    last Clock.now returned now and io.printed() == "{@news_line(now, news)}\n".bytes
+  }
+
+  io.write_stdout("{@news_line(Clock.now(), news)}\n")
+}
+
+fn Watched.news_line(self, now: Moment, news: Str) -> Text {
+  printf.replace_control_chars("{moment_text(now)} {@process.pid} ({@name}) {news}")
 }

@@ -2,6 +2,7 @@
 import io
 import tasks
 import ./policy { Policy }
+import ./raising
 import ./report
 import ./watched { Watched }
 
@@ -12,6 +13,10 @@ pub data Schedule { every: Duration, window: Duration, report_every: Duration, r
 // Each process has just been read for the first time. If the task is canceled, this ends with one
 // more reading and a report.
 pub fn watch(take processes: List<Watched>, schedule: Schedule, rules: Policy) {
+  // It never goes on raising limits once it has failed to print something.
+  claim before raising.apply(_, _) { io.write_stdout never failed }
+  claim if succeeds { io.write_stdout never failed }
+
   start = Clock.monotonic()
   var report_due = 0s, is_last = schedule.run_for == some(0s)
   loop {
