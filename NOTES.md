@@ -36,6 +36,7 @@
 - A zombie has exited. A process whose main thread has exited is watched until its last thread does.
 - A process that can't be read is announced once, and has no forecast or raise until it can be.
 - A raise that the kernel refuses is announced once, and tried again at each reading.
+- If a raise or other news can't be printed, it goes to standard error, and the program ends.
 - The lead is never less than two readings, whatever `--lead` says.
 - `--window` has to hold 16 readings, and `--min-gain` can't be more than `--lead`.
 - `--allow-cpu` can't be over 584 years, since Linux would wrap such a limit round to a low one.

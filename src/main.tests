@@ -211,6 +211,17 @@ test "a rival's limit that's lost gets a warning" {
   expect lines_with("WARNING: a raise replaced the limit 100 (hard 2000)").size == 1
 }
 
+test "a raise that can't be printed is logged, and is the last" {
+  code = run_with("7 --every 1s --for 5m --lead 1m --allow-files 900", second => {
+    show_with_kernel(leaker(second))
+    if second == 30 { Stdout.write_unbuffered.answer_next(:failed(:full)) }
+  })
+
+  expect code == 1 and Kernel.swap_limit.calls.size == 1 and Log.lines.size == 2
+  expect Log.lines[0].contains("7 (api) open files: raised the soft limit from 100 to 160")
+  expect Log.lines[1].starts_with("timeleft: output was lost")
+}
+
 test "a bad allowance is refused" {
   option = each(
     "--allow-files=-1",

@@ -1,6 +1,7 @@
 // One watched process: its readings so far, and what's worth telling the user as it happens.
 import io
 import printf
+import system
 import ./forecast { Track }
 import ./kernel { Refusal }
 import ./limits { Limit, Resource }
@@ -298,7 +299,14 @@ fn Watched.announce(self, news: Str) {
     last Clock.now returned now and io.printed() == "{@news_line(now, news)}\n".bytes
   }
 
-  io.write_stdout("{@news_line(Clock.now(), news)}\n")
+  claim if fails { Log.line called }
+
+  line = @news_line(Clock.now(), news)
+  io.write_stdout("{line}\n") catch e {
+    // A raise has been made by now, so the user still has to hear of it.
+    Log.line("timeleft: {system.unquoted_line(line)}")
+    fail e
+  }
 }
 
 fn Watched.news_line(self, now: Moment, news: Str) -> Text {
