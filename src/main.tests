@@ -7,7 +7,7 @@ import tasks
 import ./fake_kernel { FakeKernel }
 import ./fake_proc { FakeProcess, no_limit }
 import ./kernel { Kernel }
-import ./limits { Limit }
+import ./limits { Limit, Resource }
 
 with Env = FakeEnv.new(),
   Fs, Disk, FileInfo, FileControl = FakeDisk.new(),
@@ -18,15 +18,24 @@ with Env = FakeEnv.new(),
 
 // Runs the program. `play(n)` sets up what it will find at second n.
 fn run_with(arguments: Str, play: concurrent fn(Int) fails io.Error) -> u8 {
+  run_with_state(arguments, 0, (edit _unused, second) => play(second))
+}
+
+fn run_with_state<S: Copy>(
+  arguments: Str,
+  take state: S,
+  play: concurrent fn(edit S, Int) fails io.Error,
+) -> u8 {
   sim.set_max_delay(0ms)  // The forecasts are compared to the second.
   Env.arguments = arguments.words().map(word => copy word)
-  play(0)
-  tasks.cancel_when(
+  play(edit state, 0)
+  tasks.cancel_when_with(
+    edit state,
     () => main(),
-    () => {
+    lent => {
       var second = 1
       while tasks.sleep(if second == 1 { 500ms } else { 1s }) is :woke {
-        play(second) catch e {
+        play(edit lent, second) catch e {
           if not tasks.is_canceled() { panic("{e}") }
         }
 
@@ -133,9 +142,9 @@ test "a bad command line is refused" {
 
 // Shows a process with the limits that the fake kernel has for it, which begin as its own.
 fn show_with_kernel(process: FakeProcess) {
-  files = copy Kernel.limits.get_or_insert(:files, process.files)
-  memory = copy Kernel.limits.get_or_insert(:memory, process.memory)
-  cpu = copy Kernel.limits.get_or_insert(:cpu, process.cpu)
+  files = copy Kernel.limits.get_or_insert((process.pid, :files), process.files)
+  memory = copy Kernel.limits.get_or_insert((process.pid, :memory), process.memory)
+  cpu = copy Kernel.limits.get_or_insert((process.pid, :cpu), process.cpu)
   FakeProcess { ..process, files, memory, cpu }.show()
 }
 
@@ -158,8 +167,24 @@ test "a limit is raised in steps, up to the allowance" {
     "7 api open files 130 175 1000 +1/s 45s 45s to 45s its first; not raised: the allowance is used up",
   ]
 
-  expect Kernel.limits.get(:files) == Limit { soft: 175, hard: 1000 }
+  expect Kernel.limits.get((7, :files)) == Limit { soft: 175, hard: 1000 }
   expect lines_with("someone else").is_empty()
+}
+
+test "each process gets its own raise, though their limits start out the same" {
+  code = run_with("8 7 9 --every 1s --for 15s --lead 2m --allow-files 900", second => {
+    show_with_kernel(leaker(second))
+    show_with_kernel(FakeProcess { pid: 8, descriptors: 50 })
+    show_with_kernel(FakeProcess { pid: 9, descriptors: 2 * second })
+  })
+
+  expect code == 0
+    and lines_with("raised").map(line => line.cut(',').0) == [
+      "7 (api) open files: raised the soft limit from 100 to 265",
+      "9 (api) open files: raised the soft limit from 100 to 510",
+    ]
+
+  expect [7, 8, 9].map(pid => Kernel.limits.get((pid, :files))?.soft) == [265, 100, 510]
 }
 
 test "each allowance is read in its own units, and a gain ends where another limit does" {
@@ -274,4 +299,118 @@ test "a new watch takes a warm-up for a leak, and drops the date but not the rai
 test "the same rise is a burst once there are enough readings before it" {
   expect run_warm_up(30, "--for 70s --report-every 1s") == 0
   expect Kernel.swap_limit never called and lines_with("its first").is_empty()
+}
+
+// The last test plays three processes through generated events, and judges each round by what the
+// kernel holds. Address space is kept under 1,000 bytes, so that it's printed exactly.
+type Which = Int where 0 <= it <= 2
+type Amount = u64 where 100 <= it <= 999
+type Rate = Int where -3 <= it <= 6
+
+type Event =
+  | grows(Which, Rate)
+  | rival_sets(Which, Amount, Amount)
+  | becomes_stranger(Which)
+  | is_unreadable(Which, Bool)
+
+type Events = List<Event> where it.size <= 12
+
+data Actor {
+  process: FakeProcess,
+  rate: Rate,
+  has_grown: Bool = false,
+  is_stranger: Bool = false,
+  is_unreadable: Bool = false,
+}
+
+type Stage { actors: List<Actor> }
+
+fn Stage.apply(edit self, event: Event) {
+  match event {
+    :grows(which, rate) => @actors[which].rate = rate
+    :rival_sets(which, a, b) => @actors[which].process.memory = Limit {
+      soft: min(a, b),
+      hard: max(a, b),
+    }
+    :becomes_stranger(which) => @actors[which].is_stranger = true
+    :is_unreadable(which, answer) => @actors[which].is_unreadable = answer
+  }
+}
+
+// Moves on by a second, keeping any limit that was raised in the last one.
+fn Stage.advance(edit self, limits: Map<(Int, Resource), Limit>) {
+  for edit actor in @actors {
+    if limits.get((actor.process.pid, :memory)) is some(limit) { actor.process.memory = limit }
+    actor.process.bytes += actor.rate
+    if actor.rate > 0 { actor.has_grown = true }
+  }
+}
+
+fn Actor.show(self) {
+  Kernel.limits[(@process.pid, :memory)] = @process.memory
+  FakeProcess { ..@process, started: if @is_stranger { 9000 } else { 5000 } }.show()
+  if @is_unreadable { io.save("/proc/{@process.pid}/limits", "") }
+}
+
+// Checks what the last round printed about this process, and did to it.
+fn Actor.check_round(self, allowed: u64) {
+  (pid, before) = (@process.pid, @process.memory)
+  after = copy (Kernel.limits.get((pid, :memory)) else panic("it was shown"))
+  raises = lines_with("{pid} (api) address space: raised")
+  rows = lines_with("{pid} api address space")
+  if @is_stranger or @is_unreadable {
+    expect after == before and raises.is_empty() and rows.is_empty()
+    return
+  }
+
+  [row] = rows else panic("it should have one row")
+  cells = row.words().list()
+  expect cells[5] == "{after.soft}B" and cells[6] == "{after.hard}B"
+  if not @has_grown { expect after == before and not row.contains("its first") }
+  if after == before {
+    expect raises.is_empty()
+  } else {
+    expect after.hard == before.hard and before.soft < after.soft <= min(allowed, before.hard)
+    expect raises.size == 1 and raises[0].contains("from {before.soft}B to {after.soft}B")
+    expect raises[0].ends_with("now has {cells[8]})")
+  }
+}
+
+fn printed_dates() -> List<Text> {
+  rows = Stdout.out.utf8_lossy().lines().filter(line => line.contains("its first"))
+  rows.flat_map(row => row.words().filter(word => word.ends_with("Z")).map(word => copy word))
+}
+
+test "the rules hold in every round, whatever the processes and their rivals do" (
+  rates: [Rate; 3],
+  events: Events,
+  allowed: Amount,
+) {
+  start = Stage {
+    actors: List.filled_by(3, which => Actor {
+      process: FakeProcess {
+        pid: 7 + which,
+        descriptors: 0,
+        bytes: 150,
+        memory: Limit { soft: 250, hard: 900 },
+      },
+      rate: rates[which],
+    }),
+  }
+
+  options =
+    "--every 1s --report-every 1s --for 40s --window 20s --lead 30s --allow-memory {allowed}"
+  code = run_with_state("7 8 9 {options}", start, (edit stage, second) => {
+    if second > 0 {
+      for actor in stage.actors { actor.check_round(allowed) }
+      expect printed_dates().is_sorted()
+      Stdout.out.clear()
+    }
+
+    stage.advance(copy Kernel.limits)
+    if second % 2 == 0 and events.get(second / 2 - 7) is some(event) { stage.apply(event) }
+    for actor in stage.actors { actor.show() }
+  })
+
+  expect code == 0
 }

@@ -13,7 +13,7 @@ const planned_on = Limit { soft: 100, hard: 1000 }
 // Tries to raise the limit on open files from 100 to 500, when it's really `current`.
 fn try_raise(current: Limit, started: Int = 5000) -> Outcome {
   FakeProcess { pid: 7, started }.show()
-  Kernel.limits[:files] = current
+  Kernel.limits[(7, :files)] = current
   rules = Policy { allowance: Allowance { files: 500 }, lead: 1h, min_gain: 1s }
   :raise(raise, _) =
     rules.decide(leak(:files, planned_on, 50, 1).forecast(), []) else panic("it isn't raised")
@@ -22,7 +22,7 @@ fn try_raise(current: Limit, started: Int = 5000) -> Outcome {
 
 test "a raise changes only the soft limit" {
   expect try_raise(planned_on) is :raised
-  expect Kernel.limits.get(:files) == Limit { soft: 500, hard: 1000 }
+  expect Kernel.limits.get((7, :files)) == Limit { soft: 500, hard: 1000 }
 }
 
 test "a limit that has changed since the forecast isn't touched" (current: Limit) {
@@ -49,13 +49,13 @@ test "a rival that changes the limit during a raise has the last word" {
   count = each(1..=3)
   Kernel.rivals = copy rivals[..count]
   expect try_raise(planned_on) == :changed(rivals[count - 1])
-  expect Kernel.limits.get(:files) == rivals[count - 1]
+  expect Kernel.limits.get((7, :files)) == rivals[count - 1]
 }
 
 test "a hard limit that's lowered during a raise stays lowered" {
   Kernel.rivals = [Limit { soft: 100, hard: 200 }]
   expect try_raise(planned_on) fails Refusal.denied
-  expect Kernel.limits.get(:files) == Limit { soft: 100, hard: 200 }
+  expect Kernel.limits.get((7, :files)) == Limit { soft: 100, hard: 200 }
 }
 
 test "a rival's limit that can't be put back is reported" {
