@@ -5,6 +5,8 @@ import ./limits { Limit, Resource }
 pub shared type FakeKernel {
   pub limits: Map<(Int, Resource), Limit> = Map(),
   pub is_denied: Bool = false,
+  // The next write is refused for this reason.
+  pub next_refusal: Refusal? = none,
   // Someone else sets the next of these just before each write.
   pub rivals: List<Limit> = [],
 }
@@ -16,6 +18,7 @@ pub FakeKernel is Kernel {
   }
 
   fn swap_limit(edit self, pid: Int, resource: Resource, wanted: Limit) -> Limit fails Refusal {
+    if @next_refusal.take() is some(refusal) { fail refusal }
     if not @rivals.is_empty() { @limits[(pid, resource)] = @rivals.remove(0) }
     previous = copy (@limits.get((pid, resource)) else fail Refusal.gone)
     if wanted.soft > wanted.hard { fail Refusal.other(22) }

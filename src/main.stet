@@ -27,8 +27,7 @@ claim never uses Watched.carry_out except [Watched.raise_limits]
 claim before Policy.decide(rules, _, _) {
   any cli.read<Options>(_, _, _, _, _) returned given {
     rules.lead == max(given.lead, given.every * 2)
-      and rules.min_gain > 0s
-      and if given.min_gain is some(least) { rules.min_gain == least }
+      and rules.min_gain == (given.min_gain else max(given.lead / 10, 1us))
   }
 }
 

@@ -98,6 +98,13 @@ test "flat use gets no date while someone raises a limit that it's already over"
     ]
 }
 
+test "--window sets how soon a leak that has stopped loses its date" {
+  window = each(20, 60)
+  code =
+    run_with("7 --every 1s --window {window}s --for 60s", second => leaker(min(second, 45)).show())
+  expect code == 0 and lines_with("its first").size == if window == 20 { 0 } else { 1 }
+}
+
 test "it reports as often as it's asked to, and once more at the end" {
   expect run_with("7 --every 1s --report-every 4s --for 9.5s", second => leaker(second).show()) == 0
   expect lines_with("open files").map(line => line.words().get(4) else "")
@@ -210,6 +217,40 @@ test "each allowance is read in its own units, and a gain ends where another lim
 test "a raise that buys too little is explained" {
   expect run_leaker("--for 15s --allow-files 110") == 0 and Kernel.swap_limit never called
   expect lines_with("not raised: it would buy only 10s").size == 1
+}
+
+test "--min-gain sets how much is too little" {
+  least = each(10, 11)
+  expect run_leaker("--for 15s --allow-files 110 --min-gain {least}s") == 0
+  expect Kernel.limits.get((7, :files))?.soft == if least == 10 { 110 } else { 100 }
+}
+
+test "a limit isn't raised if the process is about to meet a hard limit anyway" {
+  code = run_with("7 --every 1s --for 15s --allow-files 900 --allow-cpu 1h", second => {
+    cpu = Limit { soft: 60, hard: 60 }
+    show_with_kernel(FakeProcess { ..leaker(second), user_ticks: second * 100, cpu })
+  })
+
+  expect code == 0 and Kernel.swap_limit never called
+  expect lines_with("not raised") == [
+    "7 api processor time 15s 60s 60s +1s/s 45s 45s to 45s its first; not raised: it's at the hard limit",
+    "7 api open files 25 100 1000 +1/s 1m15s 1m15s to 1m15s not raised: processor time would run out anyway",
+  ]
+}
+
+test "a process that exits during a raise isn't said to have been raised" {
+  Kernel.next_refusal = :gone
+  expect run_leaker("--allow-files 1000") == 0
+  expect lines_with("(api)") == ["7 (api) has exited"]
+}
+
+test "a raise that meets an error is made at the next reading" {
+  Kernel.next_refusal = :other(12)
+  expect run_leaker("--for 16s --allow-files 1000") == 0
+  expect lines_with("(api)").map(line => line.cut(',').0) == [
+    "7 (api) open files: couldn't raise the limit: system error 12",
+    "7 (api) open files: raised the soft limit from 100 to 1000",
+  ]
 }
 
 test "a refusal is announced once, and the watch goes on" {
