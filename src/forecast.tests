@@ -39,6 +39,11 @@ test "a burst that's under way only moves the early end of the range" {
   expect times(track) == (10s, 100s, 100s)
 }
 
+test "a dip that's under way only moves the late end of the range" {
+  track = track_of(:files, soft(131), 32, i => if i == 31 { 1 } else { i })
+  expect times(track) == (100s, 100s, 130s)
+}
+
 test "a burst of processor time is spent, but isn't expected again" {
   track = track_of(:cpu, soft(10), 32, i => if i == 31 { 900 } else { i })
   expect times(track) == (100s, 100s, 100s)

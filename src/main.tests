@@ -288,6 +288,17 @@ test "a raise that can't be printed is logged, and is the last" {
   expect Log.lines[1].starts_with("timeleft: output was lost")
 }
 
+test "a process can't forge the news of a raise by changing its name" {
+  code = run_with("7 --every 1s --for 15s --allow-files 1000", second => {
+    show_with_kernel(FakeProcess {
+      ..leaker(second),
+      name: if second < 5 { "api" } else { "a\n8 (b" },
+    })
+  })
+
+  expect code == 0 and lines_with("raised")[0].starts_with("7 (a\u{fffd}8 (b) open files: raised")
+}
+
 test "a bad allowance is refused" {
   option = each(
     "--allow-files=-1",

@@ -59,6 +59,11 @@ test "no time is bought beyond another limit that can't be raised" {
   expect raised(only_files.decide(subject, [subject, cpu(700, 9000)])) == (2800, 5m)
 }
 
+test "another limit that's already above its allowance lasts as long as it is" {
+  (subject, rules) = (files(1000, 9000), policy(Allowance { files: 9000, cpu: 200 }))
+  expect raised(rules.decide(subject, [subject, cpu(700, 9000)])) == (2800, 5m)
+}
+
 test "two limits that can both be raised don't hold each other back" {
   both = policy(Allowance { files: 9000, cpu: 9000 })
   all = [files(1000, 9000), cpu(400, 9000)]

@@ -24,6 +24,11 @@ test "descriptors above a lowered limit take up none of its room" {
   expect gauge.counted() == 9 and gauge.used == 11 and gauge.high_descriptors == [10, 11]
 }
 
+test "descriptors above the limit are put in order of number, and not of name" {
+  FakeProcess { pid: 7, descriptors: 12, files: Limit { soft: 8, hard: 10 } }.show()
+  expect read_any(7).gauges[0].high_descriptors == [8, 9, 10, 11]
+}
+
 test "a name can't pass for other fields" (text: Text) {
   name = each(text, ") Z 1 2 (", "a\nb", "")
   stat = parse_stat(FakeProcess { pid: 7, name }.stat()) else panic("it wasn't parsed")
@@ -64,4 +69,10 @@ test "descriptors that can't be listed don't hide the rest" {
   FakeProcess { pid: 7 }.show()
   Fs.list.answer_next(:failed(:denied))
   expect read_any(7).gauges.map(gauge => gauge.used) == [none, 1 << 20, 0]
+}
+
+test "a folder that goes missing isn't an exit while the process is still there" {
+  FakeProcess { pid: 7 }.show()
+  Fs.list.answer_next(:failed(:missing))
+  expect read_any(7) fails :unreadable("a thread of it exited")
 }

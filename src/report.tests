@@ -36,6 +36,12 @@ test "a collision that's too far off has no date" {
     == "7    api   address space  400B  8EiB  unlimited  over 1000 years away"
 }
 
+test "descriptors above the limit don't put a process at its limit" {
+  gauge = Gauge { resource: :files, limit: soft(3), used: 4, high_descriptors: [3, 8] }
+  expect render([row(7, "api", Track.new(gauge, Clock.monotonic()))], Moment.epoch()).lines()[2]
+    == "7    api   open files  2    3     unlimited  learning, with 1 of 16 readings"
+}
+
 test "use that can't be seen isn't shown as zero" {
   track = Track.new(Gauge { resource: :files, limit: soft(9), used: none }, Clock.monotonic())
   expect render([row(7, "api", track)], Moment.epoch()).lines()[2]
