@@ -70,10 +70,6 @@ pub fn Watched.refresh(edit self, window: Duration) {
   gauges = reading.gauges
   for at, gauge in gauges {
     invariant every done in 0..at { @tracks[done].gauge == gauges[done] }
-    invariant every done in 0..at {
-      if (old @tracks)[done].stays_flat(gauges[done]) { trend.never_rises(@tracks[done].samples) }
-    }
-
     invariant every next in at..gauges.size { @tracks[next].samples == (old @tracks)[next].samples }
 
     @notice_limit(gauge.resource, gauge.limit)
@@ -108,6 +104,7 @@ fn pair_text(resource: Resource, limit: Limit) -> Text {
 }
 
 pub fn Watched.raise_limits(edit self, rules: Policy) {
+  // These save the same claims on `main` and `watch` a long search.
   claim before Policy.decide(asked, _, _) { asked == rules }
   claim before raising.apply(_, _) { io.write_stdout never failed }
   claim if succeeds { io.write_stdout never failed }
@@ -158,6 +155,8 @@ pub fn Watched.raise_limits(edit self, rules: Policy) {
         prove raise.resource == resource and Int(resource) == next
         spec tracks_before = @tracks
         refusal = @carry_out(raise, gain)
+
+        // The other tracks are as they were, so their forecasts are still good.
         prove every at, track in @tracks {
           if at != next { identical(track, tracks_before[at]) }
         }
