@@ -62,21 +62,47 @@ first.
 
 ## What's proved
 
+Raises:
+
 - A raise only happens with an `--allow` option for that resource, and never goes beyond it.
 - A raise sets a soft limit that's above the one that the kernel has just reported, and no higher than
   the hard limit, which it passes back unchanged. The only other write puts back the limit that the
   previous write replaced. NOTES.md says when that's needed.
-- A raise is only chosen for a collision that's expected within the lead, and when the gain that's
-  worked out for it is at least the minimum.
-- If no reading in the window is higher than an earlier one, there's no collision date.
-- A forecast is made from the last limit that was recorded for that resource.
-- The rows are sorted by expected collision, soonest first, and the sort loses none.
+- A raise goes to the process and the resource whose current forecast chose it.
+- A raise is only chosen for a collision that's expected within the lead, and when its gain is at least
+  the minimum. Such a collision gets a raise or a reason, if there's an allowance, and each raise that's
+  chosen is tried. That a raise is chosen whenever it would be useful is only tested.
+- The gain is worked out for the very limit that the kernel is given. It ends where another of the
+  process's limits is expected to stop it, supposing that one is raised as far as it may be.
+- Each raise that's made is announced, from its own limit and gain, and one that isn't made is not. If
+  a raise replaced someone's limit and couldn't put it back, there's a warning. Once something couldn't
+  be printed, nothing more is raised.
 
-That each expected time lies within its range is checked on every forecast. That a PID still belongs
-to the same process is checked at each reading and just before each raise.
+Forecasts:
 
-The rest is only tested: reading /proc and recording what's read, discounting bursts and noise, the
-arithmetic of times and gains, that a useful raise does happen, and what's printed. So is src/kernel.c,
-which calls `prlimit`. It runs outside the sandbox, and the proofs take its answers on trust. The tests
-raise real processes' limits on files and processor time. Raising the limit on address space is tested
-against a fake kernel, and was tried on a real process by hand.
+- A process's forecasts use the limits from its last reading, each for its own resource, or those that
+  a raise has set or found since. A process whose last reading failed has no forecast.
+- If no reading that's held is higher than an earlier one, there's no collision date. A change of limit
+  doesn't alter the readings, and open files are counted without regard to the limit.
+- The printed list has each of those collisions once, soonest first. Each line has its own forecast's
+  PID, resource, soft and hard limit, time left and date.
+- After each reading, and before each raise, the PID's start time has been found to be the watched
+  process's. It could still be reused in the microseconds between that and the raise.
+
+That each expected time lies within its range is checked on every forecast.
+
+## What's only tested
+
+- The loop that calls those steps: that each process is read, considered for a raise and reported, in
+  that order and on time. A generated test runs the whole program beside three fake processes, with
+  rivals and strangers, and compares each round's output with what the fake kernel holds.
+- Parsing /proc and the command line, dropping readings that are older than the window, and
+  discounting bursts and noise.
+- The arithmetic that turns a trend and a limit into a time, and back. The proofs above use it as it is.
+- The wording of what's printed, how its numbers are rounded, and the list's other columns.
+- That a rival who changes a limit again while theirs is being put back has the last word.
+- src/kernel.c, which calls `prlimit`. It runs outside the sandbox, and the proofs take its answers on
+  trust. The scripts check it against the real kernel for each resource, which takes util-linux's
+  `prlimit` command, and raise real processes' limits on files and processor time. They don't limit
+  address space, so a whole raise of that is tested against a fake kernel, and was tried on a real
+  process by hand.
