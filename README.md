@@ -84,7 +84,7 @@ Forecasts:
   a raise has set or found since. A process whose last reading failed has no forecast.
 - If no reading that's held is higher than an earlier one, there's no collision date. A change of limit
   doesn't alter the readings, and open files are counted without regard to the limit.
-- The printed list has each of those collisions once, soonest first. Each line has its own forecast's
+- The printed list has each expected collision once, soonest first. Each line has its own forecast's
   PID, resource, soft and hard limit, time left and date.
 - After each reading, and before each raise, the PID's start time has been found to be the watched
   process's. It could still be reused in the microseconds between that and the raise.
