@@ -330,6 +330,22 @@ test "descriptors that a raise brings under the limit aren't counted as time bou
     ]
 }
 
+test "a leak is raised in time for the peaks that ride on it" {
+  // The peak at second 200 is the first that needs 600MiB.
+  options = "--every 1s --for 199s --lead 1m --allow-memory 2G"
+  code = run_with("7 {options}", second => {
+    peak = if second % 5 == 0 { 400 } else { 0 }
+    memory = Limit { ..no_limit, soft: 600 << 20 }
+    show_with_kernel(FakeProcess { pid: 7, bytes: (second + peak) << 20, memory })
+  })
+
+  expect code == 0
+    and lines_with("raised") == [
+      "7 (api) address space: raised the soft limit from 600MiB to 660MiB, which bought 1m00s "
+        + "(it had 1m00s left, and now has 2m00s)",
+    ]
+}
+
 // From second `start`, it opens two descriptors each second for 15 seconds, and then no more.
 fn run_warm_up(start: Int, options: Str) -> u8 {
   run_with("7 --every 1s --window 3m --lead 5m --allow-files 1000 {options}", second => {
