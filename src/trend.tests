@@ -67,6 +67,42 @@ test "a burst doesn't change the rate of a leak, wherever it comes" {
   }
 }
 
+type Cycle = List<u8> where 2 <= it.size <= 11
+
+test "the level of a leak under any short cycle is that of its peaks" (cycle: Cycle, speed: u8) {
+  rate = 64 + Int(speed)  // This is fast enough to show through the cycle.
+  trend = rising(series(181, i => rate * i + 4 * Int(cycle[i % cycle.size])))
+  peak = rate * 180 + 4 * Int(cycle.max() else 0)
+
+  // The cycle may blur the rate, and peaks are carried forward at that rate for up to a minute.
+  expect (trend.level - F64(peak)).abs() <= (trend.typical - F64(rate)).abs() * 60.0 + 0.001
+}
+
+test "two spikes aren't taken for peaks that will come again" {
+  for a in 0..36 {
+    for b in a + 4..36 {
+      samples = series(48, i => 2 * i + Burst.spike.added(48, a, i) + Burst.spike.added(48, b, i))
+      if fit(samples) is some(trend) { expect trend.level == 94.0 }
+    }
+  }
+}
+
+test "a burst that's over doesn't move the level of a leak" {
+  burst = each(Burst.all)
+  count = each(16, 50, 181)
+  for start in 0..count * 3 / 4 {
+    samples = series(count, i => 1000 + 2 * i + burst.added(count, start, i))
+    expect rising(samples).level == F64(samples[count - 1].used)
+  }
+}
+
+test "nor does a one-off drop leave the level where it was" {
+  for start in 0..145 {
+    samples = series(181, i => 1000 + 2 * i - if i >= start { 100 } else { 0 })
+    expect rising(samples).level == F64(samples[180].used)
+  }
+}
+
 test "a spike in the last sample doesn't move the level" {
   count = each(16, 181)
   expect rising(series(count, i => if i == count - 1 { 9000 } else { i })).level == F64(count - 1)
