@@ -42,6 +42,7 @@ option. Run it as the processes' own user. Raising another user's limits takes C
 The readings in the window are cut into 16 stretches, and the rate is the median of the slopes between
 their medians. So a spike or a one-off jump neither makes a trend nor changes one. The range comes
 from the slower and the faster of those slopes, and assumes that the process goes on as it has.
+The time left is counted from the peaks of use, if they come in five of the stretches.
 
 Use counts as rising once it has risen across about half of the readings in the window, or in about
 five steps across them. So choose a long window for a slow leak, and a short one to catch a sudden

@@ -359,7 +359,7 @@ test "a new watch takes a warm-up for a leak, and drops the date but not the rai
     "7 (api) open files: raised the soft limit from 100 to 1000, which bought 7m30s "
       + "(it had 33s left, and now has 8m03s)",
     "7 api open files 33 1000 1000 +2/s 8m03s 8m03s to 8m03s its first",
-    "7 api open files 33 1000 1000 +1/s 16m05s 8m02s to never its first",
+    "7 api open files 33 1000 1000 +1/s 16m02s 8m01s to never its first",
     "7 api open files 33 1000 1000 no steady rise",
   ]
 }

@@ -4,11 +4,13 @@
 // spike. Growth is measured from each stretch to the next but one, which gives 14 slopes. A burst
 // that stays, as one of processor time does, spoils only the two or three slopes that span it. So
 // the rate is the median slope, and the range leaves out the three lowest and the three highest.
+//
+// A limit is met by the peaks of use, so a peak that comes in five stretches counts in the level.
 
 pub data Sample { at: MonotonicTime, used: Size }
 
-// The rates are in units of use per second. `level` is the use at the last sample, without any
-// burst that was under way.
+// The rates are in units of use per second. `level` is how high use goes at the time of the last
+// sample, counting peaks that keep coming, but no isolated burst that was under way.
 pub data Trend { level: F64, slow: F64, typical: F64, fast: F64 }
 
 const stretch_count = 16
@@ -16,6 +18,9 @@ const slope_lag = 2
 const slope_count = stretch_count - slope_lag
 const outlier_count = 3
 const level_stretches = 3
+
+// A burst can touch two stretches, so two bursts don't reach this.
+const recurring_count = 5
 
 pub const min_samples = stretch_count
 
@@ -111,10 +116,21 @@ fn floor_slope(samples: [Sample]) -> F64 {
   slope(ranked(earlier, earlier.size / 4), ranked(later, later.size / 4))
 }
 
-// Carries each recent sample forward to the time of the last one, and returns the median.
+// Returns the median of the recent samples, or the height of peaks that recur if that's higher.
 fn level(samples: [Sample], rate: F64) -> F64 {
   now = samples[samples.size - 1].at
-  recent = stretches(samples, stretch_count - level_stretches, stretch_count)
-  carried = recent.map(sample => F64(sample.used) + rate * (now - sample.at).float_seconds())
-  carried.sorted()[(carried.size - 1) / 2]
+  recent = carried(stretches(samples, stretch_count - level_stretches, stretch_count), rate, now)
+  peaks = List.filled_by(stretch_count, i => {
+    carried(stretches(samples, i, i + 1), rate, now).max() else panic("no stretch is empty")
+  })
+
+  // Peaks only count while they're still coming, or a one-off drop would leave the level behind.
+  ranked_recent = recent.sorted()
+  recurring = min(peaks.sorted()[stretch_count - recurring_count], ranked_recent[recent.size - 1])
+  max(ranked_recent[(recent.size - 1) / 2], recurring)
+}
+
+// Returns what each sample's use would have grown to by `now`.
+fn carried(samples: [Sample], rate: F64, now: MonotonicTime) -> List<F64> {
+  samples.map(sample => F64(sample.used) + rate * (now - sample.at).float_seconds())
 }
