@@ -346,6 +346,15 @@ test "a leak is raised in time for the peaks that ride on it" {
     ]
 }
 
+test "use that jitters about a flat line gets no date, and no raise" {
+  counts = [49, 40, 55, 42, 50, 45, 57, 46, 60, 54, 42, 54, 53, 58, 56, 46]
+  code = run_with("7 --every 1s --for 15s --allow-files 1000", second => {
+    show_with_kernel(FakeProcess { pid: 7, descriptors: counts[second] })
+  })
+
+  expect code == 0 and lines_with("its first").is_empty() and Kernel.swap_limit never called
+}
+
 // From second `start`, it opens two descriptors each second for 15 seconds, and then no more.
 fn run_warm_up(start: Int, options: Str) -> u8 {
   run_with("7 --every 1s --window 3m --lead 5m --allow-files 1000 {options}", second => {
