@@ -142,6 +142,30 @@ test "noise alone is seldom taken for a trend" {
   expect mistakes <= 4
 }
 
+// Every reading is another chance to be fooled, so this counts whole watches and not fits.
+test "few watches ever take noise for a trend" {
+  var rng = random.new(1), mistakes = 0
+  spread = each(5, 20, 1000)
+  for _ in 0..200 {
+    samples = series(360, _ => rng.below(spread))
+    for count in min_samples..=samples.size {
+      if fit(samples[..count].last_items(181)) is not none {
+        mistakes += 1
+        break
+      }
+    }
+  }
+
+  expect mistakes <= 6
+}
+
+test "a leak that starts or stops is a trend while it fills over half of the window" {
+  for length in 105..=180 {
+    expect fit(series(181, i => min(i, length))) is not none
+    expect fit(series(181, i => max(i, 180 - length))) is not none
+  }
+}
+
 test "any trend rises, and its rates are in order" (amounts: List<Size>, step: u8) {
   samples = series(16 + amounts.size, i => amounts.get(i) else i * Int(step))
   if fit(samples) is some(trend) {
