@@ -45,9 +45,9 @@ from the slower and the faster of those slopes, and assumes that the process goe
 The time left is counted from the peaks of use, if they come in five of the stretches.
 
 Use counts as rising once it has risen across about half of the readings in the window, or in about
-five steps across them. So choose a long window for a slow leak, and a short one to catch a sudden
-leak. A cycle of growth and release, such as a garbage collector's, has to fit in the window twice to
-be seen as flat.
+five steps across them, and by more than it jitters. So choose a long window for a slow leak, and a
+short one to catch a sudden leak. A cycle of growth and release, such as a garbage collector's, has to
+fit in the window twice to be seen as flat.
 
 **A new watch doesn't wait for its window to fill.** From the 16th reading, which by default is 75s
 in, it judges by the readings that it has, and it may raise a limit on them. So a process that's

@@ -38,7 +38,11 @@ pub fn fit(samples: [Sample]) -> Trend? {
   typical = slopes[(slope_count - 1) / 2]
 
   // A sawtooth, such as a garbage collector makes, rises most of the time and gets nowhere.
-  if floor_slope(samples) < typical / 3.0 { return none }
+  (early, late) = floors(samples)
+  if slope(early, late) < typical / 3.0 { return none }
+
+  // Noise gets this far now and then, but it seldom climbs by more than it zigzags.
+  if (late.used - early.used) * 2 <= zigzag(middles) * 3 { return none }
 
   Trend {
     level: level(samples, typical),
@@ -109,11 +113,20 @@ fn slope(from: Sample, to: Sample) -> F64 {
   F64(to.used - from.used) / (to.at - from.at).float_seconds()
 }
 
-// How fast the lower quartile moved, from the first half of the samples to the second.
-fn floor_slope(samples: [Sample]) -> F64 {
+// Returns the lower quartile of the first half of the samples, and that of the second.
+fn floors(samples: [Sample]) -> (Sample, Sample) {
   earlier = samples[..samples.size / 2]
   later = samples[samples.size / 2..]
-  slope(ranked(earlier, earlier.size / 4), ranked(later, later.size / 4))
+  (ranked(earlier, earlier.size / 4), ranked(later, later.size / 4))
+}
+
+// Returns the median of how much each change between stretches differs from the one before it.
+fn zigzag(middles: [Sample]) -> Int {
+  bends = List.filled_by(middles.size - 2, i => {
+    (middles[i + 2].used - 2 * middles[i + 1].used + middles[i].used).abs()
+  })
+
+  bends.sorted()[(bends.size - 1) / 2]
 }
 
 // Returns the median of the recent samples, or the height of peaks that recur if that's higher.
