@@ -4,6 +4,9 @@ import ./limits { Limit, unlimited }
 
 pub const no_limit = Limit { soft: unlimited, hard: unlimited }
 
+// This is signal 24's bit in a mask of signals.
+pub const sigxcpu: u64 = 0x80_0000
+
 pub data FakeProcess {
   pid: Int,
   name: Text = "api",
@@ -17,6 +20,8 @@ pub data FakeProcess {
   files: Limit = Limit { soft: 100, hard: 1000 },
   memory: Limit = no_limit,
   cpu: Limit = no_limit,
+  ignored_signals: u64 = 0,
+  caught_signals: u64 = 0,
 }
 
 pub fn FakeProcess.show(self) { @show_in("/proc/{@pid}") }
@@ -32,7 +37,8 @@ pub fn FakeProcess.show_in(self, folder: Path) {
 // The 77 and 88 are its children's processor time, which doesn't count against its limit.
 pub fn FakeProcess.stat(self) -> Text {
   "{@pid} ({@name}) {@state} 1 2 2 0 -1 4194560 5073 181915 0 11 {@user_ticks} {@system_ticks} "
-    + "77 88 20 0 {@threads} 0 {@started} {@bytes} 955 18446744073709551615 0 0\n"
+    + "77 88 20 0 {@threads} 0 {@started} {@bytes} 955 18446744073709551615 0 0 0 0 0 0 0 "
+    + "{@ignored_signals} {@caught_signals} 0 0 0 17 2 0 0\n"
 }
 
 pub fn FakeProcess.limits(self) -> Text {

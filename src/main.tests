@@ -5,7 +5,7 @@ import sockets { FakeSignals }
 import system { FakeDisk, FakeEnv, FakeLog, FakeStdout }
 import tasks
 import ./fake_kernel { FakeKernel }
-import ./fake_proc { FakeProcess, no_limit }
+import ./fake_proc { FakeProcess, no_limit, sigxcpu }
 import ./kernel { Kernel }
 import ./limits { Limit, Resource }
 
@@ -236,6 +236,17 @@ test "a limit isn't raised if the process is about to meet a hard limit anyway" 
     "7 api processor time 15s 60s 60s +1s/s 45s 45s to 45s its first; not raised: it's at the hard limit",
     "7 api open files 25 100 1000 +1/s 1m15s 1m15s to 1m15s not raised: processor time would run out anyway",
   ]
+}
+
+test "a soft limit on processor time that the process ignores doesn't hold back a raise" {
+  code = run_with("7 --every 1s --for 15s --allow-files 900", second => {
+    // Linux adds a second to the soft limit each time that it sends SIGXCPU.
+    show_with_kernel(leaker(second))
+    cpu = Limit { ..no_limit, soft: u64(second + 1) }
+    FakeProcess { ..leaker(second), user_ticks: second * 100, cpu, ignored_signals: sigxcpu }.show()
+  })
+
+  expect code == 0 and Kernel.limits.get((7, :files))?.soft == 900
 }
 
 test "a process that exits during a raise isn't said to have been raised" {
