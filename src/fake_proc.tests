@@ -20,6 +20,7 @@ pub data FakeProcess {
   files: Limit = Limit { soft: 100, hard: 1000 },
   memory: Limit = no_limit,
   cpu: Limit = no_limit,
+  blocked_signals: u64 = 0,
   ignored_signals: u64 = 0,
   caught_signals: u64 = 0,
 }
@@ -37,8 +38,8 @@ pub fn FakeProcess.show_in(self, folder: Path) {
 // The 77 and 88 are its children's processor time, which doesn't count against its limit.
 pub fn FakeProcess.stat(self) -> Text {
   "{@pid} ({@name}) {@state} 1 2 2 0 -1 4194560 5073 181915 0 11 {@user_ticks} {@system_ticks} "
-    + "77 88 20 0 {@threads} 0 {@started} {@bytes} 955 18446744073709551615 0 0 0 0 0 0 0 "
-    + "{@ignored_signals} {@caught_signals} 0 0 0 17 2 0 0\n"
+    + "77 88 20 0 {@threads} 0 {@started} {@bytes} 955 18446744073709551615 0 0 0 0 0 0 "
+    + "{@blocked_signals} {@ignored_signals} {@caught_signals} 0 0 0 17 2 0 0\n"
 }
 
 pub fn FakeProcess.limits(self) -> Text {

@@ -8,6 +8,7 @@ import ./fake_kernel { FakeKernel }
 import ./fake_proc { FakeProcess, no_limit, sigxcpu }
 import ./kernel { Kernel }
 import ./limits { Limit, Resource }
+import ./units { duration_text }
 
 with Env = FakeEnv.new(),
   Fs, Disk, FileInfo, FileControl = FakeDisk.new(),
@@ -247,6 +248,39 @@ test "a soft limit on processor time that the process ignores doesn't hold back 
   })
 
   expect code == 0 and Kernel.limits.get((7, :files))?.soft == 900
+}
+
+type Seconds = Int where 16 <= it <= 200
+
+test "processor time only cuts a gain short where it's sure to stop the process" (
+  a: Seconds,
+  b: Seconds,
+  allowed: Seconds?,
+  other_signals: u32,
+) {
+  // It uses a whole core, and runs out of descriptors at second 90.
+  (soft, hard) = (min(a, b), max(a, b))
+  handling = each("default", "blocked", "ignored", "caught")
+  others = u64(other_signals) & ~sigxcpu
+  process = FakeProcess {
+    ..leaker(0),
+    cpu: Limit { soft: u64(soft), hard: u64(hard) },
+    blocked_signals: if handling == "blocked" { others | sigxcpu } else { others },
+    ignored_signals: if handling == "ignored" { others | sigxcpu } else { others },
+    caught_signals: if handling == "caught" { others | sigxcpu } else { others },
+  }
+
+  allowances = "--allow-files 900 " + (allowed.map(seconds => "--allow-cpu {seconds}s") else "")
+  code = run_with("7 --every 1s --for 15s --min-gain 1s {allowances}", second => {
+    show_with_kernel(FakeProcess { ..process, descriptors: 10 + second, user_ticks: second * 100 })
+  })
+
+  stopped_at = if handling == "default" { (allowed else 0).clamp(soft, hard) } else { hard }
+  raises = lines_with("open files: raised")
+  expect code == 0 and raises.size == if stopped_at > 90 { 1 } else { 0 }
+  for line in raises {
+    expect line.contains("bought {duration_text(1s * (stopped_at - 90))} before processor time")
+  }
 }
 
 test "a process that exits during a raise isn't said to have been raised" {
