@@ -32,6 +32,9 @@
 - The use that's shown for open files is the descriptors numbered below the soft limit, since only
   those take up its room. The trend is of all that are open, so a change of limit isn't growth.
 - A raise buys no time for the numbers that are already taken by descriptors above the old limit.
+- A process that blocks, ignores or catches SIGXCPU may outlive its soft limit on processor time. That
+  limit is still dated and raised, but only the hard one holds back a raise of another resource. Linux
+  adds a second to the soft limit with each SIGXCPU, which is reported as someone else's change.
 - Processor time is that of all the process's threads, without its children's.
 - A zombie has exited. A process whose main thread has exited is watched until its last thread does.
 - A process that can't be read is announced once, and has no forecast or raise until it can be.

@@ -117,16 +117,22 @@ pub fn Policy.decide(self, subject: Forecast, all: [Forecast]) -> Decision {
   :raise(Raise { resource, from: limit, soft }, gain)
 }
 
-// Returns how long a resource would last if its limit were raised as far as it may be.
+// Returns how long a resource would last if its limit were raised as far as it may be, or passed.
 fn Policy.longest_life(self, subject: Forecast) -> Duration {
   claim if subject.outlook is :collision(collision)
-      and @allowance.of(subject.gauge.resource) is none {
+      and @allowance.of(subject.gauge.resource) is none
+      and not subject.gauge.may_pass_soft {
     result == collision.expected
   }
 
   :collision(collision) = subject.outlook else return far_off
   (resource, limit) = (subject.gauge.resource, subject.gauge.limit)
-  allowed = @allowance.of(resource) else return collision.expected
+  allowed = if subject.gauge.may_pass_soft {
+    limit.hard
+  } else {
+    @allowance.of(resource) else return collision.expected
+  }
+
   time_left(subject.gauge, collision.trend, max(limit.soft, min(allowed, limit.hard))) else far_off
 }
 

@@ -13,8 +13,16 @@ pub data Identity { pid: Pid, started: u64 }
 // The limit on open files is on a descriptor's number, and a new one gets the lowest that's free.
 // So one that's numbered at or above the limit, because the limit was lowered later, takes up none
 // of the room. `high_descriptors` has those numbers, lowest first. They're part of `used`.
-pub data Gauge { resource: Resource, limit: Limit, used: Size?, high_descriptors: List<u64> = [] }
-  where high_descriptors.size <= (used else 0)
+//
+// The soft limit on processor time only sends SIGXCPU, so a process that blocks, ignores or catches
+// that signal may run on to the hard limit. `may_pass_soft` says so.
+pub data Gauge {
+  resource: Resource,
+  limit: Limit,
+  used: Size?,
+  high_descriptors: List<u64> = [],
+  may_pass_soft: Bool = false,
+} where high_descriptors.size <= (used else 0)
 
 // Returns how much of the use would take up no room under this soft limit.
 pub fn Gauge.outside(self, soft: u64) -> Size { @high_descriptors.count(number => number >= soft) }
@@ -43,7 +51,11 @@ data Stat {
   started: u64,
   cpu_ticks: Size,
   address_space: Size,
+  handles_sigxcpu: Bool,
 }
+
+// This is signal 24's bit in a mask of signals.
+const sigxcpu_bit: u64 = 1 << 23
 
 // Reads whichever process has this PID now.
 pub fn read_any(pid: Pid) -> Reading {
@@ -108,7 +120,12 @@ fn read_gauges(pid: Pid, leader: Stat) -> List<Gauge> {
     gauges.push(match resource {
       :files => read_descriptors(folder, limit)
       :memory => Gauge { resource, limit, used: read_stat(folder).address_space }
-      :cpu => Gauge { resource, limit, used: leader.cpu_ticks }
+      :cpu => Gauge {
+        resource,
+        limit,
+        used: leader.cpu_ticks,
+        may_pass_soft: leader.handles_sigxcpu,
+      }
     })
   }
 
@@ -168,6 +185,9 @@ fn parse_stat(text: Str) -> Stat? {
   fields = tail.words().list()
   user_ticks = try Size.of(try stat_field(fields, 14))
   system_ticks = try Size.of(try stat_field(fields, 15))
+  blocked = try stat_field(fields, 32)
+  ignored = try stat_field(fields, 33)
+  caught = try stat_field(fields, 34)
   Stat {
     name,
     has_exited: (try fields.first()) is "Z" | "X",
@@ -175,6 +195,7 @@ fn parse_stat(text: Str) -> Stat? {
     started: try stat_field(fields, 22),
     cpu_ticks: try Size.of(user_ticks + system_ticks),
     address_space: try Size.of(try stat_field(fields, 23)),
+    handles_sigxcpu: (blocked | ignored | caught) & sigxcpu_bit != 0,
   }
 }
 
