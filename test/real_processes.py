@@ -1,5 +1,6 @@
 #!/usr/bin/env python3
 """Runs the built program against real processes, and asks the kernel what became of their limits."""
+import fcntl
 import os
 import re
 import subprocess
@@ -112,6 +113,23 @@ def several_watchers_leave_the_highest_allowance():
     assert prlimit(leaker, RLIMIT_NOFILE) == (950, 1000)
 
 
+def a_raise_is_told_though_nobody_reads_the_output():
+    leaker = start_leaker()
+    reader, writer = os.pipe()
+    capacity = fcntl.fcntl(writer, fcntl.F_SETPIPE_SZ, 4096)
+    command = [os.environ["PROGRAM"], str(leaker), "--every", "100ms", "--min-gain", "1ms"]
+    watcher = start([*command, "--allow-files", "900"], stdout=writer, stderr=subprocess.PIPE)
+    os.read(reader, capacity)  # This is the first report.
+    os.write(writer, bytes(capacity))
+    deadline = time.monotonic() + 25
+    while prlimit(leaker, RLIMIT_NOFILE) == (700, 1000):
+        assert time.monotonic() < deadline, "it was never raised"
+        time.sleep(0.05)
+    watcher.terminate()
+    errors = watcher.communicate()[1].decode()
+    assert "raised the soft limit from 700 to 900" in errors, errors
+
+
 def many_processes_and_many_descriptors():
     hoarder = start([sys.executable, "-c", HOARDER], stdout=subprocess.PIPE)
     count = int(hoarder.stdout.readline())
@@ -126,6 +144,7 @@ for check in (
     a_change_by_someone_else_is_followed,
     flat_use_has_no_date_while_its_limit_rises,
     several_watchers_leave_the_highest_allowance,
+    a_raise_is_told_though_nobody_reads_the_output,
     many_processes_and_many_descriptors,
 ):
     try:
