@@ -333,6 +333,43 @@ test "a raise that can't be printed is logged, and is the last" {
   expect Log.lines[1].starts_with("timeleft: output was lost")
 }
 
+// Its reader takes nothing between these times. It prints through `Console`.
+type StuckStdout { from: MonotonicTime, until: MonotonicTime }
+
+StuckStdout is Stdout {
+  fn write(self, data: [u8]) { Console.print(data.utf8_lossy()) }
+  fn flush(self) -> Stdout.flush { :done }
+
+  fn write_unbuffered(self, data: [u8], _more_ms: Int) -> Stdout.write_unbuffered {
+    now = Clock.monotonic()
+    if @from <= now < @until and tasks.sleep(@until - now) is not :woke { return :canceled }
+    @write(data)
+    :done
+  }
+}
+
+// The program may be killed at any time, so news can't wait for the reader.
+test "each raise is told within 2s, however long the output is stuck" (
+  from: Seconds,
+  span: Seconds,
+) {
+  start = Clock.monotonic() + 1s * from
+  with Stdout = StuckStdout { from: start, until: start + 1s * span } {
+    options = "--every 1s --for 200s --lead 1m --allow-memory 900"
+    code = run_with_state("7 {options}", List<u64>(), (edit limits, second) => {
+      memory = Limit { ..no_limit, soft: 100 }
+      show_with_kernel(FakeProcess { pid: 7, descriptors: 0, bytes: 10 + min(second, 200), memory })
+      limits.push(Kernel.limits.get((7, :memory))?.soft else panic("it was shown"))
+      if limits.get(second - 2) is some(soft) and soft > 100 {
+        news = " to {soft}B, which bought"
+        expect Console.out.contains(news) or Log.lines.any(line => line.contains(news))
+      }
+    })
+
+    expect code == 0 and Kernel.swap_limit.calls.size > 0
+  }
+}
+
 test "a process can't forge the news of a raise by changing its name" {
   code = run_with("7 --every 1s --for 15s --allow-files 1000", second => {
     show_with_kernel(FakeProcess {
