@@ -40,6 +40,8 @@
 - A process that can't be read is announced once, and has no forecast or raise until it can be.
 - A raise that the kernel refuses is announced once, and tried again at each reading.
 - If a raise or other news can't be printed, it goes to standard error, and the program ends.
+- While nobody takes the output, the watch waits, and nothing is read or raised. News that has waited
+  for a second goes to standard error too.
 - The lead is never less than two readings, whatever `--lead` says.
 - `--window` has to hold 16 readings, and `--min-gain` can't be more than `--lead`.
 - `--allow-cpu` can't be over 584 years, since Linux would wrap such a limit round to a low one.

@@ -2,6 +2,7 @@
 import io
 import printf
 import system
+import tasks
 import ./forecast { Track }
 import ./kernel { Refusal }
 import ./limits { Limit, Resource }
@@ -26,6 +27,9 @@ pub type Watched {
   claim every method { @process == old @process }
 
 pub type State = running | unreadable | exited
+
+// How long news may wait for its reader before it's logged too. That's well within main's `grace`.
+const print_patience = 1s
 
 pub fn Watched.new(reading: Reading) -> Watched {
   claim result.process == reading.process and result.has_recorded(reading)
@@ -301,12 +305,24 @@ fn Watched.announce(self, news: Str) {
   claim if fails { Log.line called }
 
   line = @news_line(Clock.now(), news)
-  io.write_stdout("{line}\n") catch e {
-    // A raise has been made by now, so the user still has to hear of it.
-    Log.line("timeleft: {system.unquoted_line(line)}")
+
+  // A raise has been made by now, so the user has to hear of it even if this write fails, or is
+  // still waiting for its reader when the program is stopped.
+  tasks.cancel_when(
+    () => io.write_stdout("{line}\n"),
+    () => {
+      if tasks.sleep(print_patience) is :woke {
+        log_news(line)
+        _ = tasks.sleep(forever)
+      }
+    },
+  ) catch e {
+    log_news(line)
     fail e
   }
 }
+
+fn log_news(line: Str) { Log.line("timeleft: {system.unquoted_line(line)}") }
 
 fn Watched.news_line(self, now: Moment, news: Str) -> Text {
   printf.replace_control_chars("{moment_text(now)} {@process.pid} ({@name}) {news}")
