@@ -428,6 +428,17 @@ test "a leak is raised in time for the peaks that ride on it" {
     ]
 }
 
+test "a leak is raised in time under a cycle of growth and release" {
+  // It leaks 1MiB a second, and frees up to 87MiB of garbage twice a minute. It passes 400MiB at
+  // second 326, on its way to a peak of 416MiB.
+  code = run_with("7 --every 1s --window 3m --for 325s --lead 1m --allow-memory 2G", second => {
+    memory = Limit { ..no_limit, soft: 400 << 20 }
+    show_with_kernel(FakeProcess { pid: 7, bytes: (second + second % 30 * 3) << 20, memory })
+  })
+
+  expect code == 0 and Kernel.limits.get((7, :memory)) is some(limit) and limit.soft > 416 << 20
+}
+
 test "use that jitters about a flat line gets no date, and no raise" {
   counts = [49, 40, 55, 42, 50, 45, 57, 46, 60, 54, 42, 54, 53, 58, 56, 46]
   code = run_with("7 --every 1s --for 15s --allow-files 1000", second => {
