@@ -124,6 +124,23 @@ test "a sawtooth that gets nowhere has no trend" {
   }
 }
 
+// Each cycle fits in the window four times, and frees no more than the window leaks.
+test "a leak under a long cycle is found, at about its rate and the level of its peaks" (
+  phase: u8,
+  size: u8,
+) {
+  period = each(12..=45)
+  swing = 1800 * Int(size) / 255
+  is_sawtooth = each(true, false)
+  trend = rising(series(181, i => {
+    step = (i + Int(phase)) % period
+    10 * i + if is_sawtooth { swing * step / (period - 1) } else { swing * (2 * step / period) }
+  }))
+
+  expect 6.0 <= trend.typical <= 17.0
+  expect (trend.level - F64(1800 + swing)).abs() <= 450.0  // A quarter of the window leaks this.
+}
+
 test "a leak is found under noise, and its range holds the real rate" {
   var rng = random.new(1)
   for _ in 0..200 {
