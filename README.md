@@ -49,6 +49,12 @@ five steps across them, and by more than it jitters. So choose a long window for
 short one to catch a sudden leak. A cycle of growth and release, such as a garbage collector's, has to
 fit in the window twice to be seen as flat.
 
+To see a leak under such a cycle, the lowest and the highest use in each quarter of the window are
+fitted too. For that the cycle has to fit in the window four times, and shouldn't free more than the
+whole window leaks. Use that only shows in peaks which keep growing, or in bursts that come fewer than
+about four times a window, gets no date or too late a one. That includes processor time that's spent
+by an occasional job.
+
 **A new watch doesn't wait for its window to fill.** From the 16th reading, which by default is 75s
 in, it judges by the readings that it has, and it may raise a limit on them. So a process that's
 still warming up looks like a leak, and can have its limit raised by enough to keep up that rate for

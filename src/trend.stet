@@ -6,6 +6,9 @@
 // the rate is the median slope, and the range leaves out the three lowest and the three highest.
 //
 // A limit is met by the peaks of use, so a peak that comes in five stretches counts in the level.
+//
+// A cycle of growth and release that's longer than a stretch swamps those slopes. A leak under one
+// shows in the lowest and the highest use of each quarter of the samples, so they're fitted too.
 
 pub data Sample { at: MonotonicTime, used: Size }
 
@@ -18,6 +21,7 @@ const slope_lag = 2
 const slope_count = stretch_count - slope_lag
 const outlier_count = 3
 const level_stretches = 3
+const quarter_count = 7
 
 // A burst can touch two stretches, so two bursts don't reach this.
 const recurring_count = 5
@@ -31,10 +35,28 @@ pub fn fit(samples: [Sample]) -> Trend? {
   // Flat or falling use has no trend.
   claim if never_rises(samples) { result is none }
 
+  by_middles = fit_middles(samples)
+  by_extremes = fit_extremes(samples) else return by_middles
+
+  // The middles stand up better to bursts, so they win unless the extremes rule their rate out.
+  chosen = if by_middles is some(fitted)
+      and by_extremes.slow <= fitted.typical <= by_extremes.fast {
+    fitted
+  } else {
+    by_extremes
+  }
+
+  Trend { ..chosen, level: max(chosen.level, cycle_peak(samples, chosen.typical)) }
+}
+
+fn fit_middles(samples: [Sample]) -> Trend? {
+  require samples.size >= min_samples
+  claim if never_rises(samples) { result is none }
+
   middles = stretch_middles(samples)
   if not mostly_rises(middles) { return none }
 
-  slopes = List.filled_by(slope_count, i => slope(middles[i], middles[i + slope_lag])).sorted()
+  slopes = sorted_slopes(middles)
   typical = slopes[(slope_count - 1) / 2]
 
   // A sawtooth, such as a garbage collector makes, rises most of the time and gets nowhere.
@@ -50,6 +72,36 @@ pub fn fit(samples: [Sample]) -> Trend? {
     typical,
     fast: slopes[slope_count - 1 - outlier_count],
   }
+}
+
+// Returns none unless the lows and the highs both climb evenly, from each quarter to the next.
+fn fit_extremes(samples: [Sample]) -> Trend? {
+  require samples.size >= min_samples
+  claim if never_rises(samples) { result is none }
+
+  climb = lowest(quarter(samples, quarter_count - 1)).used - lowest(quarter(samples, 0)).used
+  if climb <= 0 { return none }
+
+  // A cycle that drifts against the readings moves its lows a little, though it gets nowhere.
+  lows = List.filled_by(quarter_count, i => lowest(quarter(samples, i)))
+  highs = List.filled_by(quarter_count, i => highest(quarter(samples, i)))
+  swings = List.filled_by(quarter_count, i => highs[i].used - lows[i].used)
+  if swings.all(swing => climb * 2 <= swing) { return none }
+
+  // Neither noise nor two bursts move all of these alike.
+  slopes = (sorted_slopes(lows) + sorted_slopes(highs)).sorted()
+  (slow, typical, fast) = (slopes[0], slopes[slopes.size / 2], slopes[slopes.size - 1])
+  if slow <= 0.0 or fast > slow * 3.0 { return none }
+
+  Trend { level: level(samples, typical), slow, typical, fast }
+}
+
+// Each quarter overlaps the next by half.
+fn quarter(samples: [Sample], i: Int) -> [Sample] { stretches(samples, 2 * i, 2 * i + 4) }
+
+// Returns the slopes from each point to the next but one.
+fn sorted_slopes(points: [Sample]) -> List<F64> {
+  List.filled_by(points.size - slope_lag, i => slope(points[i], points[i + slope_lag])).sorted()
 }
 
 pub spec fn never_rises(samples: [Sample]) -> Bool {
@@ -87,6 +139,9 @@ fn stretches(samples: [Sample], from: Int, to: Int) -> [Sample] {
 }
 
 fn middle(samples: [Sample]) -> Sample { ranked(samples, (samples.size - 1) / 2) }
+
+fn lowest(samples: [Sample]) -> Sample { ranked(samples, 0) }
+fn highest(samples: [Sample]) -> Sample { ranked(samples, samples.size - 1) }
 
 // Returns the use that has this rank, at the time that steady growth would have reached it.
 fn ranked(samples: [Sample], rank: Int) -> Sample {
@@ -133,14 +188,23 @@ fn zigzag(middles: [Sample]) -> Int {
 fn level(samples: [Sample], rate: F64) -> F64 {
   now = samples[samples.size - 1].at
   recent = carried(stretches(samples, stretch_count - level_stretches, stretch_count), rate, now)
-  peaks = List.filled_by(stretch_count, i => {
-    carried(stretches(samples, i, i + 1), rate, now).max() else panic("no stretch is empty")
-  })
+  peaks = List.filled_by(stretch_count, i => peak(stretches(samples, i, i + 1), rate, now))
 
   // Peaks only count while they're still coming, or a one-off drop would leave the level behind.
   ranked_recent = recent.sorted()
   recurring = min(peaks.sorted()[stretch_count - recurring_count], ranked_recent[recent.size - 1])
   max(ranked_recent[(recent.size - 1) / 2], recurring)
+}
+
+// Returns the height that use reaches in most quarters, and in the last.
+fn cycle_peak(samples: [Sample], rate: F64) -> F64 {
+  now = samples[samples.size - 1].at
+  peaks = List.filled_by(quarter_count, i => peak(quarter(samples, i), rate, now))
+  min(peaks.sorted()[quarter_count / 2], peaks[quarter_count - 1])
+}
+
+fn peak(samples: [Sample], rate: F64, now: MonotonicTime) -> F64 {
+  carried(samples, rate, now).max() else panic("no stretch is empty")
 }
 
 // Returns what each sample's use would have grown to by `now`.

@@ -124,6 +124,15 @@ test "a sawtooth that gets nowhere has no trend" {
   }
 }
 
+// The middles can be fooled here: a cycle of 11.9 readings reads like one of 12 with a slow leak.
+test "nor have the extremes of one that drifts against the readings" {
+  for tenths in 21..=900 {
+    for phase in 0..tenths by 17 {
+      expect fit_extremes(series(181, i => 100 * ((10 * i + phase) % tenths))) is none
+    }
+  }
+}
+
 // Each cycle fits in the window four times, and frees no more than the window leaks.
 test "a leak under a long cycle is found, at about its rate and the level of its peaks" (
   phase: u8,
@@ -137,7 +146,7 @@ test "a leak under a long cycle is found, at about its rate and the level of its
     10 * i + if is_sawtooth { swing * step / (period - 1) } else { swing * (2 * step / period) }
   }))
 
-  expect 6.0 <= trend.typical <= 17.0
+  expect 5.0 <= trend.typical <= 14.0
   expect (trend.level - F64(1800 + swing)).abs() <= 450.0  // A quarter of the window leaks this.
 }
 
