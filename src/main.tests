@@ -439,6 +439,17 @@ test "a leak is raised in time under a cycle of growth and release" {
   expect code == 0 and Kernel.limits.get((7, :memory)) is some(limit) and limit.soft > 416 << 20
 }
 
+test "a small raise of a large limit says what it changed" {
+  code = run_with("7 --every 1s --for 15s --lead 1m --allow-memory 8G", second => {
+    memory = Limit { ..no_limit, soft: 4 << 30 }
+    show_with_kernel(FakeProcess { pid: 7, bytes: (4 << 30) + 1000 * (second - 75), memory })
+  })
+
+  expect code == 0
+    and lines_with("raised").map(line => line.cut(',').0)
+      == ["7 (api) address space: raised the soft limit from 4GiB to 4295027296B"]
+}
+
 test "use that jitters about a flat line gets no date, and no raise" {
   counts = [49, 40, 55, 42, 50, 45, 57, 46, 60, 54, 42, 54, 53, 58, 56, 46]
   code = run_with("7 --every 1s --for 15s --allow-files 1000", second => {
