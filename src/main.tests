@@ -1,5 +1,6 @@
 // These tests run the real main in simulated time, beside a task that plays the processes.
 import io
+import settings { SizeBase }
 import sim
 import sockets { FakeSignals }
 import system { FakeDisk, FakeEnv, FakeLog, FakeStdout }
@@ -448,6 +449,20 @@ test "a small raise of a large limit says what it changed" {
   expect code == 0
     and lines_with("raised").map(line => line.cut(',').0)
       == ["7 (api) address space: raised the soft limit from 4GiB to 4295027296B"]
+}
+
+test "each limit in the news reads back as the one that the kernel had" (odd: u16, shift: u8) {
+  soft = (1 << 20) + (Int(odd) << (Int(shift) % 32))
+  theirs = Limit { soft: u64(soft), hard: u64(soft) * 3 }
+  code = run_with("7 --every 1s --for 15s --lead 1m --allow-memory 1000T", second => {
+    if second == 1 { Kernel.limits[(7, :memory)] = theirs }
+    show_with_kernel(FakeProcess { pid: 7, bytes: soft + 1000 * (second - 75) })
+  })
+
+  words = lines_with("(api) address space").join(" ").split_in(ascii_set(" ),")).list()
+  sizes = words.filter(word => word.ends_with("B")).map(word => SizeBase.binary.parse_size(word))
+  ours = Kernel.limits.get((7, :memory))?.soft else panic("it was shown")
+  expect code == 0 and sizes == [soft, soft * 3, soft, Int(ours)]
 }
 
 test "use that jitters about a flat line gets no date, and no raise" {
