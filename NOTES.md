@@ -46,4 +46,5 @@
 - `--window` has to hold 16 readings, and `--min-gain` can't be more than `--lead`.
 - `--allow-cpu` can't be over 584 years, since Linux would wrap such a limit round to a low one.
 - SIGINT, SIGTERM and SIGHUP get one last reading and report, and then end the program by that signal.
+- A limit is exact in the news of a raise or a change. In the list, sizes are rounded to three digits.
 - Times are printed in UTC, and time left is rounded down.

@@ -15,6 +15,16 @@ pub fn limit_text(resource: Resource, limit: u64) -> Text {
   if limit == unlimited { "unlimited" } else { amount_text(resource, F64(limit)) }
 }
 
+// A change of limit may be too small to show in three digits, so this rounds nothing.
+pub fn exact_limit_text(resource: Resource, limit: u64) -> Text {
+  if limit == unlimited { return "unlimited" }
+  match resource {
+    :files => "{limit}"
+    :memory => exact_bytes_text(limit)
+    :cpu => "{limit}s"
+  }
+}
+
 // `rate` is in the units of the resource's limit, per second.
 pub fn rate_text(resource: Resource, rate: F64) -> Text {
   for (unit, seconds) in [("s", 1.0), ("m", 60.0), ("h", 3600.0)] {
@@ -54,11 +64,22 @@ fn bytes_text(bytes: F64) -> Text {
   "{number_text(amount)}EiB"
 }
 
+fn exact_bytes_text(bytes: u64) -> Text {
+  var amount = bytes
+  for unit in ["B", "KiB", "MiB", "GiB"] {
+    if amount == 0 or amount % 1024 != 0 { return "{amount}{unit}" }
+    amount /= 1024
+  }
+
+  "{amount}TiB"
+}
+
 expect amount_text(:files, 1000.0) == "1000" and amount_text(:files, 0.0) == "0"
 expect amount_text(:cpu, 1.25) == "1.25s" and amount_text(:cpu, 10.0) == "10s"
 expect amount_text(:memory, 1023.0) == "1023B" and amount_text(:memory, 1536.0) == "1.5KiB"
 expect limit_text(:memory, 4 << 30) == "4GiB" and limit_text(:memory, 1 << 63) == "8EiB"
 expect limit_text(:cpu, unlimited) == "unlimited"
+expect exact_limit_text(:memory, 1536 << 20) == "1536MiB" and exact_limit_text(:memory, 0) == "0B"
 expect rate_text(:files, 0.5) == "+30/m" and rate_text(:files, 0.00001) == "+0.86/d"
 expect rate_text(:memory, 2048.0) == "+2KiB/s" and rate_text(:cpu, 0.25) == "+15s/m"
 

@@ -11,7 +11,7 @@ import ./procfs { Gauge, Identity, ReadError, Reading }
 import ./raising { Outcome }
 import ./report { Row }
 import ./trend
-import ./units { duration_text, limit_text, moment_text }
+import ./units { duration_text, exact_limit_text, moment_text }
 
 pub type Watched {
   process: Identity,
@@ -104,7 +104,7 @@ fn Watched.notice_limit(edit self, resource: Resource, limit: Limit) {
 }
 
 fn pair_text(resource: Resource, limit: Limit) -> Text {
-  "{limit_text(resource, limit.soft)} (hard {limit_text(resource, limit.hard)})"
+  "{exact_limit_text(resource, limit.soft)} (hard {exact_limit_text(resource, limit.hard)})"
 }
 
 pub fn Watched.raise_limits(edit self, rules: Policy) {
@@ -253,8 +253,8 @@ fn Watched.carry_out(edit self, raise: Raise, gain: Gain) -> Text? {
 }
 
 fn raise_text(raise: Raise, gain: Gain) -> Text {
-  from = limit_text(raise.resource, raise.from.soft)
-  to = limit_text(raise.resource, raise.soft)
+  from = exact_limit_text(raise.resource, raise.from.soft)
+  to = exact_limit_text(raise.resource, raise.soft)
   cut = if gain.cut_short_by is some(other) { " before {other.title} runs out" } else { "" }
   "{raise.resource.title}: raised the soft limit from {from} to {to}, "
     + "which bought {duration_text(gain.bought)}{cut} "
