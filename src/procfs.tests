@@ -29,6 +29,35 @@ test "descriptors above the limit are put in order of number, and not of name" {
   expect read_any(7).gauges[0].high_descriptors == [8, 9, 10, 11]
 }
 
+test "a real kernel's files are understood" {
+  // This is `sleep`, started with SIGXCPU ignored.
+  stat = "5872 (sleep) S 5831 5827 1594 0 -1 4194304 141 0 2 0 0 0 0 0 20 0 1 0 108541 2990080 386 "
+    + "18446744073709551615 94436302675968 94436302693897 140730801936592 0 0 0 0 8388608 0 1 0 0 "
+    + "17 0 0 0 0 0 0 94436302707984 94436302709248 94436731723776 140730801940586 "
+    + "140730801940594 140730801940594 140730801942505 0\n"
+  expect parse_stat(stat) == Stat {
+    name: "sleep",
+    has_exited: false,
+    threads: 1,
+    started: 108_541,
+    cpu_ticks: 0,
+    address_space: 2_990_080,
+    handles_sigxcpu: true,
+  }
+
+  listing = """
+    Limit                     Soft Limit           Hard Limit           Units
+    Max cpu time              60                   unlimited            seconds
+    Max stack size            8388608              unlimited            bytes
+    Max open files            1024                 20000                files
+    Max address space         unlimited            unlimited            bytes
+    Max nice priority         0                    0
+    """
+  expect parse_limit(listing, :files) == Limit { soft: 1024, hard: 20_000 }
+  expect parse_limit(listing, :memory) == no_limit
+  expect parse_limit(listing, :cpu) == Limit { soft: 60, hard: unlimited }
+}
+
 test "a name can't pass for other fields" (text: Text) {
   name = each(text, ") Z 1 2 (", "a\nb", "")
   stat = parse_stat(FakeProcess { pid: 7, name }.stat()) else panic("it wasn't parsed")
