@@ -125,6 +125,19 @@ fn Policy.longest_life(self, subject: Forecast) -> Duration {
     result == collision.expected
   }
 
+  // Otherwise it's the time under the highest limit that the process can get to.
+  claim if subject.outlook is :collision(collision) {
+    gauge = subject.gauge
+    (soft, hard) = (gauge.limit.soft, gauge.limit.hard)
+    if soft <= hard and gauge.may_pass_soft {
+      result == (time_left(gauge, collision.trend, hard) else far_off)
+    } else if soft <= hard and @allowance.of(gauge.resource) is some(allowed) {
+      result == (time_left(gauge, collision.trend, allowed.clamp(soft, hard)) else far_off)
+    }
+  } else {
+    result == far_off
+  }
+
   :collision(collision) = subject.outlook else return far_off
   (resource, limit) = (subject.gauge.resource, subject.gauge.limit)
   allowed = if subject.gauge.may_pass_soft {
