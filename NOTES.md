@@ -4,7 +4,8 @@
 - **Is a limit that's wrong for a few microseconds acceptable?** Linux sets the soft and the hard
   limit together, and can't make that depend on their old values. If someone else changes a limit
   between our last look and our write, our write replaces theirs. We see that in the kernel's answer,
-  and put theirs back at once. The only way to rule it out is never to raise.
+  and put theirs back at once, unless they raised the hard limit and we lack the privilege to. Then it
+  stays lowered, with a warning. The only way to rule it out is never to raise.
 - **What is the user's allowance?** It's taken to be the highest soft limit that may be set, for each
   resource and each process. An allowance such as "twice what it was" would grow at each restart.
 - **What is useful time?** It's taken to be time for the process, and not for one limit. So a limit
@@ -12,6 +13,18 @@
 - **Should a new watch wait for a full window before it raises?** It's taken that it shouldn't, since
   a leaking process could die in those 15 minutes. The price is that a warm-up which fills half of the
   first 16 readings can't be told from a leak, and may get a raise that it didn't need.
+- **How soon should a forecast follow a change in use?** It's taken that discounting bursts comes
+  first. At the default settings, a sudden leak gets no date for about 8 minutes, so a fast one can kill
+  first. A leak that has stopped keeps its date, and may be raised, for about 8 minutes, or 4 if use is
+  falling. A second, shorter window would be quicker, but would date some bursts.
+- **Should use that's stuck at its limit be raised?** It's flat, so it's taken that it shouldn't. A
+  service that's refusing connections for want of descriptors is only marked, whatever the allowance.
+- **Should a raise stop short where it can do harm?** It's taken that the allowance is the user's
+  consent. So processor time may be raised right to the hard limit, which kills with no SIGXCPU first,
+  and open files may be raised past the 1024 that `select` can use.
+- **Does a process that catches SIGXCPU survive it?** That can't be told, and it's taken that it may,
+  since a raise that's withheld can kill. If it exits instead, another raise buys less than was said.
+  A container's first process ignores the signal without asking to, and that isn't noticed.
 
 ## Rules that must always hold
 1. A limit is never lowered, and a hard limit is never changed.
@@ -45,6 +58,7 @@
 - The lead is never less than two readings, whatever `--lead` says.
 - `--window` has to hold 16 readings, and `--min-gain` can't be more than `--lead`.
 - `--allow-cpu` can't be over 584 years, since Linux would wrap such a limit round to a low one.
-- SIGINT, SIGTERM and SIGHUP get one last reading and report, and then end the program by that signal.
+- SIGINT, SIGTERM and SIGHUP get one last reading, with any raise that's due, and a report. Then they
+  end the program by that signal.
 - A limit is exact in the news of a raise or a change. In the list, sizes are rounded to three digits.
 - Times are printed in UTC, and time left is rounded down.

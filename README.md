@@ -63,6 +63,8 @@ readings, but the raise stays. To avoid that, start the watch after the warm-up,
 `--every` that's over a quarter of the warm-up's length. The same goes for a process that couldn't
 be read for most of a window.
 
+Give it an output that's always read, such as a file. While a pipe is full, the watch waits.
+
 Choose allowances that the process can live with. One that calls `select` can't use descriptors from
 1024 up. One whose soft limit on processor time equals its hard limit is killed there with no SIGXCPU
 first.
@@ -80,7 +82,8 @@ Raises:
   the minimum. Such a collision gets a raise or a reason, if there's an allowance, and each raise that's
   chosen is tried. That a raise is chosen whenever it would be useful is only tested.
 - The gain is worked out for the very limit that the kernel is given. It ends where another of the
-  process's limits is expected to stop it, supposing that one is raised as far as it may be.
+  process's limits is expected to stop it, supposing that one is raised as far as it may be. If the
+  process handles SIGXCPU, processor time only stops it at the hard limit. Telling that is only tested.
 - Each raise that's made is announced, from its own limit and gain, and one that isn't made is not. If
   a raise replaced someone's limit and couldn't put it back, there's a warning. Once something couldn't
   be printed, nothing more is raised.
@@ -104,8 +107,10 @@ That each expected time lies within its range is checked on every forecast.
   that order and on time. A generated test runs the whole program beside three fake processes, with
   rivals and strangers, and compares each round's output with what the fake kernel holds.
 - Parsing /proc and the command line, dropping readings that are older than the window, and
-  discounting bursts and noise.
+  discounting bursts and noise, and finding a leak at all. Noise alone is still taken for a trend now and
+  then: the test allows that in 3 of 100 watches of 360 readings.
 - The arithmetic that turns a trend and a limit into a time, and back. The proofs above use it as it is.
+- That news goes to standard error when it has waited a second for its reader.
 - The wording of what's printed, how its numbers are rounded, and the list's other columns.
 - That a rival who changes a limit again while theirs is being put back has the last word.
 - src/kernel.c, which calls `prlimit`. It runs outside the sandbox, and the proofs take its answers on
