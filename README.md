@@ -46,8 +46,9 @@ The time left is counted from the peaks of use, if they come in five of the stre
 
 Use counts as rising once it has risen across about half of the readings in the window, or in about
 five steps across them, and by more than it jitters. So choose a long window for a slow leak, and a
-short one to catch a sudden leak. A cycle of growth and release, such as a garbage collector's, has to
-fit in the window twice to be seen as flat.
+short one to catch a sudden leak. At the defaults, a sudden leak has no date for about 8 minutes, so a
+fast one can kill first, and a leak that has stopped can keep its date as long. A cycle of growth and
+release, such as a garbage collector's, has to fit in the window twice to be seen as flat.
 
 To see a leak under such a cycle, the lowest and the highest use in each quarter of the window are
 fitted too. For that the cycle has to fit in the window four times, and shouldn't free more than the
@@ -64,6 +65,10 @@ readings, but the raise stays. To avoid that, start the watch after the warm-up,
 be read for most of a window.
 
 Give it an output that's always read, such as a file. While a pipe is full, the watch waits.
+
+A process that catches SIGXCPU is supposed to survive it. If it exits instead, a raise of another limit
+buys less than was said. A container's first process ignores that signal without asking to, and that
+isn't noticed.
 
 Choose allowances that the process can live with. One that calls `select` can't use descriptors from
 1024 up. One whose soft limit on processor time equals its hard limit is killed there with no SIGXCPU
