@@ -71,8 +71,8 @@ buys less than was said. A container's first process ignores that signal without
 isn't noticed.
 
 Choose allowances that the process can live with. One that calls `select` can't use descriptors from
-1024 up. One whose soft limit on processor time equals its hard limit is killed there with no SIGXCPU
-first.
+1024 up. Whatever the allowance, a raise of processor time stops 5s below a finite hard limit, so that
+the process gets SIGXCPU before it's killed.
 
 ## What's proved
 
@@ -82,6 +82,7 @@ Raises:
 - A raise sets a soft limit that's above the one that the kernel has just reported, and no higher than
   the hard limit, which it passes back unchanged. The only other write puts back the limit that the
   previous write replaced. NOTES.md says when that's needed.
+- A raise of processor time stops at least 5s below a finite hard limit.
 - A raise goes to the process and the resource whose current forecast chose it.
 - A raise is only chosen for a collision that's expected within the lead, and when its gain is at least
   the minimum. Such a collision gets a raise or a reason, if there's an allowance, and each raise that's

@@ -15,3 +15,13 @@ pub data Limit { soft: u64, hard: u64 }
 
 // Converts an amount of use to the units of its limit.
 pub fn Resource.in_limit_units(self, amount: F64) -> F64 { amount / F64(@scale) }
+
+// The kernel sends SIGXCPU at the soft limit on processor time, and kills at the hard one. A raise
+// leaves this many seconds between them, for the process to act on that warning.
+pub const warning_seconds: u64 = 5
+
+// Returns the highest soft limit that a raise may set under this hard limit.
+pub fn Resource.ceiling(self, hard: u64) -> u64 {
+  if self is not :cpu or hard == unlimited { return hard }
+  if hard > warning_seconds { hard - warning_seconds } else { 0 }
+}

@@ -8,7 +8,7 @@ import tasks
 import ./fake_kernel { FakeKernel }
 import ./fake_proc { FakeProcess, no_limit, sigxcpu }
 import ./kernel { Kernel }
-import ./limits { Limit, Resource }
+import ./limits { Limit, Resource, unlimited }
 import ./units { duration_text }
 
 with Env = FakeEnv.new(),
@@ -27,6 +27,7 @@ fn run_with_state<S: Copy>(
   arguments: Str,
   take state: S,
   play: concurrent fn(edit S, Int) fails io.Error,
+  every: Duration = 1s,
 ) -> u8 {
   sim.set_max_delay(0ms)  // The forecasts are compared to the second.
   Env.arguments = arguments.words().map(word => copy word)
@@ -35,13 +36,13 @@ fn run_with_state<S: Copy>(
     edit state,
     () => main(),
     lent => {
-      var second = 1
-      while tasks.sleep(if second == 1 { 500ms } else { 1s }) is :woke {
-        play(edit lent, second) catch e {
+      var reading = 1
+      while tasks.sleep(if reading == 1 { every / 2 } else { every }) is :woke {
+        play(edit lent, reading) catch e {
           if not tasks.is_canceled() { panic("{e}") }
         }
 
-        second += 1
+        reading += 1
       }
     },
   )
@@ -276,11 +277,53 @@ test "processor time only cuts a gain short where it's sure to stop the process"
     show_with_kernel(FakeProcess { ..process, descriptors: 10 + second, user_ticks: second * 100 })
   })
 
-  stopped_at = if handling == "default" { (allowed else 0).clamp(soft, hard) } else { hard }
+  stopped_at = if handling == "default" { max(soft, min(allowed else 0, hard - 5)) } else { hard }
   raises = lines_with("open files: raised")
   expect code == 0 and raises.size == if stopped_at > 90 { 1 } else { 0 }
   for line in raises {
     expect line.contains("bought {duration_text(1s * (stopped_at - 90))} before processor time")
+  }
+}
+
+// Runs the program at a fiftieth of the default times, so that 6s stands for five minutes.
+// `process(n)` is what it will find at reading n, after n tenths of a second.
+fn run_briskly(seconds: Int, process: concurrent fn(Int) -> FakeProcess) -> u8 {
+  options = "--every 100ms --window 18s --lead 72s --min-gain 2s --report-every 1s --for {seconds}s"
+  allowances = "--allow-files 100000 --allow-memory 100G --allow-cpu 10h"
+  run_with_state(
+    "7 {options} {allowances}",
+    0,
+    (edit _unused, reading) => show_with_kernel(process(reading)),
+    100ms,
+  )
+}
+
+fn soft_limit(resource: Resource) -> u64 {
+  Kernel.limits.get((7, resource))?.soft else panic("it was shown")
+}
+
+test "a process that saves its work on SIGXCPU is left 5s to do it" {
+  code = run_briskly(6, reading => FakeProcess {
+    pid: 7,
+    user_ticks: 10 * reading,
+    cpu: Limit { soft: 4, hard: 12 },
+    caught_signals: sigxcpu,
+  })
+
+  expect code == 0 and Kernel.limits.get((7, :cpu)) == Limit { soft: 7, hard: 12 }
+}
+
+test "the hard limit decides how far processor time is raised, if at all" {
+  (hard, raised) = each((u64(12), 8), (14, 9), (unlimited, 59))
+  code = run_briskly(15, reading => {
+    FakeProcess { pid: 7, user_ticks: 4 * reading, cpu: Limit { soft: 8, hard } }
+  })
+
+  expect code == 0 and soft_limit(:cpu) == u64(raised)
+  if hard == 12 {
+    expect lines_with("its first").last()
+      == "7 api processor time 6s 8s 12s +24s/m 5s 5s to 5s its first; "
+        + "not raised: it's within 5s of the hard limit, and SIGXCPU has to come first"
   }
 }
 

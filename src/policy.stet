@@ -21,6 +21,7 @@ pub data Policy { allowance: Allowance, lead: Duration, min_gain: Duration }
 // Only this module can make a Raise, and it has no way to ask for another hard limit.
 pub type Raise { pub readonly resource: Resource, pub readonly from: Limit, pub readonly soft: u64 }
   claim @from.soft < @soft <= @from.hard
+  claim if @resource is :cpu and @from.hard != unlimited { @soft + 5 <= @from.hard }
 
 // `before` and `after` are the time left under the old and the new limit. `bought` is less than
 // their difference if the process will be stopped by another limit, `cut_short_by`, in between.
@@ -29,7 +30,7 @@ pub data Gain { before: Duration, after: Duration, bought: Duration, cut_short_b
 pub type Decision = leave | hold(Obstacle) | raise(Raise, Gain)
 
 // Why a limit that's about to be hit isn't raised, though the user gave an allowance for it.
-pub type Obstacle = hard_limit | allowance | too_little(Gain)
+pub type Obstacle = hard_limit | warning | allowance | too_little(Gain)
 
 // `all` has the forecasts for each of the process's resources, including `subject`.
 pub fn Policy.decide(self, subject: Forecast, all: [Forecast]) -> Decision {
@@ -79,6 +80,8 @@ pub fn Policy.decide(self, subject: Forecast, all: [Forecast]) -> Decision {
     match result {
       :leave => false
       :hold(:hard_limit) => subject.gauge.limit.soft >= subject.gauge.limit.hard
+      :hold(:warning) => subject.gauge.resource is :cpu
+        and subject.gauge.limit.soft < subject.gauge.limit.hard <= subject.gauge.limit.soft + 5
       :hold(:allowance) => subject.gauge.limit.soft >= allowed
       :hold(:too_little(gain)) => gain.bought < @min_gain
         or limit_to_last(subject.gauge, collision.trend, @lead * 2) <= subject.gauge.limit.soft
@@ -91,11 +94,13 @@ pub fn Policy.decide(self, subject: Forecast, all: [Forecast]) -> Decision {
   :collision(collision) = subject.outlook else return :leave
   if collision.expected > @lead { return :leave }
   if limit.soft >= limit.hard { return :hold(:hard_limit) }
+  ceiling = resource.ceiling(limit.hard)
+  if limit.soft >= ceiling { return :hold(:warning) }
   if limit.soft >= allowed { return :hold(:allowance) }
 
   // Aiming for twice the lead leaves a whole lead before the next raise, and gives a leak no more
   // than it's about to need.
-  soft = min(limit_to_last(subject.gauge, collision.trend, @lead * 2), min(allowed, limit.hard))
+  soft = min(limit_to_last(subject.gauge, collision.trend, @lead * 2), min(allowed, ceiling))
   after = time_left(subject.gauge, collision.trend, soft) else far_off
   var gain = Gain {
     before: collision.expected,
@@ -132,7 +137,9 @@ fn Policy.longest_life(self, subject: Forecast) -> Duration {
     if soft <= hard and gauge.may_pass_soft {
       result == (time_left(gauge, collision.trend, hard) else far_off)
     } else if soft <= hard and @allowance.of(gauge.resource) is some(allowed) {
-      result == (time_left(gauge, collision.trend, allowed.clamp(soft, hard)) else far_off)
+      keeps_warning = gauge.resource is :cpu and hard != unlimited
+      highest = if keeps_warning { max(soft + 5, hard) - 5 } else { hard }
+      result == (time_left(gauge, collision.trend, allowed.clamp(soft, highest)) else far_off)
     }
   } else {
     result == far_off
@@ -140,13 +147,14 @@ fn Policy.longest_life(self, subject: Forecast) -> Duration {
 
   :collision(collision) = subject.outlook else return far_off
   (resource, limit) = (subject.gauge.resource, subject.gauge.limit)
-  allowed = if subject.gauge.may_pass_soft {
+  highest = if subject.gauge.may_pass_soft {
     limit.hard
   } else {
-    @allowance.of(resource) else return collision.expected
+    allowed = @allowance.of(resource) else return collision.expected
+    min(allowed, resource.ceiling(limit.hard))
   }
 
-  time_left(subject.gauge, collision.trend, max(limit.soft, min(allowed, limit.hard))) else far_off
+  time_left(subject.gauge, collision.trend, max(limit.soft, highest)) else far_off
 }
 
 // Returns the soft limit that's expected to last for `span`.

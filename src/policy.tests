@@ -28,6 +28,15 @@ test "a raise stops at the allowance or the hard limit, whichever is lower" {
   expect raised(policy(Allowance { files: 2000 }).decide(files(1000, 1500), [])) == (1500, 250s)
 }
 
+test "a raise of processor time stops 5s below a finite hard limit" {
+  generous = Policy { allowance: Allowance { cpu: 9000 }, lead: 10m, min_gain: 1s }
+  expect raised(generous.decide(cpu(160, 300), [])) == (295, 135s)
+  expect raised(generous.decide(cpu(160, 166), [])) == (161, 1s)
+  expect generous.decide(cpu(160, u64(each(161..=165))), []) is :hold(:warning)
+  expect generous.decide(cpu(0, u64(each(1..=5))), []) is :hold(:warning)
+  expect generous.decide(cpu(160, 160), []) is :hold(:hard_limit)
+}
+
 test "a limit is left alone with no allowance for it, no trend, or plenty of time" {
   expect policy(Allowance { memory: 9000, cpu: 9000 }).decide(files(1000, 9000), []) is :leave
   generous = policy(Allowance { files: 9000 })
@@ -94,7 +103,8 @@ test "a limit is raised just when there's room for the least gain" (left: u8, ro
   per_second = 1 + Int(rate) % 4
   soft = 4000 + 10 * Int(left)
   ceiling = soft + 2 * Int(room)
-  (hard, allowed) = if is_hard { (u64(ceiling), u64(99_999)) } else { (u64(99_999), u64(ceiling)) }
+  hard = u64(if not is_hard { 99_999 } else if resource is :cpu { ceiling + 5 } else { ceiling })
+  allowed = u64(if is_hard { 99_999 } else { ceiling })
   ticks = if resource is :cpu { 100 } else { 1 }
   track = leak(resource, Limit { soft: u64(soft), hard }, 4000 * ticks, per_second * ticks)
   rules = policy(Allowance { files: allowed, memory: allowed, cpu: allowed })

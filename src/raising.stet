@@ -1,6 +1,6 @@
 // Carries out a raise. This is the only code that changes a limit.
 import ./kernel { Kernel }
-import ./limits { Limit, Resource }
+import ./limits { Limit, Resource, unlimited }
 import ./policy { Raise }
 import ./procfs { Identity }
 
@@ -15,14 +15,15 @@ pub fn apply(process: Identity, raise: Raise) -> Outcome {
     pid == process.pid and resource == raise.resource and procfs.check_running(process) returned _
   }
 
-  // The first write only raises the soft limit that the kernel has just reported. Any other write
-  // puts back what the one before it replaced.
+  // The first write only raises the soft limit that the kernel has just reported, and leaves 5s
+  // after SIGXCPU. Any other write puts back what the one before it replaced.
   claim before Kernel.swap_limit(_, _, wanted) {
     if Kernel.swap_limit.calls.size == 0 {
       last Kernel.limit(process.pid, raise.resource) returned seen
         and wanted.hard == seen.hard
         and wanted.soft == raise.soft
         and seen.soft < wanted.soft <= seen.hard
+        and if raise.resource is :cpu and seen.hard != unlimited { wanted.soft + 5 <= seen.hard }
     } else {
       last Kernel.swap_limit returned replaced and wanted == replaced
     }

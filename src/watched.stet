@@ -5,7 +5,7 @@ import system
 import tasks
 import ./forecast { Track }
 import ./kernel { Refusal }
-import ./limits { Limit, Resource }
+import ./limits { Limit, Resource, warning_seconds }
 import ./policy { Gain, Obstacle, Policy, Raise }
 import ./procfs { Gauge, Identity, ReadError, Reading }
 import ./raising { Outcome }
@@ -269,6 +269,7 @@ fn warning_text(resource: Resource, theirs: Limit) -> Text {
 fn obstacle_text(obstacle: Obstacle) -> Text {
   match obstacle {
     :hard_limit => "it's at the hard limit"
+    :warning => "it's within {warning_seconds}s of the hard limit, and SIGXCPU has to come first"
     :allowance => "the allowance is used up"
     :too_little(Gain { cut_short_by: some(other), .. }) => "{other.title} would run out anyway"
     :too_little(gain) => "it would buy only {duration_text(gain.bought)}"

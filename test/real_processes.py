@@ -73,9 +73,9 @@ def raises_stop_at_the_allowance_or_the_hard_limit():
     idler = start_limited(["sleep", "300"])
     watcher = Watcher(leaker, burner, idler, "--allow-files", 900, "--allow-cpu", "1h")
     watcher.wait_for(rf"{leaker} .* open files: raised the soft limit from 700 to 900, which bought")
-    watcher.wait_for(rf"{burner} .* processor time: raised the soft limit from 30s to 90s")
+    watcher.wait_for(rf"{burner} .* processor time: raised the soft limit from 30s to 85s")
     assert prlimit(leaker, RLIMIT_NOFILE) == (900, 1000)
-    assert prlimit(burner, RLIMIT_CPU) == (90, 90)
+    assert prlimit(burner, RLIMIT_CPU) == (85, 90)
     watcher.wait_for(rf"^{leaker} .* processor time .* not raised: open files would run out anyway")
     assert prlimit(leaker, RLIMIT_CPU) == (30, 90)
     watcher.wait_for(rf"^{idler} +sleep +open files .* no steady rise")
