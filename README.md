@@ -56,13 +56,11 @@ whole window leaks. Use that only shows in peaks which keep growing, or in burst
 about four times a window, gets no date or too late a one. That includes processor time that's spent
 by an occasional job.
 
-**A new watch doesn't wait for its window to fill.** From the 16th reading, which by default is 75s
-in, it judges by the readings that it has, and it may raise a limit on them. So a process that's
-still warming up looks like a leak, and can have its limit raised by enough to keep up that rate for
-twice the lead, within the allowance. The date goes once use has been flat for over half of the
-readings, but the raise stays. To avoid that, start the watch after the warm-up, or choose an
-`--every` that's over a quarter of the warm-up's length. The same goes for a process that couldn't
-be read for most of a window.
+**A new watch waits for evidence before it raises.** From the 16th reading, which by default is 75s
+in, it dates a collision by the readings that it has, so a process that's still warming up looks like
+a leak. Until they reach back a whole window, it only raises a limit that's expected to be hit within
+the time that they cover. Otherwise the list says that the raise awaits more readings. The same goes
+after a long gap in the readings. A warm-up that gets over halfway to its limit can still be raised.
 
 Give it an output that's always read, such as a file. While a pipe is full, the watch waits.
 
@@ -87,6 +85,8 @@ Raises:
 - A raise is only chosen for a collision that's expected within the lead, and when its gain is at least
   the minimum. Such a collision gets a raise or a reason, if there's an allowance, and each raise that's
   chosen is tried. That a raise is chosen whenever it would be useful is only tested.
+- Until a resource's readings have reached back a whole window, its collision also has to be expected
+  within the time that they cover. That this wait ends, and starts again after a gap, is only tested.
 - The gain is worked out for the very limit that the kernel is given. It ends where another of the
   process's limits is expected to stop it, supposing that one is raised as far as it may be. If the
   process handles SIGXCPU, processor time only stops it at the hard limit. Telling that is only tested.

@@ -28,9 +28,17 @@ pub data FakeProcess {
 pub fn FakeProcess.show(self) { @show_in("/proc/{@pid}") }
 
 pub fn FakeProcess.show_in(self, folder: Path) {
-  io.remove_tree("{folder}/fd")
+  // Saving is slow, so this only touches the descriptors that have changed.
   io.make_folders("{folder}/fd")
-  for number in 0..@descriptors { io.save("{folder}/fd/{number}", "") }
+  shown = Set.of(io.list_names("{folder}/fd").filter_map(name => name.to_int()))
+  for number in shown {
+    if number >= @descriptors { io.remove("{folder}/fd/{number}", durable: false) }
+  }
+
+  for number in 0..@descriptors {
+    if not shown.has(number) { io.save("{folder}/fd/{number}", "", durable: false) }
+  }
+
   io.save("{folder}/stat", @stat())
   io.save("{folder}/limits", @limits())
 }

@@ -16,15 +16,22 @@ pub type Outlook =
   | not_rising
   | far_off
 
-pub data Forecast { gauge: Gauge, outlook: Outlook }
+// `partial_span` is the time that the readings cover, until they reach back a whole window.
+pub data Forecast { gauge: Gauge, outlook: Outlook, partial_span: Duration? }
 
 // Dates are only written up to the year 9999, so a collision has to stop counting somewhere.
 pub const far_off_years = 1000
 pub const far_off = year * far_off_years
 
-pub type Track { pub readonly gauge: Gauge, pub readonly samples: List<Sample> = [] }
+pub type Track {
+  pub readonly gauge: Gauge,
+  pub readonly samples: List<Sample> = [],
+  pub readonly fills_window: Bool = false,
+}
 
 pub fn Track.new(gauge: Gauge, at: MonotonicTime) -> Track {
+  claim not result.fills_window
+
   var track = Track { gauge }
   track.record(gauge, at, 0s)
   track
@@ -36,8 +43,19 @@ pub fn Track.record(edit self, gauge: Gauge, at: MonotonicTime, window: Duration
   claim if gauge.used is some(used) { @samples.last() == Sample { at, used } }
   claim if (old self).stays_flat(gauge) { trend.never_rises(@samples) }
 
+  // The window isn't filled until a reading is that old.
+  claim if @fills_window and not old @fills_window {
+    (old @samples).first() is some(oldest) and at - oldest.at >= window
+  }
+
   @gauge = gauge
-  @samples.retain(sample => sample.at >= at - window)
+  start = at - window
+  if @samples.first() is some(oldest) and oldest.at <= start { @fills_window = true }
+  @samples.retain(sample => sample.at >= start)
+
+  // The oldest reading that's kept is seldom right at the start, but an eighth of a window has room
+  // for two. So if that's empty, the readings were interrupted, and the window has to fill again.
+  if @samples.is_empty() or @samples[0].at > start + window / 8 { @fills_window = false }
   used = gauge.used else return
 
   // A slope needs time to have passed, so two readings at one instant count as one.
@@ -64,7 +82,17 @@ pub fn Track.forecast(self) -> Forecast {
     time_left(@gauge, collision.trend, @gauge.limit.soft) == some(collision.expected)
   }
 
-  Forecast { gauge: @gauge, outlook: @outlook() }
+  claim (result.partial_span is none) == @fills_window
+  claim if result.partial_span is some(span) and result.outlook is :collision(_) {
+    span == @samples[@samples.size - 1].at - @samples[0].at
+  }
+
+  partial_span: Duration? = if @fills_window { none } else { @span() }
+  Forecast { gauge: @gauge, outlook: @outlook(), partial_span }
+}
+
+fn Track.span(self) -> Duration {
+  if @samples.is_empty() { 0s } else { @samples[@samples.size - 1].at - @samples[0].at }
 }
 
 fn Track.outlook(self) -> Outlook {

@@ -74,6 +74,25 @@ test "it starts afresh after a long gap in the readings" {
   expect track.forecast().outlook is :learning(1)
 }
 
+test "the window fills once, however the readings jitter, and again after a gap" (delays: [u8; 7]) {
+  gap = each(0, 20, 31, 100)
+  start = Clock.monotonic()
+  gauge = Gauge { resource: :files, limit: soft(1000), used: 5 }
+  var track = Track.new(gauge, start)
+  for second in 1..250 {
+    if 70 < second <= 70 + gap { continue }
+    track.record(gauge, start + 1s * second + 3ms * Int(delays[second % 7]), 31s)
+    span = track.forecast().partial_span
+    if second < 31 {
+      expect span is some(covered) and covered.seconds() == second
+    } else if gap > 0 and 103 <= second <= 100 + gap {
+      expect span is some(covered) and covered < 1s * (second - 70 - gap)
+    } else if gap == 0 or second < 100 or second > 102 + gap {
+      expect span is none
+    }
+  }
+}
+
 test "a leak that has stopped is forgotten" {
   track = track_of(:files, soft(1000), 100, i => min(i, 68))
   expect track.samples.size == 32 and track.forecast().outlook is :not_rising

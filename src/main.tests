@@ -158,17 +158,20 @@ fn show_with_kernel(process: FakeProcess) {
   FakeProcess { ..process, files, memory, cpu }.show()
 }
 
+// This ends with the reading that fills the shortest window, so that a raise needn't wait.
+const one_window = "--window 16s --for 16s"
+
 fn run_leaker(options: Str) -> u8 {
   run_with("7 --every 1s {options}", second => show_with_kernel(leaker(second)))
 }
 
 test "nothing is changed without an allowance for that resource" {
-  expect run_leaker("--for 30s {each("", "--allow-memory 1G --allow-cpu 1h")}") == 0
+  expect run_leaker("--window 16s --for 30s {each("", "--allow-memory 1G --allow-cpu 1h")}") == 0
   expect Kernel.swap_limit never called
 }
 
 test "a limit is raised in steps, up to the allowance" {
-  expect run_leaker("--for 2m --lead 1m --allow-files 175") == 0
+  expect run_leaker("--window 16s --for 2m --lead 1m --allow-files 175") == 0
   expect lines_with("raised") == [
     "7 (api) open files: raised the soft limit from 100 to 160, which bought 1m00s "
       + "(it had 1m00s left, and now has 2m00s)",
@@ -182,7 +185,7 @@ test "a limit is raised in steps, up to the allowance" {
 }
 
 test "each process gets its own raise, though their limits start out the same" {
-  code = run_with("8 7 9 --every 1s --for 15s --lead 2m --allow-files 900", second => {
+  code = run_with("8 7 9 --every 1s {one_window} --lead 2m --allow-files 900", second => {
     show_with_kernel(leaker(second))
     show_with_kernel(FakeProcess { pid: 8, descriptors: 50 })
     show_with_kernel(FakeProcess { pid: 9, descriptors: 2 * second })
@@ -190,15 +193,15 @@ test "each process gets its own raise, though their limits start out the same" {
 
   expect code == 0
     and lines_with("raised").map(line => line.cut(',').0) == [
-      "7 (api) open files: raised the soft limit from 100 to 265",
-      "9 (api) open files: raised the soft limit from 100 to 510",
+      "7 (api) open files: raised the soft limit from 100 to 266",
+      "9 (api) open files: raised the soft limit from 100 to 512",
     ]
 
-  expect [7, 8, 9].map(pid => Kernel.limits.get((pid, :files))?.soft) == [265, 100, 510]
+  expect [7, 8, 9].map(pid => Kernel.limits.get((pid, :files))?.soft) == [266, 100, 512]
 }
 
 test "each allowance is read in its own units, and a gain ends where another limit does" {
-  code = run_with("7 --every 1s --for 15s --allow-memory 1G --allow-cpu 10m", second => {
+  code = run_with("7 --every 1s {one_window} --allow-memory 1G --allow-cpu 10m", second => {
     show_with_kernel(FakeProcess {
       pid: 7,
       bytes: (second + 1) << 20,
@@ -211,9 +214,9 @@ test "each allowance is read in its own units, and a gain ends where another lim
   expect code == 0
     and lines_with("raised") == [
       "7 (api) address space: raised the soft limit from 100MiB to 1GiB, which bought 8m21s before "
-        + "processor time runs out (it had 1m24s left, and now has 16m48s)",
+        + "processor time runs out (it had 1m23s left, and now has 16m47s)",
       "7 (api) processor time: raised the soft limit from 60s to 600s, which bought 9m00s "
-        + "(it had 45s left, and now has 9m45s)",
+        + "(it had 44s left, and now has 9m44s)",
     ]
 }
 
@@ -224,7 +227,7 @@ test "a raise that buys too little is explained" {
 
 test "--min-gain sets how much is too little" {
   least = each(10, 11)
-  expect run_leaker("--for 15s --allow-files 110 --min-gain {least}s") == 0
+  expect run_leaker("{one_window} --allow-files 110 --min-gain {least}s") == 0
   expect Kernel.limits.get((7, :files))?.soft == if least == 10 { 110 } else { 100 }
 }
 
@@ -242,7 +245,7 @@ test "a limit isn't raised if the process is about to meet a hard limit anyway" 
 }
 
 test "a soft limit on processor time that the process ignores doesn't hold back a raise" {
-  code = run_with("7 --every 1s --for 15s --allow-files 900", second => {
+  code = run_with("7 --every 1s {one_window} --allow-files 900", second => {
     // Linux adds a second to the soft limit each time that it sends SIGXCPU.
     show_with_kernel(leaker(second))
     cpu = Limit { ..no_limit, soft: u64(second + 1) }
@@ -273,7 +276,7 @@ test "processor time only cuts a gain short where it's sure to stop the process"
   }
 
   allowances = "--allow-files 900 " + (allowed.map(seconds => "--allow-cpu {seconds}s") else "")
-  code = run_with("7 --every 1s --for 15s --min-gain 1s {allowances}", second => {
+  code = run_with("7 --every 1s {one_window} --min-gain 1s {allowances}", second => {
     show_with_kernel(FakeProcess { ..process, descriptors: 10 + second, user_ticks: second * 100 })
   })
 
@@ -314,7 +317,7 @@ test "a process that saves its work on SIGXCPU is left 5s to do it" {
 }
 
 test "the hard limit decides how far processor time is raised, if at all" {
-  (hard, raised) = each((u64(12), 8), (14, 9), (unlimited, 59))
+  (hard, raised) = each((u64(12), 8), (14, 9), (unlimited, 62))
   code = run_briskly(15, reading => {
     FakeProcess { pid: 7, user_ticks: 4 * reading, cpu: Limit { soft: 8, hard } }
   })
@@ -335,7 +338,7 @@ test "a process that exits during a raise isn't said to have been raised" {
 
 test "a raise that meets an error is made at the next reading" {
   Kernel.next_refusal = :other(12)
-  expect run_leaker("--for 16s --allow-files 1000") == 0
+  expect run_leaker("--window 16s --for 17s --allow-files 1000") == 0
   expect lines_with("(api)").map(line => line.cut(',').0) == [
     "7 (api) open files: couldn't raise the limit: system error 12",
     "7 (api) open files: raised the soft limit from 100 to 1000",
@@ -344,7 +347,7 @@ test "a raise that meets an error is made at the next reading" {
 
 test "a refusal is announced once, and the watch goes on" {
   Kernel.is_denied = true
-  expect run_leaker("--for 30s --allow-files 1000") == 0
+  expect run_leaker("--window 16s --for 30s --allow-files 1000") == 0
   expect lines_with("denied") == [
     "7 (api) open files: couldn't raise the limit: permission denied",
     "7 api open files 40 100 1000 +1/s 1m00s 1m00s to 1m00s its first; not raised: permission denied",
@@ -353,21 +356,21 @@ test "a refusal is announced once, and the watch goes on" {
 
 test "a limit that a rival sets during a raise is used for the forecast" {
   Kernel.rivals = [Limit { soft: 900, hard: 1000 }]
-  expect run_leaker("--for 15s --allow-files 500") == 0
+  expect run_leaker("{one_window} --allow-files 500") == 0
   expect lines_with("open files")[1..] == [
     "7 (api) open files: someone else changed the limit from 100 (hard 1000) to 900 (hard 1000)",
-    "7 api open files 25 900 1000 +1/s 14m35s 14m35s to 14m35s its first",
+    "7 api open files 26 900 1000 +1/s 14m34s 14m34s to 14m34s its first",
   ]
 }
 
 test "a rival's limit that's lost gets a warning" {
   Kernel.rivals = [Limit { soft: 100, hard: 2000 }]
-  expect run_leaker("--for 15s --allow-files 500") == 0
+  expect run_leaker("{one_window} --allow-files 500") == 0
   expect lines_with("WARNING: a raise replaced the limit 100 (hard 2000)").size == 1
 }
 
 test "a raise that can't be printed is logged, and is the last" {
-  code = run_with("7 --every 1s --for 5m --lead 1m --allow-files 900", second => {
+  code = run_with("7 --every 1s --window 16s --for 5m --lead 1m --allow-files 900", second => {
     show_with_kernel(leaker(second))
     if second == 30 { Stdout.write_unbuffered.answer_next(:failed(:full)) }
   })
@@ -415,7 +418,7 @@ test "each raise is told within 2s, however long the output is stuck" (
 }
 
 test "a process can't forge the news of a raise by changing its name" {
-  code = run_with("7 --every 1s --for 15s --allow-files 1000", second => {
+  code = run_with("7 --every 1s {one_window} --allow-files 1000", second => {
     show_with_kernel(FakeProcess {
       ..leaker(second),
       name: if second < 5 { "api" } else { "a\n8 (b" },
@@ -443,7 +446,7 @@ test "a lead that's shorter than the readings' interval still comes in time" {
 }
 
 test "descriptors that a raise brings under the limit aren't counted as time bought" {
-  code = run_with("7 --every 1s --for 31s --lead 1m --allow-files 500", second => {
+  code = run_with("7 --every 1s --window 16s --for 31s --lead 1m --allow-files 500", second => {
     show_with_kernel(leaker(second))
     for number in 100..150 { io.save("/proc/7/fd/{number}", "") }
   })
@@ -484,9 +487,9 @@ test "a leak is raised in time under a cycle of growth and release" {
 }
 
 test "a small raise of a large limit says what it changed" {
-  code = run_with("7 --every 1s --for 15s --lead 1m --allow-memory 8G", second => {
+  code = run_with("7 --every 1s {one_window} --lead 1m --allow-memory 8G", second => {
     memory = Limit { ..no_limit, soft: 4 << 30 }
-    show_with_kernel(FakeProcess { pid: 7, bytes: (4 << 30) + 1000 * (second - 75), memory })
+    show_with_kernel(FakeProcess { pid: 7, bytes: (4 << 30) + 1000 * (second - 76), memory })
   })
 
   expect code == 0
@@ -497,9 +500,9 @@ test "a small raise of a large limit says what it changed" {
 test "each limit in the news reads back as the one that the kernel had" (odd: u16, shift: u8) {
   soft = (1 << 20) + (Int(odd) << (Int(shift) % 32))
   theirs = Limit { soft: u64(soft), hard: u64(soft) * 3 }
-  code = run_with("7 --every 1s --for 15s --lead 1m --allow-memory 1000T", second => {
+  code = run_with("7 --every 1s {one_window} --lead 1m --allow-memory 1000T", second => {
     if second == 1 { Kernel.limits[(7, :memory)] = theirs }
-    show_with_kernel(FakeProcess { pid: 7, bytes: soft + 1000 * (second - 75) })
+    show_with_kernel(FakeProcess { pid: 7, bytes: soft + 1000 * (second - 76) })
   })
 
   words = lines_with("(api) address space").join(" ").split_in(ascii_set(" ),")).list()
@@ -524,15 +527,43 @@ fn run_warm_up(start: Int, options: Str) -> u8 {
   })
 }
 
-test "a new watch takes a warm-up for a leak, and drops the date but not the raise when it's over" {
+test "a new watch dates a warm-up until it's over, and doesn't raise its limit" {
   expect run_warm_up(0, "--for 40s --report-every 15s") == 0
   expect lines_with("open files")[1..] == [
-    "7 (api) open files: raised the soft limit from 100 to 1000, which bought 7m30s "
-      + "(it had 33s left, and now has 8m03s)",
-    "7 api open files 33 1000 1000 +2/s 8m03s 8m03s to 8m03s its first",
-    "7 api open files 33 1000 1000 +1/s 16m02s 8m01s to never its first",
-    "7 api open files 33 1000 1000 no steady rise",
+    "7 api open files 33 100 1000 +2/s 33s 33s to 33s its first; not raised: the raise awaits more readings",
+    "7 api open files 33 100 1000 +1/s 1m02s 31s to never its first; not raised: the raise awaits more readings",
+    "7 api open files 33 100 1000 no steady rise",
   ]
+}
+
+// Its soft limit on open files is the usual one.
+fn holding(descriptors: Int) -> FakeProcess {
+  FakeProcess { pid: 7, descriptors, files: Limit { soft: 1024, hard: 100_000 } }
+}
+
+test "a process that opens 150 files as it starts isn't raised" {
+  expect run_briskly(5, reading => holding(3 + 10 * min(reading, 15))) == 0
+  expect Kernel.swap_limit never called
+}
+
+test "a leak is raised when the window is full, or sooner if it's that urgent" {
+  (rate, raised_at) = each((15, 180), (100, 52))
+  code = run_briskly(raised_at / 10 + 1, reading => {
+    if reading > 0 { expect (soft_limit(:files) > 1024) == (reading > raised_at) }
+    holding(3 + rate * reading / 10)
+  })
+
+  expect code == 0
+    and lines_with("not raised: the raise awaits more readings").size == (raised_at - 11) / 10
+}
+
+test "files that are opened and then closed every 7s are never raised" {
+  are_batched = each(false, true)
+  code = run_briskly(30, reading => {
+    holding(50 + if are_batched { reading % 70 / 10 * 40 } else { reading % 70 * 4 })
+  })
+
+  expect code == 0 and Kernel.swap_limit never called
 }
 
 test "the same rise is a burst once there are enough readings before it" {

@@ -30,7 +30,7 @@ pub data Gain { before: Duration, after: Duration, bought: Duration, cut_short_b
 pub type Decision = leave | hold(Obstacle) | raise(Raise, Gain)
 
 // Why a limit that's about to be hit isn't raised, though the user gave an allowance for it.
-pub type Obstacle = hard_limit | warning | allowance | too_little(Gain)
+pub type Obstacle = hard_limit | warning | allowance | too_little(Gain) | few_readings
 
 // `all` has the forecasts for each of the process's resources, including `subject`.
 pub fn Policy.decide(self, subject: Forecast, all: [Forecast]) -> Decision {
@@ -50,6 +50,9 @@ pub fn Policy.decide(self, subject: Forecast, all: [Forecast]) -> Decision {
       and gain.before <= @lead
       and @min_gain <= gain.bought <= gain.after - gain.before
   }
+
+  // Until the readings fill the window, it has to be as near as the time that they cover.
+  claim if result is :raise(_, gain) and subject.partial_span is some(span) { gain.before <= span }
 
   // The gain is worked out for the very limit that's to be set.
   claim if result is :raise(raise, gain) {
@@ -85,6 +88,7 @@ pub fn Policy.decide(self, subject: Forecast, all: [Forecast]) -> Decision {
       :hold(:allowance) => subject.gauge.limit.soft >= allowed
       :hold(:too_little(gain)) => gain.bought < @min_gain
         or limit_to_last(subject.gauge, collision.trend, @lead * 2) <= subject.gauge.limit.soft
+      :hold(:few_readings) => subject.partial_span is some(span) and collision.expected > span
       :raise(_, _) => true
     }
   }
@@ -119,6 +123,10 @@ pub fn Policy.decide(self, subject: Forecast, all: [Forecast]) -> Decision {
   }
 
   if soft <= limit.soft or gain.bought < @min_gain { return :hold(:too_little(gain)) }
+
+  // A warm-up looks like a leak at first, and a raise is for good. This reason comes last, since it
+  // tells the user that a raise will follow.
+  if subject.partial_span is some(span) and gain.before > span { return :hold(:few_readings) }
   :raise(Raise { resource, from: limit, soft }, gain)
 }
 

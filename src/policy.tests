@@ -1,4 +1,4 @@
-import ./sample_tracks { leak }
+import ./sample_tracks { leak, track_of }
 
 fn policy(allowance: Allowance) -> Policy { Policy { allowance, lead: 10m, min_gain: 1m } }
 
@@ -35,6 +35,20 @@ test "a raise of processor time stops 5s below a finite hard limit" {
   expect generous.decide(cpu(160, u64(each(161..=165))), []) is :hold(:warning)
   expect generous.decide(cpu(0, u64(each(1..=5))), []) is :hold(:warning)
   expect generous.decide(cpu(160, 160), []) is :hold(:hard_limit)
+}
+
+test "until the window is full, a raise needs a collision within the time that the readings cover" {
+  count = each(16..=40)
+  rules = policy(Allowance { files: 9000 })
+  for left in 0..60 {
+    track = track_of(:files, Limit { soft: u64(count - 1 + left), hard: 9000 }, count, i => i)
+    decision = rules.decide(track.forecast(), [])
+    if count - 1 >= 31 or left <= count - 1 {
+      expect raised(decision).0 == u64(count - 1 + 1200)
+    } else {
+      expect decision is :hold(:few_readings)
+    }
+  }
 }
 
 test "a limit is left alone with no allowance for it, no trend, or plenty of time" {
@@ -132,7 +146,7 @@ test "a raise buys a second for each number that it frees" (offsets: List<u8>, e
   high_descriptors = Set.of(offsets.map(offset => 100 + u64(offset))).keys().sorted()
   held = List.filled_by(50, number => u64(number)) + high_descriptors
   var track = leak(:files, Limit { soft: 100, hard: 9000 }, held.size, 1)
-  track.record(Gauge { ..track.gauge, high_descriptors }, Clock.monotonic() + 15s, 31s)
+  track.record(Gauge { ..track.gauge, high_descriptors }, Clock.monotonic() + 15s, 15s)
 
   allowed = 101 + u64(extra)
   rules = Policy { allowance: Allowance { files: allowed }, lead: 1m, min_gain: 1s }

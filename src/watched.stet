@@ -273,6 +273,7 @@ fn obstacle_text(obstacle: Obstacle) -> Text {
     :allowance => "the allowance is used up"
     :too_little(Gain { cut_short_by: some(other), .. }) => "{other.title} would run out anyway"
     :too_little(gain) => "it would buy only {duration_text(gain.bought)}"
+    :few_readings => "the raise awaits more readings"
   }
 }
 

@@ -118,7 +118,8 @@ def a_raise_is_told_though_nobody_reads_the_output():
     reader, writer = os.pipe()
     capacity = fcntl.fcntl(writer, fcntl.F_SETPIPE_SZ, 4096)
     command = [os.environ["PROGRAM"], str(leaker), "--every", "100ms", "--min-gain", "1ms"]
-    watcher = start([*command, "--allow-files", "900"], stdout=writer, stderr=subprocess.PIPE)
+    command += ["--window", "2s", "--allow-files", "900"]
+    watcher = start(command, stdout=writer, stderr=subprocess.PIPE)
     os.read(reader, capacity)  # This is the first report.
     os.write(writer, bytes(capacity))
     deadline = time.monotonic() + 25
