@@ -9,6 +9,7 @@ pub const sigxcpu: u64 = 0x80_0000
 
 pub data FakeProcess {
   pid: Int,
+  thread_of: Int? = none,  // The PID of its process, if it's not the main thread.
   name: Text = "api",
   state: Text = "S",
   threads: Int = 1,
@@ -40,6 +41,7 @@ pub fn FakeProcess.show_in(self, folder: Path) {
   }
 
   io.save("{folder}/stat", @stat())
+  io.save("{folder}/status", @status())
   io.save("{folder}/limits", @limits())
 }
 
@@ -48,6 +50,12 @@ pub fn FakeProcess.stat(self) -> Text {
   "{@pid} ({@name}) {@state} 1 2 2 0 -1 4194560 5073 181915 0 11 {@user_ticks} {@system_ticks} "
     + "77 88 20 0 {@threads} 0 {@started} {@bytes} 955 18446744073709551615 0 0 0 0 0 0 "
     + "{@blocked_signals} {@ignored_signals} {@caught_signals} 0 0 0 17 2 0 0\n"
+}
+
+// Linux escapes the name in this file, unlike the one in stat.
+fn FakeProcess.status(self) -> Text {
+  name = @name.replace("\\", "\\\\").replace("\n", "\\n")
+  "Name:\t{name}\nUmask:\t0022\nTgid:\t{@thread_of else @pid}\nNgid:\t0\nPid:\t{@pid}\nPPid:\t1\n"
 }
 
 pub fn FakeProcess.limits(self) -> Text {

@@ -145,6 +145,16 @@ test "a process that isn't running is refused" {
   expect Log.lines == ["timeleft: can't watch 9: no such process is running"]
 }
 
+test "a thread's ID is refused, with the PID of its process" {
+  code = run_with("7 8 --for 0s", _ => {
+    FakeProcess { pid: 7, threads: 2 }.show()
+    FakeProcess { pid: 8, threads: 2, thread_of: 7 }.show()
+  })
+
+  expect code == 1 and Stdout.out.is_empty()
+  expect Log.lines == ["timeleft: can't watch 8: it's a thread of process 7"]
+}
+
 test "a bad command line is refused" {
   arguments = each("", "0", "-1", "2147483648", "x", "7 --every 0s", "7 --every 1m", "7 --for=-1s")
   expect run_with(arguments, second => leaker(second).show()) == 2

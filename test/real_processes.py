@@ -93,6 +93,17 @@ def a_change_by_someone_else_is_followed():
     watcher.wait_for(r"open files +\d+ +650 +800 +\+")
 
 
+def a_thread_is_refused():
+    leaker = start_leaker("--in-thread")
+    while len(ids := os.listdir(f"/proc/{leaker}/task")) < 2:
+        time.sleep(0.05)
+    [thread] = set(ids) - {str(leaker)}
+    command = [os.environ["PROGRAM"], str(leaker), thread, "--for", "0s"]
+    result = subprocess.run(command, capture_output=True, text=True)
+    assert (result.returncode, result.stdout) == (1, ""), result
+    assert result.stderr == f"timeleft: can't watch {thread}: it's a thread of process {leaker}\n"
+
+
 def flat_use_has_no_date_while_its_limit_rises():
     hoarder = start([sys.executable, "-c", HOARDER], stdout=subprocess.PIPE)
     hoarder.stdout.readline()
@@ -143,6 +154,7 @@ def many_processes_and_many_descriptors():
 for check in (
     raises_stop_at_the_allowance_or_the_hard_limit,
     a_change_by_someone_else_is_followed,
+    a_thread_is_refused,
     flat_use_has_no_date_while_its_limit_rises,
     several_watchers_leave_the_highest_allowance,
     a_raise_is_told_though_nobody_reads_the_output,
