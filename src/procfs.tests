@@ -64,6 +64,17 @@ test "a name can't pass for other fields" (text: Text) {
   expect stat.name == name and not stat.has_exited and stat.started == 5000
 }
 
+test "an ID is read just when it's a process's own" (pid: Pid, other: Pid, text: Text) {
+  owner = each(pid, other)
+  name = each(text, "a\nTgid:\t{pid}", "Tgid:\t{other}")
+  FakeProcess { pid, thread_of: owner, name, threads: each(1, 2) }.show()
+  if owner == pid {
+    expect read_any(pid).process.pid == pid
+  } else {
+    expect read_any(pid) fails :unreadable("it's a thread of process {owner}")
+  }
+}
+
 test "any limit reads back" (limit: Limit) {
   expect parse_limit(FakeProcess { pid: 7, memory: limit }.limits(), :memory) == limit
 }
