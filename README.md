@@ -14,8 +14,9 @@ Keep the folder main.foreign beside the program. Here it watches your shell:
     tmp/main $$ --every 1s --for 20s     # forecast, and change nothing
     tmp/main $$ --for 20s --allow-files 65536 --allow-memory 8G --allow-cpu 48h
 
-Give it as many PIDs as you like. Without `--for`, it runs until they have all exited or you press
-Ctrl-C. For a process that leaks address space, it prints lines like these:
+Give it as many PIDs as you like. The ID of any other thread is refused, with its process's PID. Without
+`--for`, it runs until they have all exited or you press Ctrl-C. For a process that leaks address
+space, it prints lines like these:
 
     2027-01-06T06:21:31Z 4492 (api) address space: raised the soft limit from 100MiB to 165MiB, which bought 3.2s (it had 2.7s left, and now has 6s)
     2027-01-06T06:21:32Z expected collisions: 1

@@ -59,7 +59,19 @@ const sigxcpu_bit: u64 = 1 << 23
 
 // Reads whichever process has this PID now.
 pub fn read_any(pid: Pid) -> Reading {
-  read_process(Identity { pid, started: read_leader(pid).started })
+  claim if succeeds {
+    last read_owner(pid) returned owner and owner == result.process.pid
+  }
+
+  process = Identity { pid, started: read_leader(pid).started }
+
+  // /proc has a folder for each thread's ID too, which looks just like its process's.
+  owner = read_owner(pid)
+  if owner != pid {
+    fail ReadError.unreadable("it's a thread of process {owner}")
+  }
+
+  read_process(process)
 }
 
 // Fails with `gone` once the process has exited, even if another has its PID.
@@ -163,6 +175,12 @@ fn read_descriptors(folder: Path, limit: Limit) -> Gauge {
 
 fn read_leader(pid: Pid) -> Stat { read_stat("/proc/{pid}") }
 
+// Returns the PID of the process that a thread belongs to.
+fn read_owner(thread: Pid) -> Int {
+  parse_owner(read_file("/proc/{thread}/status").utf8_lossy())
+    else fail ReadError.unreadable("its status file isn't in Linux's format")
+}
+
 fn read_limits(pid: Pid) -> Text { read_file("/proc/{pid}/limits").utf8_lossy() }
 
 fn read_stat(folder: Path) -> Stat {
@@ -201,6 +219,14 @@ fn parse_stat(text: Str) -> Stat? {
 
 // `number` is the field's number in proc(5), where the first one after the name is 3.
 fn stat_field(fields: [Str], number: Size) -> u64? { (try fields.get(number - 3)).to_u64() }
+
+fn parse_owner(status: Str) -> Int? {
+  for line in status.lines() {
+    if line.strip_prefix("Tgid:") is some(value) { return value.trim().to_int() }
+  }
+
+  none
+}
 
 table limit_label(resource: Resource) -> Str {
   :files  => "Max open files"

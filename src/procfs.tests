@@ -101,7 +101,7 @@ test "a process whose main thread has exited is read through another" {
 
 test "a damaged file is reported, and isn't taken for an exit" {
   FakeProcess { pid: 7 }.show()
-  io.save("/proc/7/{each("stat", "limits")}", "7 (api) S 1")
+  io.save("/proc/7/{each("stat", "status", "limits")}", "7 (api) S 1")
   expect read_any(7) fails :unreadable(_)
 }
 
