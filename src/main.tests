@@ -576,6 +576,49 @@ test "files that are opened and then closed every 7s are never raised" {
   expect code == 0 and Kernel.swap_limit never called
 }
 
+test "a process that maps 48MiB more every 6s is raised after its third step" {
+  first = each(1, 30, 60)
+  third = first + 120
+  code = run_briskly(third / 10 + 2, reading => {
+    if reading > 0 {
+      expect (soft_limit(:memory) > 200 << 20) == (reading > third)
+    }
+
+    bytes = (15 + 48 * ((reading + 60 - first) / 60)) << 20
+    FakeProcess { pid: 7, bytes, memory: Limit { ..no_limit, soft: 200 << 20 } }
+  })
+
+  expect code == 0 and lines_with("its first")[0].contains("+8MiB/s")
+}
+
+test "a job that spends 0.7s every 6s is listed at its average, and not at the trickle between" {
+  code = run_briskly(40, reading => {
+    job = 70 * (reading / 60) + 10 * min(reading % 60, 7)
+    FakeProcess { pid: 7, user_ticks: job + reading / 25, cpu: Limit { soft: 60, hard: 60 } }
+  })
+
+  // With the trickle, it's 7.24s a minute.
+  rows = lines_with("processor time")[13..]
+  expect code == 0 and rows.size == 28
+  for row in rows { expect row.contains(" +7.") and row.contains("s/m ") }
+}
+
+test "two steps, level peaks and fading peaks get no date and no raise" {
+  pattern = each("steps", "level", "fading")
+  code = run_briskly(
+    45,
+    reading => holding(
+      50 + match pattern {
+        "steps" => 200 * [210, 280].count(step => reading >= step)
+        "level" => if reading % 60 < 5 { 300 } else { 0 }
+        else => if reading % 12 < 3 { 800 - 15 * (reading / 12) } else { 0 }
+      }
+    ),
+  )
+
+  expect code == 0 and lines_with("its first").is_empty() and Kernel.swap_limit never called
+}
+
 test "the same rise is a burst once there are enough readings before it" {
   expect run_warm_up(30, "--for 70s --report-every 1s") == 0
   expect Kernel.swap_limit never called and lines_with("its first").is_empty()
