@@ -113,7 +113,94 @@ test "growth in steps is a trend, at about the right rate" {
   for phase in 0..period {
     trend = rising(series(181, i => 1000 * ((i + phase) / period)))
     rate = 1000.0 / F64(period)
-    expect rate / 2.0 <= trend.typical <= rate * 2.0
+    expect is_within_a_third(trend.typical, rate)
+  }
+}
+
+fn is_within_a_third(rate: F64, truth: F64) -> Bool { (rate - truth).abs() <= truth / 3.0 }
+
+// A job starts after reading `first` and every `period` readings from then, and runs for `width`.
+data Job { first: Int, period: Int, width: Int = 1 }
+
+// Returns how many thousandths of a run it has done by reading i, counting one before the first.
+fn Job.done(self, i: Int) -> Int {
+  since = i - @first + @period
+  1000 * (since / @period) + 1000 * min(since % @period, @width) / @width
+}
+
+fn Job.whole_runs(self, count: Int) -> Int { (count - 1 - @first - @width) / @period + 1 }
+
+test "three or more even steps are a trend, within a third of their rate" {
+  count = each(16, 23, 40, 100, 181)
+  trickle = each(0, 50, 600)  // It adds this much in each period.
+  for period in 2..=count / 2 {
+    for first in 0..period by 1 + period / 16 {
+      for width in [1, 1 + period / 8, period / 2] {
+        job = Job { first, period, width }
+        if job.whole_runs(count) < 3 { continue }
+        rate = fit(series(count, i => job.done(i) + trickle * i / period))?.typical
+        expect is_within_a_third(rate else 0.0, F64(1000 + trickle) / F64(period))
+      }
+    }
+  }
+}
+
+test "so are steps that are only roughly alike, under noise" (seed: u32) {
+  var rng = random.new(Int(seed))
+  period = each(12, 25, 40, 55)
+  noise = each(1, 150)
+  first = rng.below(period - 4)
+
+  // Each may come a little late, and be a tenth smaller or larger.
+  steps = List.filled_by(16, n => (1 + first + n * period + rng.below(4), 900 + rng.below(201)))
+  samples =
+    series(181, i => rng.below(noise) + steps.sum(((at, size)) => if i >= at { size } else { 0 }))
+  expect is_within_a_third(rising(samples).typical, 1000.0 / F64(period))
+}
+
+test "a job is followed by what it keeps, and not by what it borrows or by a burst" {
+  job = Job { first: each(10, 25), period: each(36, 50) }
+  rate = 1000.0 / F64(job.period)
+  borrowed = series(181, i => job.done(i) + 4 * (job.done(i) - job.done(i - 6)))
+  expect is_within_a_third(rising(borrowed).typical, rate)
+  burst = series(181, i => job.done(i) + if i > job.first + job.period / 2 { 50_000 } else { 0 })
+  expect is_within_a_third(rising(burst).typical, rate)
+}
+
+test "the level of rare steps reaches the next one's by the time that it comes" {
+  period = each(37..=60)
+  for first in 0..period {
+    job = Job { first, period }
+    trend = rising(series(181, i => job.done(i)))
+    next = first + 1 + period * job.whole_runs(181)
+    expect F64(job.done(180)) <= trend.level <= F64(job.done(next))
+    expect trend.level + trend.typical * F64(next - 180) >= F64(job.done(next)) - 0.001
+  }
+}
+
+test "steps that have stopped for over half of the window are no trend, nor are new ones" {
+  period = each(2..=60)
+  for first in 0..period {
+    job = Job { first, period }
+    expect fit(series(181, i => job.done(min(i, 72)))) is none
+    expect fit(series(181, i => job.done(max(i, 108)))) is none
+  }
+}
+
+test "two steps aren't made three by a spike that keeps coming or by a trickle" {
+  for a in 1..90 by 4 {
+    for b in a + 1..181 {
+      steps = series(181, i => 200 * [a, b].count(at => i >= at))
+      expect fit(series(181, i => steps[i].used + if i % 45 == 0 { 200 } else { 0 })) is none
+      expect fit(series(181, i => steps[i].used + i / 4))?.typical is some(rate) and rate < 0.34
+    }
+  }
+}
+
+test "a sawtooth that climbs in steps has no trend either" {
+  period = each(20..=90)
+  for phase in 0..period {
+    expect fit(series(181, i => 40 * ((i + phase) % period / 10))) is none
   }
 }
 
