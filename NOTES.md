@@ -1,7 +1,10 @@
 # Notes
 
 ## Open questions
-None.
+- **When is a step "kept"?** It's taken that the newest counts at once, unless spikes of half its size
+  have come and gone in the window. Otherwise a job that runs three times a window would lose its date
+  at each run. So a first spike that comes just when a third step was due gets a date while it lasts,
+  and may get a raise.
 
 ## Rules that must always hold
 1. A limit is never lowered, and a hard limit is never changed.
@@ -28,6 +31,8 @@ None.
   the list says that it awaits more readings.
 - That wait starts again if a gap in the readings leaves the oldest eighth of the window empty.
 - There's a single window, so a forecast takes up to about half of it to follow a change in use.
+- Time left under steps is counted from the line through their tops, so it may end up to a step early.
+  Processor time is counted from what's been spent.
 - Open files may be raised past the 1024 that `select` can use.
 - A limit that someone else lowers may be raised again, within the allowance.
 - Use that's stuck at its limit is flat, so it has no date and isn't raised. It's marked AT ITS LIMIT.

@@ -45,17 +45,24 @@ their medians. So a spike or a one-off jump neither makes a trend nor changes on
 from the slower and the faster of those slopes, and assumes that the process goes on as it has.
 The time left is counted from the peaks of use, if they come in five of the stretches.
 
-Use counts as rising once it has risen across about half of the readings in the window, or in about
-five steps across them, and by more than it jitters. So choose a long window for a slow leak, and a
+Use counts as rising once it has risen across about half of the readings in the window, and by more
+than it jitters. So choose a long window for a slow leak, and a
 short one to catch a sudden leak. At the defaults, a sudden leak has no date for about 8 minutes, so a
 fast one can kill first, and a leak that has stopped can keep its date as long. A cycle of growth and
 release, such as a garbage collector's, has to fit in the window twice to be seen as flat.
 
 To see a leak under such a cycle, the lowest and the highest use in each quarter of the window are
 fitted too. For that the cycle has to fit in the window four times, and shouldn't free more than the
-whole window leaks. Use that only shows in peaks which keep growing, or in bursts that come fewer than
-about four times a window, gets no date or too late a one. That includes processor time that's spent
-by an occasional job.
+whole window leaks. Use that only shows in peaks which keep growing gets no date.
+
+**Steps,** such as a regular job makes, are a trend once three like ones are kept and spread evenly
+across the readings. The rate is their average. One or two are isolated bursts, so the window has to be
+at least three times the job's period for the date to stay.
+
+The rule for uneven steps is that they count as like within a factor of three of the third largest,
+and as evenly spread if they span about half of the readings, with no gap over twice as long as
+another. Any other steps are bursts, unless there are about five or more across the readings, which
+make an ordinary rise.
 
 **A new watch waits for evidence before it raises.** From the 16th reading, which by default is 75s
 in, it dates a collision by the readings that it has, so a process that's still warming up looks like

@@ -19,7 +19,7 @@ test "collisions come soonest first, and each process's first is marked" {
     1970-01-01T00:00:00Z expected collisions: 3
     PID  NAME  LIMIT           USE  SOFT  HARD       GROWTH  LEFT   RANGE           DATE                  NOTE
     7    api   processor time  20s  60s   unlimited  +30s/m  1m20s  1m20s to 1m20s  1970-01-01T00:01:20Z  its first
-    8    db    open files      5    35    unlimited  +15/m   1m57s  1m57s to never  1970-01-01T00:01:57Z  its first
+    8    db    open files      5    35    unlimited  +10/m   2m59s  1m59s to never  1970-01-01T00:02:59Z  its first
     7    api   open files      400  1000  4096       +2/s    5m00s  5m00s to 5m00s  1970-01-01T00:05:00Z
 
     PID  NAME  LIMIT           USE     SOFT       HARD       OUTLOOK

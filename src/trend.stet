@@ -9,6 +9,10 @@
 //
 // A cycle of growth and release that's longer than a stretch swamps those slopes. A leak under one
 // shows in the lowest and the highest use of each quarter of the samples, so they're fitted too.
+//
+// A job that runs now and then makes steps, which those slopes would take for bursts or measure
+// badly. So steps are looked for first.
+import ./steps
 
 pub data Sample { at: MonotonicTime, used: Size }
 
@@ -33,6 +37,27 @@ pub fn fit(samples: [Sample]) -> Trend? {
   require samples.size >= min_samples
 
   // Flat or falling use has no trend.
+  claim if never_rises(samples) { result is none }
+
+  fit_steps(samples) else fit_steady(samples)
+}
+
+fn fit_steps(samples: [Sample]) -> Trend? {
+  require samples.size >= min_samples
+  claim if never_rises(samples) { result is none }
+
+  found = try steps.fit(samples)
+  slopes = sorted_slopes(stretch_middles(samples))
+  Trend {
+    level: max(found.level, level(samples, found.rate)),
+    slow: slopes[outlier_count].clamp(0.0, found.rate),
+    typical: found.rate,
+    fast: max(slopes[slope_count - 1 - outlier_count], found.rate),
+  }
+}
+
+fn fit_steady(samples: [Sample]) -> Trend? {
+  require samples.size >= min_samples
   claim if never_rises(samples) { result is none }
 
   by_middles = fit_middles(samples)
@@ -164,7 +189,7 @@ fn mostly_rises(middles: [Sample]) -> Bool {
   rises > slope_count / 2 and falls <= outlier_count
 }
 
-fn slope(from: Sample, to: Sample) -> F64 {
+pub fn slope(from: Sample, to: Sample) -> F64 {
   F64(to.used - from.used) / (to.at - from.at).float_seconds()
 }
 

@@ -279,6 +279,19 @@ test "a leak that starts or stops is a trend while it fills over half of the win
   }
 }
 
+test "any pattern of steps, with a burst, has its rates in order" (gains: List<u8>, burst_at: u8) {
+  var used = 0, samples = series(181, _ => 0)
+  for i in 0..samples.size {
+    gain = Int(gains.get(i % (gains.size + 1)) else 0)
+    used += gain * gain * if i == Int(burst_at) { 1000 } else { 1 }
+    samples[i].used = used
+  }
+
+  if fit(samples) is some(trend) {
+    expect 0.0 <= trend.slow <= trend.typical <= trend.fast and trend.typical > 0.0
+  }
+}
+
 test "any trend rises, and its rates are in order" (amounts: List<Size>, step: u8) {
   samples = series(16 + amounts.size, i => amounts.get(i) else i * Int(step))
   if fit(samples) is some(trend) {

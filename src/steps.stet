@@ -1,0 +1,95 @@
+// Finds growth that comes in regular steps, as a job that runs now and then makes.
+import ./trend { Sample, never_rises }
+
+// The rate is in units of use per second. `level` is where the line through the tops of the steps
+// has got to by the last sample.
+pub data Steps { rate: F64, level: F64 }
+
+// `top` is the index of the sample that ends it.
+data Step { top: Int, size: Int }
+
+const min_steps = 3
+
+// Steps are alike if they're within this factor of the third largest, which two bursts can't be.
+const size_factor = 3
+
+// Returns none unless three like steps are kept, and spread evenly across the samples.
+pub fn fit(samples: [Sample]) -> Steps? {
+  require samples.size >= trend.min_samples
+  claim if never_rises(samples) { result is none }
+
+  now = samples[samples.size - 1]
+  if samples.all(sample => sample.used >= now.used) { return none }
+
+  kept = kept_use(samples)
+  rises = steep_rises(kept)
+  usual = try rises.map(rise => rise.size).sorted().reversed().get(min_steps - 1)
+  (smallest, largest) = (usual.ceil_div(size_factor), usual * size_factor)
+  var steps = rises.filter(rise => smallest <= rise.size <= largest)
+
+  // Steps have to stand out from noise and cycles, which give back much of the time.
+  given_back = List.filled_by(samples.size, i => samples[i].used - kept[i].used).sorted()
+  if usual <= 2 * given_back[samples.size * 3 / 4] { return none }
+
+  // A step that has only just come has to stand out from any spikes too, or it may be one.
+  (lately, tallest_spike) = (samples.size - samples.size / 16, given_back[samples.size - 1])
+  steps.retain(step => step.top < lately or step.size > 2 * tallest_spike)
+  if steps.size < min_steps or not are_spread_evenly(steps, samples.size) { return none }
+
+  // The first step may have begun before the samples did, so growth is measured from its top. The
+  // newest is left out while it may still be under way.
+  (first, previous, newest) = (steps[0].top, steps[steps.size - 2].top, steps[steps.size - 1].top)
+  last = if newest < samples.size - 1 { newest } else { previous }
+  bursts = rises.filter(rise => rise.size > largest and first < rise.top < last)
+  discounted = bursts.sum(burst => burst.size)
+  rate = trend.slope(kept[first], Sample { ..kept[last], used: kept[last].used - discounted })
+
+  // A step that's overdue is still only one step.
+  since_newest = min(now.at - kept[newest].at, kept[newest].at - kept[previous].at)
+  Steps { rate, level: F64(kept[newest].used) + rate * since_newest.float_seconds() }
+}
+
+// Returns how much of each sample's use has been held ever since.
+pub fn kept_use(samples: [Sample]) -> List<Sample> {
+  var kept = copy samples
+  for i in reverse 1..kept.size { kept[i - 1].used = min(kept[i - 1].used, kept[i].used) }
+  kept
+}
+
+// Returns the spells in which use grew faster than its usual pace. Growth is taken over a few
+// samples, so that a short pause doesn't cut a step in two.
+fn steep_rises(kept: [Sample]) -> List<Step> {
+  third = (kept.size - 1) / 3
+  gains = List.filled_by(3, i => kept[third * (i + 1)].used - kept[third * i].used)
+  pace = F64(gains.sorted()[1]) / F64(third)
+  reach = max(kept.size / 32, 1)
+
+  var rises = List<Step>(), start = 0
+  for i in 0..=kept.size - reach {
+    is_steep =
+      i + reach < kept.size and F64(kept[i + reach].used - kept[i].used) > pace * F64(reach)
+    if is_steep { continue }
+    if start < i {
+      // It may overlap the rise before it, whose growth mustn't count twice.
+      foot = max(start, rises.last()?.top else 0)
+      top = foot + furthest_ahead(kept[foot..i + reach], pace)
+      rises.push(Step { top, size: kept[top].used - kept[foot].used })
+    }
+
+    start = i + 1
+  }
+
+  rises
+}
+
+// Returns the index of the sample that's furthest above a line that climbs by `pace` at each.
+fn furthest_ahead(spell: [Sample], pace: F64) -> Int {
+  leads = List.filled_by(spell.size, i => F64(spell[i].used - spell[0].used) - pace * F64(i))
+  leads.find_max_by(lead => lead) else panic("no spell is empty")
+}
+
+// Whether they span about half of the samples, and no gap is over twice as long as another.
+fn are_spread_evenly(steps: [Step], count: Int) -> Bool {
+  gaps = List.filled_by(steps.size - 1, i => steps[i + 1].top - steps[i].top).sorted()
+  gaps.sum() * 16 >= count * 7 and gaps[gaps.size - 1] <= gaps[0] * 2
+}
