@@ -608,6 +608,20 @@ test "a job that spends 0.7s every 6s is listed at its average, and not at the t
   for row in rows { expect row.contains(" +7.") and row.contains("s/m ") }
 }
 
+test "batches that keep growing are dated from their peaks, and raised in time" {
+  // The batch at reading 384 is the first that needs over 1024.
+  code = run_briskly(20, reading => {
+    mapping(50 + if reading % 12 < 3 { 30 * (reading / 12 + 1) } else { 0 })
+  })
+
+  expect code == 0
+    and lines_with("address space")[18..20] == [
+      "7 (api) address space: raised the soft limit from 1KiB to 4130B, which bought 2m04s "
+        + "(it had 19s left, and now has 2m24s)",
+      "7 api address space 530B 4.03KiB 97.7KiB +25B/s 2m24s 2m24s to 2m24s its first",
+    ]
+}
+
 test "two steps, level peaks and fading peaks get no date and no raise" {
   pattern = each("steps", "level", "fading")
   code = run_briskly(45, reading => {
