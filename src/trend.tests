@@ -237,6 +237,115 @@ test "a leak under a long cycle is found, at about its rate and the level of its
   expect (trend.level - F64(1800 + swing)).abs() <= 450.0  // A quarter of the window leaks this.
 }
 
+type Shape = block | climb | hill
+
+// Returns the use at reading i of peaks that begin every `period` readings, the nth with
+// `height(n)`.
+fn Shape.at(self, i: Int, period: Int, width: Int, height: fn(Int) -> Int) -> Int {
+  (top, step) = (height(i / period), i % period)
+  if step >= width { return 0 }
+  match self {
+    :block => top
+    :climb => top * (step + 1) / width
+    :hill => top * min(step + 1, width - step) / ((width + 1) / 2)
+  }
+}
+
+test "peaks that keep growing are a trend, at their own rate and level" {
+  shape = each(Shape.all)
+  lowest_peak = each(0, 3000)
+  leak = each(0, 2)
+  for period in 2..=45 {
+    for width in [1, 1 + period / 8, period / 2] {
+      if shape is :hill and period + width > 45 { continue }  // Four don't fit whole.
+
+      // Level peaks that are this sharp can be read just as these are, and they must get no date.
+      if shape is not :block and lowest_peak > 0 and 1 < width <= 5 { continue }
+      for phase in 0..period by 1 + period / 8 {
+        trend = rising(series(181, i => {
+          500
+            + leak * i
+            + shape.at(i + phase, period, width, n => lowest_peak + 25 * period * (n + 1))
+        }))
+
+        // A peak that came now would be this high, give or take the growth in one period.
+        line = 500 + leak * 180 + lowest_peak + 25 * (180 + phase + period)
+        expect (trend.typical - F64(25 + leak)).abs() <= 2.5
+        expect (trend.level - F64(line)).abs() <= F64(27 * period)
+      }
+    }
+  }
+}
+
+test "so are peaks that grow unevenly, under noise or beside a burst" (seed: u32) {
+  var rng = random.new(Int(seed))
+  growth = each("jittery", "compound", "burst")
+  phase = rng.below(12)
+  heights = List.filled_by(16, n => match growth {
+    "jittery" => 300 + 30 * n + rng.below(40)
+    "compound" => (200.0 * 1.08.powi(n)).to_int_clamped(0, 1000)
+    else => if n == phase { 5000 } else { 300 + 30 * n }
+  })
+
+  trend =
+    rising(series(181, i => rng.below(10) + Shape.block.at(i + phase, 12, 3, n => heights[n])))
+  expect is_within_a_third(trend.typical, 2.5)
+}
+
+test "level or fading peaks are no trend, even with two that are higher" {
+  shape = each(Shape.all)
+  fade = each(0, 15)
+  for period in [5, 12, 20, 30, 45] {
+    for a in 0..180 / period {
+      for b in a..=180 / period {
+        samples = series(181, i => shape.at(i, period, 3, n => {
+          800 - fade * n + if n == a { 100 } else if n == b { 200 } else { 0 }
+        }))
+
+        expect fit(samples) is none
+      }
+    }
+  }
+}
+
+test "nor are level peaks on a base that steps up twice" {
+  period = each(12, 20, 30, 45)
+  for a in 0..181 by 3 {
+    for b in a..181 by 3 {
+      steps = series(181, i => 100 * [a, b].count(at => i >= at))
+      expect fit(series(181, i => steps[i].used + Shape.block.at(i, period, 3, _ => 800))) is none
+    }
+  }
+}
+
+test "peaks that have stopped coming or growing for half of the window are no trend" {
+  for period in 2..=45 {
+    for phase in 0..period {
+      last = (90 + phase) / period
+      expect fit(series(181, i => Shape.block.at(i + phase, period, 1, n => 99 * min(n + 1, last))))
+        is none
+      expect fit(series(181, i => Shape.block.at(i + phase, period, 1, n => if n < last {
+        99 * (n + 1)
+      } else {
+        0
+      }))) is none
+    }
+  }
+}
+
+test "few watches ever take random peaks for a trend" {
+  var rng = random.new(1), mistakes = 0
+  period = each(4, 12, 30, 45)
+  for _ in 0..200 {
+    heights = List.filled_by(360, _ => rng.below(800))
+    if is_ever_a_trend(series(360, i => 50 + Shape.block.at(i, period, 3, n => heights[n]))) {
+      mistakes += 1
+    }
+  }
+
+  expect mistakes <= 6
+}
+
 test "a leak is found under noise, and its range holds the real rate" {
   var rng = random.new(1)
   for _ in 0..200 {
@@ -255,18 +364,20 @@ test "noise alone is seldom taken for a trend" {
   expect mistakes <= 4
 }
 
-// Every reading is another chance to be fooled, so this counts whole watches and not fits.
+// Every reading is another chance to be fooled, so this judges a whole watch and not one fit.
+fn is_ever_a_trend(samples: [Sample]) -> Bool {
+  for count in min_samples..=samples.size {
+    if fit(samples[..count].last_items(181)) is not none { return true }
+  }
+
+  false
+}
+
 test "few watches ever take noise for a trend" {
   var rng = random.new(1), mistakes = 0
   spread = each(5, 20, 1000)
   for _ in 0..200 {
-    samples = series(360, _ => rng.below(spread))
-    for count in min_samples..=samples.size {
-      if fit(samples[..count].last_items(181)) is not none {
-        mistakes += 1
-        break
-      }
-    }
+    if is_ever_a_trend(series(360, _ => rng.below(spread))) { mistakes += 1 }
   }
 
   expect mistakes <= 6
