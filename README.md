@@ -53,7 +53,7 @@ release, such as a garbage collector's, has to fit in the window twice to be see
 
 To see a leak under such a cycle, the lowest and the highest use in each quarter of the window are
 fitted too. For that the cycle has to fit in the window four times, and shouldn't free more than the
-whole window leaks. Use that only shows in peaks which keep growing gets no date.
+whole window leaks.
 
 **Steps,** such as a regular job makes, are a trend once three like ones are kept and spread evenly
 across the readings. The rate is their average. One or two are isolated bursts, so the window has to be
@@ -63,6 +63,11 @@ The rule for uneven steps is that they count as like within a factor of three of
 and as evenly spread if they span about half of the readings, with no gap over twice as long as
 another. Any other steps are bursts, unless there are about five or more across the readings, which
 make an ordinary rise.
+
+**Peaks** that come four or more times a window and keep growing are a trend, even over a flat base,
+and the time left is counted from them. The fewer they are, the more evenly they have to grow: with
+four, no rise from one to the next may be over 1.5 times as steep as another. Sharp peaks also have to
+grow, in half a window, by more than use moves between two readings near their tops.
 
 **A new watch waits for evidence before it raises.** From the 16th reading, which by default is 75s
 in, it dates a collision by the readings that it has, so a process that's still warming up looks like
@@ -121,8 +126,8 @@ That each expected time lies within its range is checked on every forecast.
   that order and on time. A generated test runs the whole program beside three fake processes, with
   rivals and strangers, and compares each round's output with what the fake kernel holds.
 - Parsing /proc and the command line, dropping readings that are older than the window, and
-  discounting bursts and noise, and finding a leak at all. Noise alone is still taken for a trend now and
-  then: the test allows that in 3 of 100 watches of 360 readings.
+  discounting bursts and noise, and finding a leak, steps or peaks at all. Noise and random peaks are still taken for a
+  trend now and then: the tests allow that in 3 of 100 watches of 360 readings.
 - The arithmetic that turns a trend and a limit into a time, and back. The proofs above use it as it is.
 - That news goes to standard error when it has waited a second for its reader.
 - The wording of what's printed, how its numbers are rounded, and the list's other columns.

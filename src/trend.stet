@@ -11,7 +11,8 @@
 // shows in the lowest and the highest use of each quarter of the samples, so they're fitted too.
 //
 // A job that runs now and then makes steps, which those slopes would take for bursts or measure
-// badly. So steps are looked for first.
+// badly. So steps are looked for first. Peaks that outgrow the use between them are fitted apart.
+import ./peaks
 import ./steps
 
 pub data Sample { at: MonotonicTime, used: Size }
@@ -39,7 +40,10 @@ pub fn fit(samples: [Sample]) -> Trend? {
   // Flat or falling use has no trend.
   claim if never_rises(samples) { result is none }
 
-  fit_steps(samples) else fit_steady(samples)
+  base = fit_steps(samples) else fit_steady(samples)
+  by_peaks = peaks.fit(samples) else return base
+  if base is some(fitted) and fitted.typical >= by_peaks.slow { return base }
+  Trend { ..by_peaks, level: max(by_peaks.level, level(samples, by_peaks.typical)) }
 }
 
 fn fit_steps(samples: [Sample]) -> Trend? {
@@ -233,6 +237,6 @@ fn peak(samples: [Sample], rate: F64, now: MonotonicTime) -> F64 {
 }
 
 // Returns what each sample's use would have grown to by `now`.
-fn carried(samples: [Sample], rate: F64, now: MonotonicTime) -> List<F64> {
+pub fn carried(samples: [Sample], rate: F64, now: MonotonicTime) -> List<F64> {
   samples.map(sample => F64(sample.used) + rate * (now - sample.at).float_seconds())
 }

@@ -212,10 +212,13 @@ test "a sawtooth that gets nowhere has no trend" {
 }
 
 // The middles can be fooled here: a cycle of 11.9 readings reads like one of 12 with a slow leak.
-test "nor have the extremes of one that drifts against the readings" {
+test "nor have the extremes, the peaks or the steps of one that drifts against the readings" {
   for tenths in 21..=900 {
     for phase in 0..tenths by 17 {
-      expect fit_extremes(series(181, i => 100 * ((10 * i + phase) % tenths))) is none
+      sawtooth = series(181, i => 100 * ((10 * i + phase) % tenths))
+      zigzag = series(181, i => 100 * (2 * ((10 * i + phase) % tenths) - tenths).abs())
+      expect fit_extremes(sawtooth) is none and peaks.fit(sawtooth) is none
+      expect peaks.fit(zigzag) is none and steps.fit(sawtooth) is none and steps.fit(zigzag) is none
     }
   }
 }
