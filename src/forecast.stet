@@ -49,13 +49,12 @@ pub fn Track.record(edit self, gauge: Gauge, at: MonotonicTime, window: Duration
   }
 
   @gauge = gauge
-  start = at - window
-  if @samples.first() is some(oldest) and oldest.at <= start { @fills_window = true }
-  @samples.retain(sample => sample.at >= start)
+  if @samples.first() is some(oldest) and at - oldest.at >= window { @fills_window = true }
+  @samples.retain(sample => sample.at >= at - window)
 
-  // The oldest reading that's kept is seldom right at the start, but an eighth of a window has room
+  // The oldest reading that's kept is seldom exactly a window old, but the first eighth has room
   // for two. So if that's empty, the readings were interrupted, and the window has to fill again.
-  if @samples.is_empty() or @samples[0].at > start + window / 8 { @fills_window = false }
+  if @samples.is_empty() or at - @samples[0].at < window - window / 8 { @fills_window = false }
   used = gauge.used else return
 
   // A slope needs time to have passed, so two readings at one instant count as one.

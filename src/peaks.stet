@@ -48,6 +48,8 @@ pub fn fit(samples: [Sample]) -> Trend? {
 fn median(amounts: [Int]) -> Int { amounts.sorted()[amounts.size / 2] }
 
 fn never_grows(samples: [Sample]) -> Bool {
+  claim if never_rises(samples) { result }
+
   for i in 1..samples.size {
     if samples[i].used > samples[i - 1].used { return false }
   }
