@@ -1,5 +1,6 @@
 // These tests run the real main in simulated time, beside a task that plays the processes.
 import io
+import random
 import settings { SizeBase }
 import sim
 import sockets { FakeSignals }
@@ -635,6 +636,16 @@ test "two steps, level peaks and fading peaks get no date and no raise" {
   })
 
   expect code == 0 and lines_with("its first").is_empty() and Kernel.swap_limit never called
+}
+
+test "two steps get no date though the use between them jitters" {
+  var rng = random.new(each(1..=3))
+  jitter = List.filled_by(451, _ => rng.below(20))
+  code = run_briskly(45, reading => {
+    mapping(50 + jitter[reading] + 200 * [210, 280].count(step => reading >= step))
+  })
+
+  expect code == 0 and lines_with("its first") == [] and Kernel.swap_limit never called
 }
 
 test "the same rise is a burst once there are enough readings before it" {
