@@ -386,6 +386,30 @@ test "few watches ever take noise for a trend" {
   expect mistakes <= 6
 }
 
+test "few watches take noise for a trend because of one or two bursts" {
+  var rng = random.new(1), mistakes = 0
+  spread = each(2, 5, 20, 100)
+  burst_count = each(1, 2)
+  for _ in 0..50 {
+    first = 20 + rng.below(160)
+    starts = [first, first + 5 + rng.below(80)]
+    samples =
+      series(360, i => rng.below(spread) + 1000 * starts[..burst_count].count(start => i >= start))
+    if is_ever_a_trend(samples) { mistakes += 1 }
+  }
+
+  expect mistakes <= 10
+}
+
+test "a leak is still found under noise and a burst" {
+  var rng = random.new(1)
+  burst = each(Burst.all)
+  for start in 0..181 by 3 {
+    trend = rising(series(181, i => 1000 + 3 * i + rng.below(100) + burst.added(181, start, i)))
+    expect 1.5 < trend.typical < 4.5
+  }
+}
+
 test "a leak that starts or stops is a trend while it fills over half of the window" {
   for length in 105..=180 {
     expect fit(series(181, i => min(i, length))) is not none
