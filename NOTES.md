@@ -5,6 +5,9 @@
   have come and gone in the window. Otherwise a job that runs three times a window would lose its date
   at each run. So a first spike that comes just when a third step was due gets a date while it lasts,
   and may get a raise.
+- **How much of a faint leak should be given up, to keep noise with bursts from getting a date?** No
+  rule can tell them apart every time. Flat, noisy use with two large steps still gets a passing date
+  in about 1 of 10 simulated watches. A stricter rule would miss more of the leaks that a burst lands on.
 
 ## Rules that must always hold
 1. A limit is never lowered, and a hard limit is never changed.

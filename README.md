@@ -127,7 +127,9 @@ That each expected time lies within its range is checked on every forecast.
   rivals and strangers, and compares each round's output with what the fake kernel holds.
 - Parsing /proc and the command line, dropping readings that are older than the window, and
   discounting bursts and noise, and finding a leak, steps or peaks at all. Noise and random peaks are still taken for a
-  trend now and then: the tests allow that in 3 of 100 watches of 360 readings.
+  trend now and then: the tests allow that in 3 of 100 watches of 360 readings. Noise with one or two
+  bursts on top does it more often: the test allows 1 in 5, and bursts that are no larger than the
+  noise aren't told from a rise.
 - The arithmetic that turns a trend and a limit into a time, and back. The proofs above use it as it is.
 - That news goes to standard error when it has waited a second for its reader.
 - The wording of what's printed, how its numbers are rounded, and the list's other columns.

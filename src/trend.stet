@@ -12,6 +12,7 @@
 //
 // A job that runs now and then makes steps, which those slopes would take for bursts or measure
 // badly. So steps are looked for first. Peaks that outgrow the use between them are fitted apart.
+import ./bursts
 import ./peaks
 import ./steps
 
@@ -94,6 +95,7 @@ fn fit_middles(samples: [Sample]) -> Trend? {
 
   // Noise gets this far now and then, but it seldom climbs by more than it zigzags.
   if (late.used - early.used) * 2 <= zigzag(middles) * 3 { return none }
+  if bursts.explain(middles, typical) { return none }
 
   Trend {
     level: level(samples, typical),
