@@ -57,7 +57,7 @@ whole window leaks.
 
 **Steps,** such as a regular job makes, are a trend once three like ones are kept and spread evenly
 across the readings. The rate is their average. One or two are isolated bursts, so the window has to be
-at least three times the job's period for the date to stay.
+over three times the job's period for the date to stay.
 
 The rule for uneven steps is that they count as like within a factor of three of the third largest,
 and as evenly spread if they span about half of the readings, with no gap over twice as long as
@@ -115,6 +115,7 @@ Forecasts:
   doesn't alter the readings, and open files are counted without regard to the limit.
 - The printed list has each expected collision once, soonest first. Each line has its own forecast's
   PID, resource, soft and hard limit, time left and date.
+- An ID is only accepted at the start if /proc has given it as the PID of its own process.
 - After each reading, and before each raise, the PID's start time has been found to be the watched
   process's. It could still be reused in the microseconds between that and the raise.
 

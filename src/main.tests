@@ -146,6 +146,18 @@ test "a process that isn't running is refused" {
   expect Log.lines == ["timeleft: can't watch 9: no such process is running"]
 }
 
+test "a refusal names what's wrong" {
+  (arguments, code, culprit) = each(
+    ("4194305", 1, "4194305"),
+    ("1 --every 100ms --window 1500ms", 2, "--window"),
+    ("1 --lead 72s --min-gain 73s", 2, "--min-gain"),
+    ("1 --allow-cpu 300000d", 2, "--allow-cpu"),
+  )
+
+  expect Int(run_with("{arguments} --for 0s", _ => FakeProcess { pid: 1 }.show())) == code
+  expect Stdout.out.is_empty() and Log.lines.any(line => line.contains(culprit))
+}
+
 test "a thread's ID is refused, with the PID of its process" {
   code = run_with("7 8 --for 0s", _ => {
     FakeProcess { pid: 7, threads: 2 }.show()
@@ -571,6 +583,15 @@ test "a leak is raised when the window is full, or sooner if it's that urgent" {
 
   expect code == 0
     and lines_with("not raised: the raise awaits more readings").size == (raised_at - 11) / 10
+}
+
+test "a leak is dated after 16 readings, though its raise has to wait" {
+  expect run_briskly(2, reading => holding(3 + 15 * reading / 10)) == 0
+  expect lines_with("open files")[1..] == [
+    "7 api open files 18 1024 100000 learning, with 11 of 16 readings",
+    "7 api open files 33 1024 100000 +15/s 1m06s 59s to 1m14s its first; "
+      + "not raised: the raise awaits more readings",
+  ]
 }
 
 test "files that are opened and then closed every 7s are never raised" {
