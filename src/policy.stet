@@ -15,6 +15,10 @@ pub fn Allowance.of(self, resource: Resource) -> u64? {
   }
 }
 
+pub spec fn Allowance.covers(self, raise: Raise) -> Bool {
+  @of(raise.resource) is some(allowed) and raise.soft <= allowed
+}
+
 // A limit is raised when it's expected to last no longer than `lead`, if that buys `min_gain`.
 pub data Policy { allowance: Allowance, lead: Duration, min_gain: Duration }
 

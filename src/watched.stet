@@ -110,6 +110,7 @@ fn pair_text(resource: Resource, limit: Limit) -> Text {
 pub fn Watched.raise_limits(edit self, rules: Policy) {
   // These save the same claims on `main` and `watch` a long search.
   claim before Policy.decide(asked, _, _) { asked == rules }
+  claim before raising.apply(_, raise) { rules.allowance.covers(raise) }
   claim before raising.apply(_, _) { io.write_stdout never failed }
   claim if succeeds { io.write_stdout never failed }
 

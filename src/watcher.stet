@@ -13,6 +13,8 @@ pub data Schedule { every: Duration, window: Duration, report_every: Duration, r
 // Each process has just been read for the first time. If the task is canceled, this ends with one
 // more reading and a report.
 pub fn watch(take processes: List<Watched>, schedule: Schedule, rules: Policy) {
+  claim before raising.apply(_, raise) { rules.allowance.covers(raise) }
+
   // It never goes on raising limits once it has failed to print something.
   claim before raising.apply(_, _) { io.write_stdout never failed }
   claim if succeeds { io.write_stdout never failed }
