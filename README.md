@@ -45,11 +45,11 @@ their medians. So a spike or a one-off jump neither makes a trend nor changes on
 from the slower and the faster of those slopes, and assumes that the process goes on as it has.
 The time left is counted from the peaks of use, if they come in five of the stretches.
 
-Use counts as rising once it has risen across about half of the readings in the window, and by more
-than it jitters. So choose a long window for a slow leak, and a
-short one to catch a sudden leak. At the defaults, a sudden leak has no date for about 8 minutes, so a
-fast one can kill first, and a leak that has stopped can keep its date as long. A cycle of growth and
-release, such as a garbage collector's, has to fit in the window twice to be seen as flat.
+Use counts as rising once it has risen across about half of the readings in the window, and by more than
+it jitters. So choose a long window for a slow leak, and a short one to catch a sudden leak. At the
+defaults, a sudden leak has no date for about 8 minutes, so a fast one can kill first, and a leak that
+has stopped can keep its date as long. A cycle of growth and release, such as a garbage collector's, has
+to fit in the window twice to be seen as flat.
 
 To see a leak under such a cycle, the lowest and the highest use in each quarter of the window are
 fitted too. For that the cycle has to fit in the window four times, and shouldn't free more than the
@@ -99,7 +99,8 @@ Raises:
   the minimum. Such a collision gets a raise or a reason, if there's an allowance, and each raise that's
   chosen is tried. That a raise is chosen whenever it would be useful is only tested.
 - Until a resource's readings have reached back a whole window, its collision also has to be expected
-  within the time that they cover. That this wait ends, and starts again after a gap, is only tested.
+  within the time that they cover. That the window is the command line's, and that this wait ends, and
+  starts again after a gap, is only tested.
 - The gain is worked out for the very limit that the kernel is given. It ends where another of the
   process's limits is expected to stop it, supposing that one is raised as far as it may be. If the
   process handles SIGXCPU, processor time only stops it at the hard limit. Telling that is only tested.
@@ -126,10 +127,10 @@ That each expected time lies within its range is checked on every forecast.
 - The loop that calls those steps: that each process is read, considered for a raise and reported, in
   that order and on time. A generated test runs the whole program beside three fake processes, with
   rivals and strangers, and compares each round's output with what the fake kernel holds.
-- Parsing /proc and the command line, dropping readings that are older than the window, and
-  discounting bursts and noise, and finding a leak, steps or peaks at all. Noise and random peaks are still taken for a
-  trend now and then: the tests allow that in 3 of 100 watches of 360 readings. Noise with one or two
-  bursts on top does it more often: the test allows 1 in 5, and bursts that are no larger than the
+- Parsing /proc and the command line, dropping readings that are older than the window, discounting
+  bursts and noise, and finding a leak, steps or peaks at all. Noise and random peaks are still taken
+  for a trend now and then: the tests allow that in 3 of 100 watches of 360 readings. Noise with one or
+  two bursts on top does it more often: the test allows 1 in 5, and bursts that are no larger than the
   noise aren't told from a rise.
 - The arithmetic that turns a trend and a limit into a time, and back. The proofs above use it as it is.
 - That news goes to standard error when it has waited a second for its reader.
