@@ -1,13 +1,11 @@
 # Notes
 
 ## Open questions
-- **When is a step "kept"?** It's taken that the newest counts at once, unless spikes of half its size
-  have come and gone in the window. Otherwise a job that runs three times a window would lose its date
-  at each run. So a first spike that comes just when a third step was due gets a date while it lasts,
-  and may get a raise.
-- **How much of a faint leak should be given up, to keep noise with bursts from getting a date?** No
-  rule can tell them apart every time. Flat, noisy use with two large steps still gets a passing date
-  in about 1 of 10 simulated watches. A stricter rule would miss more of the leaks that a burst lands on.
+- **Is a soft limit of 0 low, if nothing counts against it?** It's taken that it isn't, since exactly
+  the share of 0 is free. So a limit of 0 open files is marked AT ITS LIMIT, but isn't LOW or raised.
+- **May a limit be raised twice at one reading?** It's taken that it may not. A trend's raise can take
+  in so many descriptors from above the old limit that the new one is low, and someone else can set a
+  low limit during a raise. Either is marked LOW, as having only just changed, until the next reading.
 
 ## Rules that must always hold
 1. A limit is never lowered, and a hard limit is never changed.
@@ -16,9 +14,12 @@
 3. Flat or falling use gets no collision date, and one or two bursts don't give it one.
 4. Each forecast uses the limit most recently read, even when someone else changed it.
 5. Collisions are listed soonest first, and each lies within its range.
-6. A limit is only raised when that buys useful time, and I'm told of each raise and what it bought.
+6. A limit is only raised because that buys useful time or because it's low, and I'm told of each
+   raise, with what it bought if the limit has a date.
 7. A stranger that gets the PID of a process that I watched is left alone.
 8. No raise puts the soft limit on processor time within 5s of a finite hard limit.
+9. With `--keep-free`, every limit in the list that's low is marked LOW with a true reason, and no
+   other is.
 
 ## Other rules
 - Linux sets the soft and the hard limit together, whatever they were. So a limit that someone else
@@ -26,19 +27,36 @@
   If the kernel won't allow that, as when they raised the hard limit and we lack the privilege, a
   warning names their limit. The owner accepts this exception to rule 1.
 - An allowance is the highest soft limit that may be set, for each resource and each process.
-- Useful time is the whole process's. A limit isn't raised if another would stop the process about as
-  soon, even when that's raised as far as it may be. For processor time, that's 5s below the hard limit.
+- Useful time is the whole process's. Unless it's low, a limit isn't raised if another would stop the
+  process about as soon, even when that's raised as far as it may be. For processor time, that's 5s
+  below the hard limit.
 - A soft limit on processor time that's already within 5s of the hard one stays, and the list says why.
-- Until a resource's readings reach back a whole window, it's only raised if its collision is expected
-  within the time that they cover. It's dated as usual, and if nothing else is in the way of a raise,
-  the list says that it awaits more readings.
+- Until a resource's readings reach back a whole window, it's only raised if it's low, or if its
+  collision is expected within the time that they cover. It's dated as usual, and if nothing else is in
+  the way of a raise, the list says that it awaits more readings.
 - That wait starts again if a gap in the readings leaves the oldest eighth of the window empty.
 - There's a single window, so a forecast takes up to about half of it to follow a change in use.
 - Time left under steps is counted from the line through their tops, so it may end up to a step early.
   Processor time is counted from what's been spent.
 - Open files may be raised past the 1024 that `select` can use.
 - A limit that someone else lowers may be raised again, within the allowance.
-- Use that's stuck at its limit is flat, so it has no date and isn't raised. It's marked AT ITS LIMIT.
+- Use that's stuck at its limit is flat, so it has no date, and isn't raised without `--keep-free`.
+  It's marked AT ITS LIMIT.
+- `--keep-free` takes a whole percentage from 1% to 40%, with its percent sign and no other.
+- A limit is low when less than that share of the soft limit is free, by the use that the list shows.
+  One that's unlimited, or whose use can't be seen, isn't. Being low gives no date, and moves no row.
+- A low limit with an allowance is raised at that reading, even the first, to the lowest that leaves
+  twice the share free, counting the descriptors that it takes in. A raise that's cut short by the
+  allowance, the hard limit or the 5s before it is still made, even if it frees nothing.
+- If the trend earns a raise at the same reading, only the higher is made. On a tie it's the trend's.
+- What's free is never given as less than 0. Nor is the time that a low limit's raise bought, which is
+  0s if another limit will stop the process first.
+- A limit that's still low after any raise is marked LOW, with the percentage that's free, rounded
+  down. If it has several reasons not to be raised, the hard limit is given before the allowance.
+- LOW is announced at once, and not again until the limit has gone a whole window unmarked, even if the
+  reason changes. That counts from the first reading that finds it not low, or can't be taken.
+- The exit code is 3 if `--for` ends the watch and the last list has a limit marked LOW. It's 0 if the
+  watch ends because every process has exited.
 - A collision that's over 1,000 years away gets no date. A range ends in "never" if growth often pauses.
 - The use that's shown for open files is the descriptors numbered below the soft limit, since only
   those take up its room. The trend is of all that are open, so a change of limit isn't growth.
@@ -50,7 +68,8 @@
 - Processor time is that of all the process's threads, without its children's.
 - A zombie has exited. A process whose main thread has exited is watched until its last thread does.
 - A process that can't be read is announced once, and has no forecast or raise until it can be.
-- A raise that the kernel refuses is announced once, and tried again at each reading.
+- A raise that the kernel refuses is announced once, and tried again at each reading. For a limit that's
+  low on and off, the same refusal isn't announced again any sooner than LOW is.
 - If a raise or other news can't be printed, it goes to standard error, and the program ends.
 - While nobody takes the output, the watch waits, and nothing is read or raised. News that has waited
   for a second goes to standard error too.

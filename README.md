@@ -64,6 +64,13 @@ and as evenly spread if they span about half of the readings, with no gap over t
 another. Any other steps are bursts, unless there are about five or more across the readings, which
 make an ordinary rise.
 
+The newest step counts as kept at once, unless spikes of half its size have come and gone in the
+window. So a first spike that comes just when a third step was due gets a date while it lasts, and may
+get a raise.
+
+Flat, noisy use with two large steps still gets a passing date in about 1 of 10 simulated watches. A
+stricter rule would miss more of the faint leaks that a burst lands on.
+
 **Peaks** that come four or more times a window and keep growing are a trend, even over a flat base,
 and the time left is counted from them. The fewer they are, the more evenly they have to grow: with
 four, no rise from one to the next may be over 1.5 times as steep as another. Sharp peaks also have to
