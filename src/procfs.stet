@@ -22,7 +22,7 @@ pub data Gauge {
   used: Size?,
   high_descriptors: List<u64> = [],
   may_pass_soft: Bool = false,
-} where high_descriptors.size <= (used else 0)
+} where high_descriptors.size <= (used else 0), high_descriptors.is_sorted()
 
 // Returns how much of the use would take up no room under this soft limit.
 pub fn Gauge.outside(self, soft: u64) -> Size { @high_descriptors.count(number => number >= soft) }
