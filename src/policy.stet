@@ -1,5 +1,5 @@
 // Decides whether to raise a soft limit, and how far.
-import ./forecast { Forecast, far_off, time_left }
+import ./forecast { Collision, Forecast, far_off, time_left }
 import ./limits { Limit, Resource, unlimited }
 import ./procfs { Gauge }
 import ./trend { Trend }
@@ -101,15 +101,33 @@ pub fn Policy.decide(self, subject: Forecast, all: [Forecast]) -> Decision {
   allowed = @allowance.of(resource) else return :leave
   :collision(collision) = subject.outlook else return :leave
   if collision.expected > @lead { return :leave }
-  if limit.soft >= limit.hard { return :hold(:hard_limit) }
-  ceiling = resource.ceiling(limit.hard)
-  if limit.soft >= ceiling { return :hold(:warning) }
-  if limit.soft >= allowed { return :hold(:allowance) }
+  if @obstacle(subject.gauge) is some(obstacle) { return :hold(obstacle) }
 
   // Aiming for twice the lead leaves a whole lead before the next raise, and gives a leak no more
   // than it's about to need.
-  soft = min(limit_to_last(subject.gauge, collision.trend, @lead * 2), min(allowed, ceiling))
-  after = time_left(subject.gauge, collision.trend, soft) else far_off
+  highest = min(allowed, resource.ceiling(limit.hard))
+  soft = min(limit_to_last(subject.gauge, collision.trend, @lead * 2), highest)
+  gain = @gain(subject.gauge, collision, soft, all)
+  if soft <= limit.soft or gain.bought < @min_gain { return :hold(:too_little(gain)) }
+
+  // A warm-up looks like a leak at first, and a raise is for good. This reason comes last, since it
+  // tells the user that a raise will follow.
+  if subject.partial_span is some(span) and gain.before > span { return :hold(:few_readings) }
+  :raise(Raise { resource, from: limit, soft }, gain)
+}
+
+// Returns why a soft limit can't be raised at all.
+fn Policy.obstacle(self, gauge: Gauge) -> Obstacle? {
+  (resource, limit) = (gauge.resource, gauge.limit)
+  if limit.soft >= limit.hard { return :hard_limit }
+  if limit.soft >= resource.ceiling(limit.hard) { return :warning }
+  if @allowance.of(resource) is some(allowed) and limit.soft >= allowed { return :allowance }
+  none
+}
+
+// Returns the time that a raise to `soft` would buy the process.
+fn Policy.gain(self, gauge: Gauge, collision: Collision, soft: u64, all: [Forecast]) -> Gain {
+  after = time_left(gauge, collision.trend, soft) else far_off
   var gain = Gain {
     before: collision.expected,
     after,
@@ -118,7 +136,7 @@ pub fn Policy.decide(self, subject: Forecast, all: [Forecast]) -> Decision {
   }
 
   for other in all {
-    if other.gauge.resource == resource { continue }
+    if other.gauge.resource == gauge.resource { continue }
     gap = @longest_life(other) - gain.before
     if gap < gain.bought {
       gain.bought = gap
@@ -126,12 +144,7 @@ pub fn Policy.decide(self, subject: Forecast, all: [Forecast]) -> Decision {
     }
   }
 
-  if soft <= limit.soft or gain.bought < @min_gain { return :hold(:too_little(gain)) }
-
-  // A warm-up looks like a leak at first, and a raise is for good. This reason comes last, since it
-  // tells the user that a raise will follow.
-  if subject.partial_span is some(span) and gain.before > span { return :hold(:few_readings) }
-  :raise(Raise { resource, from: limit, soft }, gain)
+  gain
 }
 
 // Returns how long a resource would last if its limit were raised as far as it may be, or passed.
