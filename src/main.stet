@@ -1,7 +1,7 @@
 // timeleft [OPTIONS] PID...
 //
 // Forecasts which resource limit each process will hit first, and raises soft limits within an
-// allowance when that would buy useful time.
+// allowance when that would buy useful time, or keep a share of them free.
 import cli
 import io
 import sockets
@@ -23,11 +23,12 @@ claim never uses Kernel except [raising.apply]
 claim never uses raising.apply except [Watched.carry_out]
 claim never uses Watched.carry_out except [Watched.raise_limits]
 
-// A raise is chosen by the command line's lead and least gain.
+// A raise is chosen by the command line's lead, least gain and share to keep free.
 claim before Policy.decide(rules, _, _) {
   any cli.read<Options>(_, _, _, _, _) returned given {
     rules.lead == max(given.lead, given.every * 2)
       and rules.min_gain == (given.min_gain else max(given.lead / 10, 1us))
+      and rules.keep_free == given.keep_free?.share
   }
 }
 

@@ -152,6 +152,14 @@ test "a refusal names what's wrong" {
     ("1 --every 100ms --window 1500ms", 2, "--window"),
     ("1 --lead 72s --min-gain 73s", 2, "--min-gain"),
     ("1 --allow-cpu 300000d", 2, "--allow-cpu"),
+    ("4194305 --keep-free 1%", 1, "4194305"),
+    ("4194305 --keep-free 40%", 1, "4194305"),
+    ("1 --keep-free 0%", 2, "--keep-free"),
+    ("1 --keep-free 41%", 2, "--keep-free"),
+    ("1 --keep-free 25", 2, "--keep-free"),
+    ("1 --keep-free 12.5%", 2, "--keep-free"),
+    ("1 --keep-free +25%", 2, "--keep-free"),
+    ("1 --keep-free %", 2, "--keep-free"),
   )
 
   expect Int(run_with("{arguments} --for 0s", _ => FakeProcess { pid: 1 }.show())) == code
@@ -672,6 +680,74 @@ test "two steps get no date though the use between them jitters" {
 test "the same rise is a burst once there are enough readings before it" {
   expect run_warm_up(30, "--for 70s --report-every 1s") == 0
   expect Kernel.swap_limit never called and lines_with("its first").is_empty()
+}
+
+const ample = "--allow-files 100000 --allow-memory 100G --allow-cpu 10h"
+
+// Keeps a quarter of each limit free, with a reading each tenth of a second.
+fn run_with_reserve(arguments: Str, play: concurrent fn(Int) fails io.Error) -> u8 {
+  options = "--every 100ms --window 18s --lead 72s --keep-free 25%"
+  run_with_state("{arguments} {options}", 0, (edit _unused, reading) => play(reading), 100ms)
+}
+
+test "a sudden, fast leak is raised before it has a date, and never meets its limit" {
+  code = run_with_reserve("7 {ample} --for 42s", reading => {
+    bytes = 50 + 20 * max(reading - 220, 0)
+    show_with_kernel(mapping(bytes))
+    expect bytes < Int(soft_limit(:memory)) and (soft_limit(:memory) > 1024) == (reading > 256)
+  })
+
+  expect code == 0
+    and lines_with("raised")[0]
+      == "7 (api) address space: raised the soft limit from 1KiB to 1540B "
+        + "to keep 25% free (it had 254B free, and now has 770B)"
+}
+
+test "a burst is raised once if it makes the limit low, and has no date" {
+  code = run_with_reserve("7 {ample} --for 45s --report-every 100ms", reading => {
+    show_with_kernel(holding(if 210 <= reading < 215 { 850 } else { 50 }))
+  })
+
+  expect code == 0 and lines_with("its first").is_empty()
+  expect lines_with("(api)") == [
+    "7 (api) open files: raised the soft limit from 1024 to 1700 to keep 25% free "
+      + "(it had 174 free, and now has 850)",
+  ]
+}
+
+test "a warm-up that leaves the share free isn't raised" {
+  code = run_with_reserve("7 {ample} --for 20s", reading => {
+    show_with_kernel(holding(3 + 10 * min(reading, 15)))
+  })
+
+  expect code == 0 and Kernel.swap_limit never called
+}
+
+test "a leak whose limit is lowered gets one raise, for being low or for its trend" {
+  (rate, raise) = each(
+    (
+      1,
+      "1800B to keep 25% free (it had 50B free, and now has 900B), "
+        + "which bought 14m10s (it had 50s left, and now has 15m00s)",
+    ),
+    (15, "3060B, which bought 2m20s (it had 3.3s left, and now has 2m24s)"),
+  )
+
+  code = run_with_reserve("7 {ample} --for 22s", reading => {
+    if reading == 200 {
+      Kernel.limits[(7, :memory)] = Limit { soft: 950, hard: 100_000 }
+    }
+
+    bytes = 900 + rate * (reading - 200).floor_div(10)
+    show_with_kernel(FakeProcess { pid: 7, bytes, memory: Limit { soft: 4096, hard: 100_000 } })
+  })
+
+  expect code == 0
+    and lines_with("(api)") == [
+      "7 (api) address space: someone else changed the limit from 4KiB (hard 100000B) to 950B "
+        + "(hard 100000B)",
+      "7 (api) address space: raised the soft limit from 950B to {raise}",
+    ]
 }
 
 // The last test plays three processes through generated events, and judges each round by what the

@@ -3,6 +3,7 @@ import cli
 import settings
 import ./policy { Allowance, Policy }
 import ./procfs { Pid }
+import ./reserve { Share }
 import ./trend
 import ./watcher { Schedule }
 
@@ -19,6 +20,7 @@ pub data Options {
   allow_cpu: CpuTime?,        // raise the limit on processor time, up to TIME
   lead: Period = 1h,          // raise a limit once it has this long left
   min_gain: Period?,          // only if that buys this long (a tenth of --lead by default)
+  keep_free: Percentage?,     // also raise or mark a limit with less than this free, as in 25%
 }
   where window >= every * trend.min_samples, "--window has to be at least 16 times --every",
     (min_gain else lead) <= lead, "--min-gain can't be more than --lead"
@@ -45,6 +47,21 @@ pub ByteSize is FromText {
   }
 }
 
+pub data Percentage { share: Share }
+
+pub Percentage is Shown {
+  fn text(self) -> Text { "{@share}%" }
+}
+
+pub Percentage is FromText {
+  misfit = "must be a whole percentage from 1% to 40%"
+
+  fn read(text: Str) -> Percentage? {
+    digits = try text.strip_suffix("%")
+    Percentage { share: try Share.of(try digits.parse_digits(10)) }
+  }
+}
+
 pub Options is cli.Cli {
   pids as "PID"
   every as "--every TIME"
@@ -56,6 +73,7 @@ pub Options is cli.Cli {
   allow_cpu as "--allow-cpu TIME"
   lead as "--lead TIME"
   min_gain as "--min-gain TIME"
+  keep_free as "--keep-free PERCENT"
 }
 
 pub fn Options.schedule(self) -> Schedule {
@@ -71,5 +89,6 @@ pub fn Options.policy(self) -> Policy {
 
   // With a shorter lead, a collision could come and go between two readings.
   lead = max(@lead, @every * 2)
-  Policy { allowance, lead, min_gain: @min_gain else max(@lead / 10, 1us) }
+  min_gain = @min_gain else max(@lead / 10, 1us)
+  Policy { allowance, lead, min_gain, keep_free: @keep_free?.share }
 }

@@ -2,6 +2,7 @@
 import ./forecast { Collision, Forecast, far_off, time_left }
 import ./limits { Limit, Resource, unlimited }
 import ./procfs { Gauge }
+import ./reserve { Share }
 import ./trend { Trend }
 
 // The highest soft limits that the user allows, in the kernel's units. None allows no change.
@@ -20,7 +21,13 @@ pub spec fn Allowance.covers(self, raise: Raise) -> Bool {
 }
 
 // A limit is raised when it's expected to last no longer than `lead`, if that buys `min_gain`.
-pub data Policy { allowance: Allowance, lead: Duration, min_gain: Duration }
+// It's also raised when it's low, which is when less than `keep_free` of it is free.
+pub data Policy {
+  allowance: Allowance,
+  lead: Duration,
+  min_gain: Duration,
+  keep_free: Share? = none,
+}
 
 // Only this module can make a Raise, and it has no way to ask for another hard limit.
 pub type Raise { pub readonly resource: Resource, pub readonly from: Limit, pub readonly soft: u64 }
@@ -31,9 +38,14 @@ pub type Raise { pub readonly resource: Resource, pub readonly from: Limit, pub 
 // their difference if the process will be stopped by another limit, `cut_short_by`, in between.
 pub data Gain { before: Duration, after: Duration, bought: Duration, cut_short_by: Resource? }
 
-pub type Decision = leave | hold(Obstacle) | raise(Raise, Gain)
+// What a raise does for a low limit. `before` and `after` are what's free, in units of use. There's
+// only a gain if the limit has a date.
+pub data Relief { share: Share, before: i128, after: i128, gain: Gain? }
 
-// Why a limit that's about to be hit isn't raised, though the user gave an allowance for it.
+pub type Cause = trend(Gain) | low(Relief)
+pub type Decision = leave | hold(Obstacle) | raise(Raise, Cause)
+
+// Why a limit that's low or about to be hit isn't raised, though the user gave an allowance for it.
 pub type Obstacle = hard_limit | warning | allowance | too_little(Gain) | few_readings
 
 // `all` has the forecasts for each of the process's resources, including `subject`.
@@ -47,8 +59,95 @@ pub fn Policy.decide(self, subject: Forecast, all: [Forecast]) -> Decision {
     @allowance.of(raise.resource) is some(allowed) and raise.soft <= allowed
   }
 
+  // A limit that isn't low is left to its trend.
+  claim if not @finds_low(subject.gauge) { identical(result, @decide_by_trend(subject, all)) }
+
+  // With an allowance, a low limit gets a raise, or else a reason that's true.
+  claim if @finds_low(subject.gauge) and @allowance.of(subject.gauge.resource) is not none {
+    match result {
+      :leave => false
+      :hold(obstacle) => @is_stopped_by(obstacle, subject.gauge)
+      :raise(raise, _) => raise.soft >= @restoring_limit(subject.gauge)
+    }
+  }
+
+  // Of two raises, the higher is made, and the trend's wins a tie.
+  claim if result is :raise(_, :trend(_)) { identical(result, @decide_by_trend(subject, all)) }
+  claim if result is :raise(raise, :low(_)) {
+    @finds_low(subject.gauge)
+      and raise.soft == @restoring_limit(subject.gauge)
+      and if @decide_by_trend(subject, all) is :raise(other, _) { other.soft < raise.soft }
+  }
+
+  // A low limit's raise only claims time if the limit has a date, and never less than none.
+  claim if result is :raise(raise, :low(relief)) {
+    if subject.outlook is :collision(collision) {
+      usual = @gain(subject.gauge, collision, raise.soft, all)
+      relief.gain == Gain { ..usual, bought: max(usual.bought, 0s) }
+    } else {
+      relief.gain is none
+    }
+  }
+
+  by_trend = @decide_by_trend(subject, all)
+  gauge = subject.gauge
+  (resource, limit) = (gauge.resource, gauge.limit)
+  share = @keep_free else return by_trend
+  if not reserve.is_low(gauge, share) { return by_trend }
+  allowed = @allowance.of(resource) else return :leave
+  if @obstacle(gauge) is some(obstacle) { return :hold(obstacle) }
+
+  soft = min(reserve.limit_to_restore(gauge, share), min(allowed, resource.ceiling(limit.hard)))
+  if by_trend is :raise(raise, _) and raise.soft >= soft { return by_trend }
+  var relief = Relief {
+    share,
+    before: reserve.free(gauge, limit.soft),
+    after: reserve.free(gauge, soft),
+    gain: none,
+  }
+
+  // This raise is made even if another limit will stop the process first, and then it buys nothing.
+  if subject.outlook is :collision(collision) {
+    gain = @gain(gauge, collision, soft, all)
+    relief.gain = Gain { ..gain, bought: max(gain.bought, 0s) }
+  }
+
+  :raise(Raise { resource, from: limit, soft }, :low(relief))
+}
+
+pub spec fn Policy.finds_low(self, gauge: Gauge) -> Bool {
+  @keep_free is some(share) and reserve.lacks(gauge, share)
+}
+
+// How far a low limit is to be raised.
+spec fn Policy.restoring_limit(self, gauge: Gauge) -> Int {
+  wanted = if @keep_free is some(share) { reserve.limit_to_restore(gauge, share) } else { 0 }
+  keeps_warning = gauge.resource is :cpu and gauge.limit.hard != unlimited
+  highest = gauge.limit.hard - if keeps_warning { 5 } else { 0 }
+  min(wanted, min(@allowance.of(gauge.resource) else 0, highest))
+}
+
+// Whether this obstacle really rules out any raise of the limit.
+pub spec fn Policy.is_stopped_by(self, obstacle: Obstacle, gauge: Gauge) -> Bool {
+  (soft, hard) = (gauge.limit.soft, gauge.limit.hard)
+  match obstacle {
+    :hard_limit => soft >= hard
+    :warning => gauge.resource is :cpu and soft < hard <= soft + 5
+    :allowance => @allowance.of(gauge.resource) is some(allowed) and soft >= allowed
+    :too_little(_) | :few_readings => false
+  }
+}
+
+fn Policy.decide_by_trend(self, subject: Forecast, all: [Forecast]) -> Decision {
+  claim if result is :raise(raise, cause) {
+    cause is :trend(_)
+      and raise.resource == subject.gauge.resource
+      and raise.from == subject.gauge.limit
+      and @allowance.covers(raise)
+  }
+
   // A raise needs a collision that's near, and buys useful time.
-  claim if result is :raise(_, gain) {
+  claim if result is :raise(_, :trend(gain)) {
     subject.outlook is :collision(collision)
       and gain.before == collision.expected
       and gain.before <= @lead
@@ -56,17 +155,19 @@ pub fn Policy.decide(self, subject: Forecast, all: [Forecast]) -> Decision {
   }
 
   // Until the readings fill the window, it has to be as near as the time that they cover.
-  claim if result is :raise(_, gain) and subject.partial_span is some(span) { gain.before <= span }
+  claim if result is :raise(_, :trend(gain)) and subject.partial_span is some(span) {
+    gain.before <= span
+  }
 
   // The gain is worked out for the very limit that's to be set.
-  claim if result is :raise(raise, gain) {
+  claim if result is :raise(raise, :trend(gain)) {
     subject.outlook is :collision(collision)
       and gain.after == (time_left(subject.gauge, collision.trend, raise.soft) else far_off)
       and if gain.cut_short_by is none { gain.bought == gain.after - gain.before }
   }
 
   // It only falls short of that where another limit would stop the process, even if that's raised.
-  claim if result is :raise(raise, gain) {
+  claim if result is :raise(raise, :trend(gain)) {
     every other in all {
       if other.gauge.resource != raise.resource {
         gain.bought <= @longest_life(other) - gain.before
@@ -74,7 +175,7 @@ pub fn Policy.decide(self, subject: Forecast, all: [Forecast]) -> Decision {
     }
   }
 
-  claim if result is :raise(_, gain) and gain.cut_short_by is some(resource) {
+  claim if result is :raise(_, :trend(gain)) and gain.cut_short_by is some(resource) {
     any other in all {
       other.gauge.resource == resource and gain.bought == @longest_life(other) - gain.before
     }
@@ -113,7 +214,7 @@ pub fn Policy.decide(self, subject: Forecast, all: [Forecast]) -> Decision {
   // A warm-up looks like a leak at first, and a raise is for good. This reason comes last, since it
   // tells the user that a raise will follow.
   if subject.partial_span is some(span) and gain.before > span { return :hold(:few_readings) }
-  :raise(Raise { resource, from: limit, soft }, gain)
+  :raise(Raise { resource, from: limit, soft }, :trend(gain))
 }
 
 // Returns why a soft limit can't be raised at all.

@@ -12,7 +12,7 @@ fn cpu(soft: u64, hard: u64) -> Forecast {
 
 // Returns the new soft limit and the time that it buys.
 fn raised(decision: Decision) -> (u64, Duration) {
-  :raise(raise, gain) = decision else panic("it isn't raised")
+  :raise(raise, :trend(gain)) = decision else panic("it isn't raised")
   (raise.soft, gain.bought)
 }
 
@@ -102,7 +102,7 @@ test "the time bought is what the next forecast gains" (
 ) {
   var track = leak(resource, Limit { soft, hard }, 4000, Int(rate))
   allowance = Allowance { files: allowed, memory: allowed, cpu: allowed }
-  :raise(raise, gain) = policy(allowance).decide(track.forecast(), []) else return
+  :raise(raise, :trend(gain)) = policy(allowance).decide(track.forecast(), []) else return
   track.set_limit(Limit { soft: raise.soft, hard })
   expect track.forecast().outlook is :collision(next) and next.expected == gain.before + gain.bought
 
@@ -158,4 +158,67 @@ test "a raise buys a second for each number that it frees" (offsets: List<u8>, e
     (soft, bought) = raised(decision)
     expect free_numbers(held, soft) == reachable and bought == 1s * (reachable - 50)
   }
+}
+
+fn keeping_a_quarter(allowance: Allowance) -> Policy {
+  Policy { ..policy(allowance), keep_free: 25 }
+}
+
+// Returns the new soft limit of a raise that's made because the limit is low, and what it does.
+fn relieved(decision: Decision) -> (u64, Relief) {
+  :raise(raise, :low(relief)) = decision else panic("it isn't raised for being low")
+  (raise.soft, relief)
+}
+
+test "a low limit is raised at its first reading, and when its use is flat or falling" {
+  (count, rate) = each((1, 0), (40, 0), (40, -2))
+  limit = Limit { soft: 1024, hard: 9000 }
+  subject = track_of(:files, limit, count, i => 900 + rate * (i + 1 - count)).forecast()
+  expect relieved(keeping_a_quarter(Allowance { files: 9000 }).decide(subject, []))
+    == (1800, Relief { share: 25, before: 124, after: 900, gain: none })
+  expect policy(Allowance { files: 9000 }).decide(subject, []) is :leave
+  expect keeping_a_quarter(Allowance { memory: 9000 }).decide(subject, []) is :leave
+}
+
+test "a low limit's raise is still made if it's cut short" {
+  (hard, allowed, soft) = each((u64(9000), u64(101), u64(101)), (106, 9000, 101), (150, 9000, 145))
+  subject = leak(:cpu, Limit { soft: 100, hard }, 9000, 0).forecast()
+  expect relieved(keeping_a_quarter(Allowance { cpu: allowed }).decide(subject, [])).0 == soft
+}
+
+test "a low limit that can't be raised has a reason" {
+  (hard, allowed, obstacle) =
+    each((u64(100), u64(9000), Obstacle.hard_limit), (105, 9000, :warning), (9000, 99, :allowance))
+  subject = leak(:cpu, Limit { soft: 100, hard }, 9000, 0).forecast()
+  expect keeping_a_quarter(Allowance { cpu: allowed }).decide(subject, []) == :hold(obstacle)
+}
+
+test "of two raises the higher is made, and the trend's wins a tie" {
+  rules = keeping_a_quarter(Allowance { files: 9000 })
+  limit = Limit { soft: 1300, hard: 9000 }
+  expect raised(rules.decide(leak(:files, limit, 1199, 1).forecast(), [])).0 == 2399
+  expect raised(rules.decide(leak(:files, limit, 1200, 1).forecast(), [])).0 == 2400
+  expect relieved(rules.decide(leak(:files, limit, 1201, 1).forecast(), [])).0 == 2402
+  expect raised(rules.decide(leak(:files, Limit { ..limit, hard: 2000 }, 1201, 1).forecast(), []))
+    == (2000, 700s)
+}
+
+test "a trend that doesn't earn a raise neither holds back a low limit's nor adds to it" {
+  rules = keeping_a_quarter(Allowance { files: 9000 })
+  subject = files(500, 9000)
+  waiting = Forecast { ..subject, partial_span: 15s }
+  gain = Gain { before: 50s, after: 200s, bought: 150s, cut_short_by: none }
+  expected = (u64(800), Relief { share: 25, before: 100, after: 400, gain })
+  expect relieved(rules.decide(waiting, [])) == expected
+  expect relieved(Policy { ..rules, lead: 49s }.decide(subject, [])) == expected
+  expect relieved(Policy { ..rules, min_gain: 1h }.decide(subject, [])) == expected
+}
+
+test "a low limit is raised though another will stop the process, and says what little it buys" {
+  (seconds, bought) = each((u64(110), 0s), (u64(150), 0s), (u64(160), 10s))
+  subject = files(500, 9000)
+  rules = keeping_a_quarter(Allowance { files: 9000 })
+  (soft, relief) = relieved(rules.decide(subject, [subject, cpu(seconds, seconds)]))
+  expect soft == 800
+    and relief.gain == Gain { before: 50s, after: 200s, bought, cut_short_by: :cpu }
 }

@@ -6,12 +6,12 @@ import tasks
 import ./forecast { Track }
 import ./kernel { Refusal }
 import ./limits { Limit, Resource, warning_seconds }
-import ./policy { Gain, Obstacle, Policy, Raise }
+import ./policy { Cause, Gain, Obstacle, Policy, Raise }
 import ./procfs { Gauge, Identity, ReadError, Reading }
 import ./raising { Outcome }
 import ./report { Row }
 import ./trend
-import ./units { duration_text, exact_limit_text, moment_text }
+import ./units { amount_text, duration_text, exact_limit_text, moment_text }
 
 pub type Watched {
   process: Identity,
@@ -115,11 +115,11 @@ pub fn Watched.raise_limits(edit self, rules: Policy) {
   claim if succeeds { io.write_stdout never failed }
 
   // A raise is the one that these rules have just chosen, from this process's own forecast.
-  claim before Watched.carry_out(target, raise, gain) {
+  claim before Watched.carry_out(target, raise, cause) {
     target.process == (old self).process
       and last Policy.decide(rules, subject, all) returned :raise(chosen, promised)
       and chosen == raise
-      and promised == gain
+      and promised == cause
       and identical(subject, target.tracks[Int(raise.resource)].forecast())
       and identical(all, target.tracks.map(track => track.forecast()))
   }
@@ -156,10 +156,10 @@ pub fn Watched.raise_limits(edit self, rules: Policy) {
     why: Text? = match rules.decide(forecasts[Int(resource)], forecasts) {
       :leave => none
       :hold(obstacle) => obstacle_text(obstacle)
-      :raise(raise, gain) => {
+      :raise(raise, cause) => {
         prove raise.resource == resource and Int(resource) == next
         spec tracks_before = @tracks
-        refusal = @carry_out(raise, gain)
+        refusal = @carry_out(raise, cause)
 
         // The other tracks are as they were, so their forecasts are still good.
         prove every at, track in @tracks {
@@ -209,12 +209,15 @@ spec fn Watched.keeps_other_tracks(self, before: Watched) -> Bool {
 }
 
 // Returns the kernel's reason, if it refuses.
-fn Watched.carry_out(edit self, raise: Raise, gain: Gain) -> Text? {
+fn Watched.carry_out(edit self, raise: Raise, cause: Cause) -> Text? {
   claim before raising.apply(process, asked) { process == (old self).process and asked == raise }
   claim raising.apply.calls.size == 1
 
   // A raise is announced if it was made, and only then. So is one that couldn't be taken back.
-  claim after raising.apply returned :raised { Watched.announce(_, raise_text(raise, gain)) called }
+  claim after raising.apply returned :raised {
+    Watched.announce(_, raise_text(raise, cause)) called
+  }
+
   claim before raise_text(_, _) { raising.apply returned :raised }
   claim after raising.apply returned :not_restored(theirs, _) {
     Watched.announce(_, warning_text(raise.resource, theirs)) called
@@ -241,7 +244,7 @@ fn Watched.carry_out(edit self, raise: Raise, gain: Gain) -> Text? {
   match outcome {
     :raised => {
       @tracks[Int(resource)].set_limit(Limit { ..raise.from, soft: raise.soft })
-      @announce(raise_text(raise, gain))
+      @announce(raise_text(raise, cause))
     }
     :changed(limit) => @notice_limit(resource, limit)
     :not_restored(theirs, ours) => {
@@ -253,13 +256,29 @@ fn Watched.carry_out(edit self, raise: Raise, gain: Gain) -> Text? {
   none
 }
 
-fn raise_text(raise: Raise, gain: Gain) -> Text {
+fn raise_text(raise: Raise, cause: Cause) -> Text {
   from = exact_limit_text(raise.resource, raise.from.soft)
   to = exact_limit_text(raise.resource, raise.soft)
+  change = "{raise.resource.title}: raised the soft limit from {from} to {to}"
+  match cause {
+    :trend(gain) => change + gain_text(gain)
+    :low(relief) => {
+      had = free_text(raise.resource, relief.before)
+      has = free_text(raise.resource, relief.after)
+      "{change} to keep {relief.share}% free (it had {had} free, and now has {has})"
+        + (relief.gain.map(gain => gain_text(gain)) else "")
+    }
+  }
+}
+
+fn gain_text(gain: Gain) -> Text {
   cut = if gain.cut_short_by is some(other) { " before {other.title} runs out" } else { "" }
-  "{raise.resource.title}: raised the soft limit from {from} to {to}, "
-    + "which bought {duration_text(gain.bought)}{cut} "
+  ", which bought {duration_text(gain.bought)}{cut} "
     + "(it had {duration_text(gain.before)} left, and now has {duration_text(gain.after)})"
+}
+
+fn free_text(resource: Resource, free: i128) -> Text {
+  amount_text(resource, resource.in_limit_units(F64(free)))
 }
 
 fn warning_text(resource: Resource, theirs: Limit) -> Text {
