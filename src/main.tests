@@ -750,6 +750,81 @@ test "a leak whose limit is lowered gets one raise, for being low or for its tre
     ]
 }
 
+test "low limits are raised at the first reading, and the first list has the new ones" {
+  code = run_with_reserve("7 8 9 10 {ample} --for 0s", _ => {
+    for at, count in [768, 769, 1024] {
+      show_with_kernel(FakeProcess { ..holding(count), pid: 7 + at })
+    }
+
+    memory = Limit { ..no_limit, soft: 200 << 20 }
+    show_with_kernel(FakeProcess { pid: 10, bytes: 160 << 20, memory })
+  })
+
+  expect code == 0
+    and lines_with("(api)") == [
+      "8 (api) open files: raised the soft limit from 1024 to 1538 to keep 25% free "
+        + "(it had 255 free, and now has 769)",
+      "9 (api) open files: raised the soft limit from 1024 to 2048 to keep 25% free "
+        + "(it had 0 free, and now has 1024)",
+      "10 (api) address space: raised the soft limit from 200MiB to 320MiB to keep 25% free "
+        + "(it had 40MiB free, and now has 160MiB)",
+    ]
+
+  expect lines_with("learning") == [
+    "7 api open files 768 1024 100000 learning, with 1 of 16 readings",
+    "8 api open files 769 1538 100000 learning, with 1 of 16 readings",
+    "9 api open files 1024 2048 100000 learning, with 1 of 16 readings",
+    "10 api open files 3 100 1000 learning, with 1 of 16 readings",
+    "10 api address space 160MiB 320MiB unlimited learning, with 1 of 16 readings",
+  ]
+}
+
+test "one raise is enough for a limit that was lowered below some descriptors" {
+  (from, to, soft, free) =
+    each((400, 900, 1800, 900), (700, 800, 1000, 500), (1000, 1100, 800, 400))
+  code = run_with_reserve("7 {ample} --for 300ms", _ => {
+    show_with_kernel(FakeProcess { ..holding(400), files: Limit { soft: 500, hard: 100_000 } })
+    for number in from..to { io.save("/proc/7/fd/{number}", "", durable: false) }
+  })
+
+  had = if from == 400 { 0 } else { 100 }
+  expect code == 0
+    and lines_with("(api)") == [
+      "7 (api) open files: raised the soft limit from 500 to {soft} to keep 25% free "
+        + "(it had {had} free, and now has {free})",
+    ]
+}
+
+// It has spent 3.2s of the 4s that it may, and sleeps.
+fn sleeper(hard: u64) -> FakeProcess {
+  FakeProcess { pid: 7, user_ticks: 320, cpu: Limit { soft: 4, hard } }
+}
+
+test "processor time that's low is raised by whole seconds, to 5s below the hard limit at most" {
+  (hard, soft, free) = each((unlimited, 7, "3.8s"), (11, 6, "2.8s"))
+  expect run_with_reserve("7 {ample} --for 1s", _ => show_with_kernel(sleeper(hard))) == 0
+  expect lines_with("(api)") == [
+    "7 (api) processor time: raised the soft limit from 4s to {soft}s to keep 25% free "
+      + "(it had 0.8s free, and now has {free})",
+  ]
+}
+
+test "a process that exits during its first raise is announced once, and isn't listed" {
+  Kernel.next_refusal = :gone
+  expect run_with_reserve("7 {ample} --for 1s", _ => show_with_kernel(mapping(900))) == 0
+  expect lines_with("") == ["7 (api) has exited"]
+}
+
+test "a first raise that can't be printed is logged, and is the last" {
+  Stdout.write_unbuffered.answer_next(:failed(:full))
+  code = run_with_reserve("7 8 {ample} --for 0s", _ => {
+    for pid in 7..=8 { show_with_kernel(FakeProcess { ..mapping(900), pid }) }
+  })
+
+  expect code == 1 and Kernel.swap_limit.calls.size == 1
+  expect Log.lines[0].contains("7 (api) address space: raised the soft limit from 1KiB to 1800B")
+}
+
 // The last test plays three processes through generated events, and judges each round by what the
 // kernel holds. Address space is kept under 1,000 bytes, so that it's printed exactly.
 type Which = Int where 0 <= it <= 2

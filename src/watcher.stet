@@ -21,7 +21,16 @@ pub fn watch(take processes: List<Watched>, schedule: Schedule, rules: Policy) {
 
   start = Clock.monotonic()
   var report_due = 0s, is_last = schedule.run_for == some(0s)
+
+  // A limit may be low already, and that needs no more readings.
+  uninterrupted(() => {
+    for edit process in processes { process.raise_limits(rules) }
+  })
+
   loop {
+    processes.retain(process => process.state is not :exited)
+    if processes.is_empty() { return }
+
     elapsed = Clock.monotonic() - start
     if is_last or elapsed >= report_due {
       uninterrupted(() => print_report(processes))
@@ -44,9 +53,6 @@ pub fn watch(take processes: List<Watched>, schedule: Schedule, rules: Policy) {
         process.raise_limits(rules)
       }
     })
-
-    processes.retain(process => process.state is not :exited)
-    if processes.is_empty() { return }
   }
 }
 
