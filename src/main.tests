@@ -825,6 +825,76 @@ test "a first raise that can't be printed is logged, and is the last" {
   expect Log.lines[0].contains("7 (api) address space: raised the soft limit from 1KiB to 1800B")
 }
 
+// The marks in the lists, each from its percentage on.
+fn listed_marks() -> List<Text> {
+  lines_with(" api ").filter_map(line => copy line.cut_text("; LOW: ").1)
+}
+
+test "a limit that's still low is marked, with the reason" {
+  (allowance, hard, soft, marks) = each(
+    (
+      "",
+      u64(9000),
+      u64(1024),
+      ["12% free; not raised: there's no allowance for it"] + List<Text>(),
+    ),
+    ("--allow-cpu 1h", 9000, 1024, ["12% free; not raised: there's no allowance for it"]),
+    ("--allow-files 1000", 9000, 1024, ["12% free; not raised: the allowance is used up"]),
+    ("--allow-files 1100", 9000, 1100, ["18% free; not raised: the allowance is used up"]),
+    ("--allow-files 1200", 9000, 1200, []),
+    ("--allow-files 9000", 1024, 1024, ["12% free; not raised: it's at the hard limit"]),
+  )
+
+  code = run_with_reserve("7 {allowance} --for 0s", _ => {
+    show_with_kernel(FakeProcess { ..holding(900), files: Limit { soft: 1024, hard } })
+  })
+
+  expect soft_limit(:files) == soft and listed_marks() == marks
+  expect code == 0
+}
+
+test "without --keep-free, no limit is low" {
+  expect run_with("7 {ample} --for 0s", _ => show_with_kernel(holding(900))) == 0
+  expect Kernel.swap_limit never called and lines_with("LOW").is_empty()
+}
+
+test "processor time within 5s of the hard limit stays low" {
+  expect run_with_reserve("7 {ample} --for 0s", _ => show_with_kernel(sleeper(9))) == 0
+  expect Kernel.swap_limit never called
+  expect listed_marks()
+    == ["20% free; not raised: it's within 5s of the hard limit, and SIGXCPU has to come first"]
+}
+
+const just_changed = "not raised: it has only just changed, and awaits the next reading"
+
+test "a low limit that a rival sets during a raise stands until the next reading" {
+  Kernel.rivals = [Limit { soft: 1000, hard: 100_000 }]
+  expect run_with_reserve("7 {ample} --for 100ms", _ => show_with_kernel(mapping(900))) == 0
+  expect listed_marks() == ["10% free; {just_changed}"]
+  expect lines_with("raised the").map(line => line.cut_text(" to keep").0)
+    == ["7 (api) address space: raised the soft limit from 1000B to 1800B"]
+}
+
+test "a trend's raise that takes in enough descriptors to be low is marked, and raised again" {
+  options = "--every 1s --window 16s --lead 1m --keep-free 40% --report-every 1s --for 31s"
+  code = run_with("7 {options} {ample}", second => {
+    show_with_kernel(leaker(second))
+    for number in 100..300 { io.save("/proc/7/fd/{number}", "", durable: false) }
+  })
+
+  expect code == 0 and listed_marks() == ["33% free; {just_changed}"]
+  expect lines_with("raised the").map(line => line.cut_text(" (it had").0) == [
+    "7 (api) open files: raised the soft limit from 100 to 360, which bought 1m00s",
+    "7 (api) open files: raised the soft limit from 360 to 1000 to keep 40% free",
+  ]
+}
+
+test "a low limit whose raise is refused is marked with the refusal, and tried again" {
+  Kernel.next_refusal = :other(12)
+  expect run_with_reserve("7 {ample} --for 100ms", _ => show_with_kernel(mapping(900))) == 0
+  expect listed_marks() == ["12% free; not raised: system error 12"] and soft_limit(:memory) == 1800
+}
+
 // The last test plays three processes through generated events, and judges each round by what the
 // kernel holds. Address space is kept under 1,000 bytes, so that it's printed exactly.
 type Which = Int where 0 <= it <= 2

@@ -45,8 +45,14 @@ pub data Relief { share: Share, before: i128, after: i128, gain: Gain? }
 pub type Cause = trend(Gain) | low(Relief)
 pub type Decision = leave | hold(Obstacle) | raise(Raise, Cause)
 
-// Why a limit that's low or about to be hit isn't raised, though the user gave an allowance for it.
-pub type Obstacle = hard_limit | warning | allowance | too_little(Gain) | few_readings
+// Why a limit that's low or about to be hit isn't raised.
+pub type Obstacle =
+  | hard_limit
+  | warning
+  | no_allowance
+  | allowance
+  | too_little(Gain)
+  | few_readings
 
 // `all` has the forecasts for each of the process's resources, including `subject`.
 pub fn Policy.decide(self, subject: Forecast, all: [Forecast]) -> Decision {
@@ -133,6 +139,7 @@ pub spec fn Policy.is_stopped_by(self, obstacle: Obstacle, gauge: Gauge) -> Bool
   match obstacle {
     :hard_limit => soft >= hard
     :warning => gauge.resource is :cpu and soft < hard <= soft + 5
+    :no_allowance => @allowance.of(gauge.resource) is none
     :allowance => @allowance.of(gauge.resource) is some(allowed) and soft >= allowed
     :too_little(_) | :few_readings => false
   }
@@ -186,7 +193,7 @@ fn Policy.decide_by_trend(self, subject: Forecast, all: [Forecast]) -> Decision 
       and subject.outlook is :collision(collision)
       and collision.expected <= @lead {
     match result {
-      :leave => false
+      :leave | :hold(:no_allowance) => false
       :hold(:hard_limit) => subject.gauge.limit.soft >= subject.gauge.limit.hard
       :hold(:warning) => subject.gauge.resource is :cpu
         and subject.gauge.limit.soft < subject.gauge.limit.hard <= subject.gauge.limit.soft + 5
@@ -218,12 +225,18 @@ fn Policy.decide_by_trend(self, subject: Forecast, all: [Forecast]) -> Decision 
 }
 
 // Returns why a soft limit can't be raised at all.
-fn Policy.obstacle(self, gauge: Gauge) -> Obstacle? {
+pub fn Policy.obstacle(self, gauge: Gauge) -> Obstacle? {
+  claim if result is some(obstacle) {
+    @is_stopped_by(obstacle, gauge)
+  } else {
+    every obstacle: Obstacle { not @is_stopped_by(obstacle, gauge) }
+  }
+
   (resource, limit) = (gauge.resource, gauge.limit)
   if limit.soft >= limit.hard { return :hard_limit }
   if limit.soft >= resource.ceiling(limit.hard) { return :warning }
-  if @allowance.of(resource) is some(allowed) and limit.soft >= allowed { return :allowance }
-  none
+  allowed = @allowance.of(resource) else return :no_allowance
+  if limit.soft >= allowed { :allowance } else { none }
 }
 
 // Returns the time that a raise to `soft` would buy the process.

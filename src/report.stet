@@ -5,8 +5,20 @@ import ./procfs { Gauge, Pid }
 import ./trend
 import ./units { amount_text, duration_text, limit_text, moment_text, rate_text }
 
-// `not_raised` says why a limit that needs raising is still as it was.
-pub data Row { pid: Pid, name: Text, forecast: Forecast, not_raised: Text? = none }
+// `not_raised` says why a limit that needs raising is still as it was. A low one gives its own
+// reason.
+pub data Row {
+  pid: Pid,
+  name: Text,
+  forecast: Forecast,
+  not_raised: Text? = none,
+  low: Low? = none,
+}
+
+// The mark on a limit that's still low after any raise, and why it isn't raised further.
+pub data Low { percent_free: Int, why: Text }
+
+pub fn Low.text(self) -> Text { "LOW: {@percent_free}% free; not raised: {@why}" }
 
 const gauge_headings: List<Text> = ["PID", "NAME", "LIMIT", "USE", "SOFT", "HARD"]
 
@@ -100,7 +112,12 @@ fn notes(row: Row, remark: Text?) -> Text {
   var parts = List<Text>()
   if remark is some(text) { parts.push(text) }
   if is_at_limit(row.forecast.gauge) { parts.push("AT ITS LIMIT") }
-  if row.not_raised is some(why) { parts.push("not raised: {why}") }
+  if row.low is some(low) {
+    parts.push(low.text())
+  } else if row.not_raised is some(why) {
+    parts.push("not raised: {why}")
+  }
+
   parts.join("; ")
 }
 

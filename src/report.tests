@@ -31,6 +31,23 @@ test "collisions come soonest first, and each process's first is marked" {
     """
 }
 
+test "a low limit is marked with one reason, and keeps its place" {
+  low = Low { percent_free: 0, why: "why not" }
+  rows = [
+    row(7, "api", leak(:files, soft(90), 3, 0)),
+    Row { ..row(8, "db", leak(:files, soft(90), 90, 0)), low },
+    Row { ..row(9, "web", leak(:files, soft(900), 899, 1)), low, not_raised: "why not" },
+  ]
+
+  lines = render(rows, Moment.epoch()).lines()
+  expect lines[2].ends_with("  its first; LOW: 0% free; not raised: why not")
+  expect lines[5..7] == [
+    "7    api   open files  3    90    unlimited  no steady rise",
+    "8    db    open files  90   90    unlimited  no steady rise; AT ITS LIMIT; LOW: 0% free; "
+      + "not raised: why not",
+  ]
+}
+
 test "a collision that's too far off has no date" {
   expect render([row(7, "api", leak(:memory, soft(1 << 63), 400, 1))], Moment.epoch()).lines()[2]
     == "7    api   address space  400B  8EiB  unlimited  over 1000 years away"

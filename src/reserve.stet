@@ -31,6 +31,16 @@ pub fn free(gauge: Gauge, soft: u64) -> i128 {
   max(capacity(gauge, soft) - (seen_use(gauge) - gauge.outside(soft)), 0)
 }
 
+// Returns the percentage of the soft limit that's free, rounded down.
+pub fn percent_free(gauge: Gauge) -> Int {
+  claim result >= 0
+  claim if result > 0 { leaves_free(gauge, gauge.limit.soft, result) }
+  claim if gauge.limit.soft > 0 { not leaves_free(gauge, gauge.limit.soft, result + 1) }
+
+  soft = gauge.limit.soft
+  if soft == 0 { 0 } else { Int(free(gauge, soft) * 100 / capacity(gauge, soft)) }
+}
+
 // Returns the lowest soft limit, from the present one up, that leaves twice the share free. Raising
 // it that far leaves a whole share to use before the next raise.
 pub fn limit_to_restore(gauge: Gauge, share: Share) -> u64 {

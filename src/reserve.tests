@@ -29,6 +29,12 @@ test "the largest and the smallest limits are judged like any other" {
   expect not is_low(holding([0, 1, 2], 0), 40)
 }
 
+test "the percentage that's free is rounded down, and is never below 0" {
+  expect [769, 900, 1014, 1024, 5000].map(used => percent_free(gauge_of(:memory, 1024, used)))
+    == [24, 12, 0, 0, 0]
+  expect percent_free(gauge_of(:cpu, 4, 320)) == 20 and percent_free(gauge_of(:cpu, 0, 1)) == 0
+}
+
 test "the new limit is the lowest that leaves twice the share free" {
   expect limit_to_restore(gauge_of(:files, 1024, 769), 25) == 1538
   expect limit_to_restore(gauge_of(:memory, 200 << 20, 160 << 20), 25) == 320 << 20

@@ -9,7 +9,8 @@ import ./limits { Limit, Resource, warning_seconds }
 import ./policy { Cause, Gain, Obstacle, Policy, Raise }
 import ./procfs { Gauge, Identity, ReadError, Reading }
 import ./raising { Outcome }
-import ./report { Row }
+import ./report { Low, Row }
+import ./reserve
 import ./trend
 import ./units { amount_text, duration_text, exact_limit_text, moment_text }
 
@@ -290,6 +291,7 @@ fn obstacle_text(obstacle: Obstacle) -> Text {
   match obstacle {
     :hard_limit => "it's at the hard limit"
     :warning => "it's within {warning_seconds}s of the hard limit, and SIGXCPU has to come first"
+    :no_allowance => "there's no allowance for it"
     :allowance => "the allowance is used up"
     :too_little(Gain { cut_short_by: some(other), .. }) => "{other.title} would run out anyway"
     :too_little(gain) => "it would buy only {duration_text(gain.bought)}"
@@ -297,8 +299,30 @@ fn obstacle_text(obstacle: Obstacle) -> Text {
   }
 }
 
+// This goes by the limit as it is now, since a raise or a rival may have changed it since the
+// reading.
+fn Watched.low_mark(self, rules: Policy, gauge: Gauge) -> Low? {
+  claim (result is not none) == rules.finds_low(gauge)
+  claim if result is some(low) {
+    low.percent_free == reserve.percent_free(gauge)
+      and if rules.obstacle(gauge) is some(obstacle) { low.why == obstacle_text(obstacle) }
+  }
+
+  if not reserve.is_low(gauge, try rules.keep_free) { return none }
+
+  // With nothing in its way, a raise has just been tried. It was refused, or else the limit
+  // changed.
+  why: Text = if rules.obstacle(gauge) is some(obstacle) {
+    obstacle_text(obstacle)
+  } else {
+    @not_raised.get(gauge.resource) else "it has only just changed, and awaits the next reading"
+  }
+
+  Low { percent_free: reserve.percent_free(gauge), why }
+}
+
 // A process that couldn't be read has no rows, since its limits and its use may be out of date.
-pub fn Watched.rows(self) -> List<Row> {
+pub fn Watched.rows(self, rules: Policy) -> List<Row> {
   claim result.size == if @state is :running { @tracks.size } else { 0 }
   claim every at, row in result {
     row.pid == @process.pid and identical(row.forecast, @tracks[at].forecast())
@@ -310,12 +334,19 @@ pub fn Watched.rows(self) -> List<Row> {
       and if trend.never_rises(@tracks[at].samples) { row.forecast.outlook is not :collision(_) }
   }
 
+  // A row is marked if the limit that it shows is low, and only then.
+  claim every row in result {
+    row.low == @low_mark(rules, row.forecast.gauge)
+      and (row.low is not none) == rules.finds_low(row.forecast.gauge)
+  }
+
   if @state is not :running { return [] }
   @tracks.map(track => Row {
     pid: @process.pid,
     name: @name,
     forecast: track.forecast(),
     not_raised: copy @not_raised.get(track.gauge.resource),
+    low: @low_mark(rules, track.gauge),
   })
 }
 

@@ -33,7 +33,7 @@ pub fn watch(take processes: List<Watched>, schedule: Schedule, rules: Policy) {
 
     elapsed = Clock.monotonic() - start
     if is_last or elapsed >= report_due {
-      uninterrupted(() => print_report(processes))
+      uninterrupted(() => print_report(processes, rules))
       report_due = next_multiple(elapsed, schedule.report_every)
     }
 
@@ -61,13 +61,13 @@ fn uninterrupted(work: fn() fails io.Error) { tasks.uncanceled(forever, work) }
 
 fn next_multiple(elapsed: Duration, step: Duration) -> Duration { elapsed.round_down(step) + step }
 
-fn print_report(processes: [Watched]) {
+fn print_report(processes: [Watched], rules: Policy) {
   // What's printed is the report on every process's rows, and nothing else.
   claim if succeeds {
     last report.render(rows, _) returned text
-      and identical(rows, processes.flat_map(process => process.rows()))
+      and identical(rows, processes.flat_map(process => process.rows(rules)))
       and io.printed() == text.bytes
   }
 
-  io.write_stdout(report.render(processes.flat_map(process => process.rows()), Clock.now()))
+  io.write_stdout(report.render(processes.flat_map(process => process.rows(rules)), Clock.now()))
 }
