@@ -850,6 +850,7 @@ test "a limit that's still low is marked, with the reason" {
   })
 
   expect soft_limit(:files) == soft and listed_marks() == marks
+  expect lines_with("(api) open files: LOW") == marks.map(mark => "7 (api) open files: LOW: {mark}")
   expect code == 0
 }
 
@@ -893,6 +894,71 @@ test "a low limit whose raise is refused is marked with the refusal, and tried a
   Kernel.next_refusal = :other(12)
   expect run_with_reserve("7 {ample} --for 100ms", _ => show_with_kernel(mapping(900))) == 0
   expect listed_marks() == ["12% free; not raised: system error 12"] and soft_limit(:memory) == 1800
+}
+
+fn low_news_count() -> Int { lines_with("(api) address space: LOW").size }
+
+// It's low for 0.3s of each second for 20s, then not for 20s, and then for good.
+fn wavering(reading: Int) -> Int {
+  if reading >= 400 or (reading < 200 and reading % 10 >= 7) { 780 } else { 760 }
+}
+
+test "a limit that's low on and off is announced once a spell, and marked only while it's low" {
+  code = run_with_reserve("7 --for 45s --report-every 100ms", reading => {
+    if reading is 7 | 8 | 400 | 401 {
+      expect low_news_count() == [7, 400].count(start => reading > start)
+    }
+
+    show_with_kernel(mapping(wavering(reading)))
+  })
+
+  rows = lines_with("7 api address space")
+  expect low_news_count() == 2 and rows.size == 451 and lines_with("its first").is_empty()
+  for reading, row in rows {
+    expect row.contains("LOW: 23% free") == (wavering(reading) == 780)
+  }
+
+  expect code == 0
+}
+
+test "it's only announced again after a whole window without the mark" {
+  (unmarked, count) = each((179, 1), (180, 2))
+  is_unreadable = each(false, true)
+  code = run_with_reserve("7 --for 40s", reading => {
+    // The first stretch of being low is longer than a window too.
+    is_marked = reading < 200 or reading >= 200 + unmarked
+    show_with_kernel(mapping(if is_marked or is_unreadable { 900 } else { 700 }))
+    if is_unreadable and not is_marked { io.save("/proc/7/limits", "") }
+  })
+
+  expect code == 0 and low_news_count() == count
+}
+
+test "each limit of each process is announced for itself" {
+  code = run_with_reserve("7 8 --for 1s", _ => {
+    for pid in 7..=8 {
+      show_with_kernel(FakeProcess { ..mapping(900), pid, descriptors: 80 })
+    }
+  })
+
+  expect code == 0
+    and lines_with("(api)").map(line => line.cut(';').0) == [
+      "7 (api) open files: LOW: 20% free",
+      "7 (api) address space: LOW: 12% free",
+      "8 (api) open files: LOW: 20% free",
+      "8 (api) address space: LOW: 12% free",
+    ]
+}
+
+test "a refusal is announced once a spell, though the limit is low on and off" {
+  Kernel.is_denied = true
+  code = run_with_reserve("7 {ample} --for 45s", at => show_with_kernel(mapping(wavering(at))))
+  spell: List<Text> = [
+    "7 (api) address space: couldn't raise the limit: permission denied",
+    "7 (api) address space: LOW: 23% free; not raised: permission denied",
+  ]
+
+  expect code == 0 and lines_with("(api)") == spell + spell
 }
 
 // The last test plays three processes through generated events, and judges each round by what the

@@ -20,6 +20,7 @@ pub type Watched {
   tracks: List<Track>,
   // Why each limit that needed raising in the last round wasn't raised.
   not_raised: Map<Resource, Text> = Map(),
+  low_spells: Map<Resource, LowSpell> = Map(),
   pub readonly state: State = :running,
 }
   // There's a track for each resource, in the order of `Resource.all`.
@@ -28,6 +29,10 @@ pub type Watched {
   claim every method { @process == old @process }
 
 pub type State = running | unreadable | exited
+
+// A spell begins when a limit is announced as LOW, and ends once it has gone a whole window without
+// that mark. `why` is the reason in its latest mark.
+data LowSpell { why: Text, unmarked_since: MonotonicTime? = none }
 
 // How long news may wait for its reader before it's logged too. That's well within main's `grace`.
 const print_patience = 1s
@@ -173,7 +178,11 @@ pub fn Watched.raise_limits(edit self, rules: Policy) {
 
         // That may have changed the limit, or found it changed, and the next decision has to know.
         forecasts[Int(resource)] = @tracks[Int(resource)].forecast()
-        if refusal is some(text) and refusal != earlier {
+
+        // A limit that's low on and off isn't tried in every round, but its refusal is the same
+        // news.
+        is_news = refusal != earlier and refusal != @low_spells.get(resource)?.why
+        if refusal is some(text) and is_news {
           @announce("{resource.title}: couldn't raise the limit: {text}")
         }
 
@@ -296,6 +305,23 @@ fn obstacle_text(obstacle: Obstacle) -> Text {
     :too_little(Gain { cut_short_by: some(other), .. }) => "{other.title} would run out anyway"
     :too_little(gain) => "it would buy only {duration_text(gain.bought)}"
     :few_readings => "the raise awaits more readings"
+  }
+}
+
+// Announces each limit that this round's raises have left low, once in a spell.
+pub fn Watched.announce_low_limits(edit self, rules: Policy, window: Duration) {
+  claim if succeeds { io.write_stdout never failed }
+
+  now = Clock.monotonic()
+  for resource in Resource.all {
+    var spell = @low_spells.swap_remove(resource)
+    if spell?.unmarked_since is some(since) and now - since >= window { spell = none }
+    if @state is :running and @low_mark(rules, @tracks[Int(resource)].gauge) is some(low) {
+      if spell is none { @announce("{resource.title}: {low.text()}") }
+      @low_spells[resource] = LowSpell { why: low.why }
+    } else if spell is some(open) {
+      @low_spells[resource] = LowSpell { ..open, unmarked_since: open.unmarked_since else now }
+    }
   }
 }
 

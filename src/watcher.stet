@@ -24,7 +24,10 @@ pub fn watch(take processes: List<Watched>, schedule: Schedule, rules: Policy) {
 
   // A limit may be low already, and that needs no more readings.
   uninterrupted(() => {
-    for edit process in processes { process.raise_limits(rules) }
+    for edit process in processes {
+      process.raise_limits(rules)
+      process.announce_low_limits(rules, schedule.window)
+    }
   })
 
   loop {
@@ -51,6 +54,7 @@ pub fn watch(take processes: List<Watched>, schedule: Schedule, rules: Policy) {
       for edit process in processes {
         process.refresh(schedule.window)
         process.raise_limits(rules)
+        process.announce_low_limits(rules, schedule.window)
       }
     })
   }
