@@ -54,11 +54,12 @@ fn run(given: Options) -> u8 {
     processes.push(Watched.new(reading))
   }
 
-  watcher.watch(processes, given.schedule(), given.policy()) catch e {
+  is_low = watcher.watch(processes, given.schedule(), given.policy()) catch e {
     return io.report(1, "timeleft: output was lost: {e}")
   }
 
-  0
+  // If a signal ended the watch, `main` ends the program by that signal instead.
+  if is_low { 3 } else { 0 }
 }
 
 fn main() -> u8 {

@@ -851,7 +851,7 @@ test "a limit that's still low is marked, with the reason" {
 
   expect soft_limit(:files) == soft and listed_marks() == marks
   expect lines_with("(api) open files: LOW") == marks.map(mark => "7 (api) open files: LOW: {mark}")
-  expect code == 0
+  expect code == if marks.is_empty() { 0 } else { 3 }
 }
 
 test "without --keep-free, no limit is low" {
@@ -860,7 +860,7 @@ test "without --keep-free, no limit is low" {
 }
 
 test "processor time within 5s of the hard limit stays low" {
-  expect run_with_reserve("7 {ample} --for 0s", _ => show_with_kernel(sleeper(9))) == 0
+  expect run_with_reserve("7 {ample} --for 0s", _ => show_with_kernel(sleeper(9))) == 3
   expect Kernel.swap_limit never called
   expect listed_marks()
     == ["20% free; not raised: it's within 5s of the hard limit, and SIGXCPU has to come first"]
@@ -918,7 +918,7 @@ test "a limit that's low on and off is announced once a spell, and marked only w
     expect row.contains("LOW: 23% free") == (wavering(reading) == 780)
   }
 
-  expect code == 0
+  expect code == 3
 }
 
 test "it's only announced again after a whole window without the mark" {
@@ -931,7 +931,7 @@ test "it's only announced again after a whole window without the mark" {
     if is_unreadable and not is_marked { io.save("/proc/7/limits", "") }
   })
 
-  expect code == 0 and low_news_count() == count
+  expect code == 3 and low_news_count() == count
 }
 
 test "each limit of each process is announced for itself" {
@@ -941,7 +941,7 @@ test "each limit of each process is announced for itself" {
     }
   })
 
-  expect code == 0
+  expect code == 3
     and lines_with("(api)").map(line => line.cut(';').0) == [
       "7 (api) open files: LOW: 20% free",
       "7 (api) address space: LOW: 12% free",
@@ -958,7 +958,32 @@ test "a refusal is announced once a spell, though the limit is low on and off" {
     "7 (api) address space: LOW: 23% free; not raised: permission denied",
   ]
 
-  expect code == 0 and lines_with("(api)") == spell + spell
+  expect code == 3 and lines_with("(api)") == spell + spell
+}
+
+test "the exit code is 3 only if the last list has a limit marked LOW" {
+  (ending, expected) = each(("low", 3), ("recovered", 0), ("exited", 0), ("unreadable", 0))
+  pids = each("7", "7 8")
+  code = run_with_reserve("{pids} --for 1s", reading => {
+    FakeProcess { pid: 8 }.show()
+    now = if reading < 10 { "low" } else { ending }
+    state = if now == "exited" { "Z" } else { "S" }
+    FakeProcess { ..mapping(if now == "recovered" { 700 } else { 900 }), state }.show()
+    if now == "unreadable" { io.save("/proc/7/limits", "") }
+  })
+
+  expect Int(code) == expected
+}
+
+test "lost output ends the watch with 1, though a limit is low" {
+  lost_at = each(0, 10)
+  code = run_with_reserve("7 --for 1s", reading => {
+    mapping(900).show()
+    if reading == lost_at { Stdout.write_unbuffered.answer_next(:failed(:full)) }
+  })
+
+  expect code == 1 and Log.lines.last() is some(line) and line.contains("output was lost")
+  expect Log.lines[0].contains("address space: LOW: 12% free") == (lost_at == 0)
 }
 
 // The last test plays three processes through generated events, and judges each round by what the

@@ -11,8 +11,8 @@ pub data Schedule { every: Duration, window: Duration, report_every: Duration, r
   where every > 0s and report_every > 0s
 
 // Each process has just been read for the first time. If the task is canceled, this ends with one
-// more reading and a report.
-pub fn watch(take processes: List<Watched>, schedule: Schedule, rules: Policy) {
+// more reading and a report. Returns whether it ended with a list that has a limit marked LOW.
+pub fn watch(take processes: List<Watched>, schedule: Schedule, rules: Policy) -> Bool {
   claim before raising.apply(_, raise) { rules.allowance.covers(raise) }
 
   // It never goes on raising limits once it has failed to print something.
@@ -32,15 +32,14 @@ pub fn watch(take processes: List<Watched>, schedule: Schedule, rules: Policy) {
 
   loop {
     processes.retain(process => process.state is not :exited)
-    if processes.is_empty() { return }
+    if processes.is_empty() { return false }
 
     elapsed = Clock.monotonic() - start
     if is_last or elapsed >= report_due {
-      uninterrupted(() => print_report(processes, rules))
+      has_low = uninterrupted(() => print_report(processes, rules))
+      if is_last { return has_low }
       report_due = next_multiple(elapsed, schedule.report_every)
     }
-
-    if is_last { return }
 
     // Readings keep to a grid, so a slow round neither shifts the later ones nor bunches them up.
     var wake = next_multiple(Clock.monotonic() - start, schedule.every)
@@ -61,17 +60,21 @@ pub fn watch(take processes: List<Watched>, schedule: Schedule, rules: Policy) {
 }
 
 // A signal would otherwise make reads fail, and lose what's being printed.
-fn uninterrupted(work: fn() fails io.Error) { tasks.uncanceled(forever, work) }
+fn uninterrupted<R>(work: fn() -> R fails io.Error) -> R { tasks.uncanceled(forever, work) }
 
 fn next_multiple(elapsed: Duration, step: Duration) -> Duration { elapsed.round_down(step) + step }
 
-fn print_report(processes: [Watched], rules: Policy) {
+// Returns whether any limit in it is marked LOW.
+fn print_report(processes: [Watched], rules: Policy) -> Bool {
   // What's printed is the report on every process's rows, and nothing else.
   claim if succeeds {
     last report.render(rows, _) returned text
       and identical(rows, processes.flat_map(process => process.rows(rules)))
       and io.printed() == text.bytes
+      and result == rows.any(row => row.low is not none)
   }
 
-  io.write_stdout(report.render(processes.flat_map(process => process.rows(rules)), Clock.now()))
+  listed = processes.flat_map(process => process.rows(rules))
+  io.write_stdout(report.render(listed, Clock.now()))
+  listed.any(row => row.low is not none)
 }

@@ -20,6 +20,20 @@ wait $watcher || code=$?
 [ $code = 143 ]
 [ "$(grep -c 'expected collisions' signaled)" = 2 ]
 
+# A limit that's low makes the exit code 3, unless a signal ends the watch.
+prlimit --pid $sleeper --nofile=4:
+code=0
+"$PROGRAM" $sleeper --keep-free 40% --for 0s > out || code=$?
+[ $code = 3 ]
+"$PROGRAM" $sleeper --keep-free 40% --for 1m > low &
+watcher=$!
+until [ -s low ]; do sleep 0.1; done
+kill -TERM $watcher
+code=0
+wait $watcher || code=$?
+[ $code = 143 ]
+[ "$(grep -c "^$sleeper .* LOW: " low)" = 2 ]
+
 # Output that's lost is a failure.
 code=0
 "$PROGRAM" $sleeper --for 0s > /dev/full 2> err || code=$?
