@@ -10,6 +10,7 @@ import ./fake_kernel { FakeKernel }
 import ./fake_proc { FakeProcess, no_limit, sigxcpu }
 import ./kernel { Kernel }
 import ./limits { Limit, Resource, unlimited }
+import ./reserve { Share }
 import ./units { duration_text }
 
 with Env = FakeEnv.new(),
@@ -986,7 +987,7 @@ test "lost output ends the watch with 1, though a limit is low" {
   expect Log.lines[0].contains("address space: LOW: 12% free") == (lost_at == 0)
 }
 
-// The last test plays three processes through generated events, and judges each round by what the
+// The last tests play three processes through generated events, and judge each round by what the
 // kernel holds. Address space is kept under 1,000 bytes, so that it's printed exactly.
 type Which = Int where 0 <= it <= 2
 type Amount = u64 where 100 <= it <= 999
@@ -1038,7 +1039,7 @@ fn Actor.show(self) {
 }
 
 // Checks what the last round printed about this process, and did to it.
-fn Actor.check_round(self, allowed: u64) {
+fn Actor.check_round(self, allowed: u64, share: Share?) {
   (pid, before) = (@process.pid, @process.memory)
   after = copy (Kernel.limits.get((pid, :memory)) else panic("it was shown"))
   raises = lines_with("{pid} (api) address space: raised")
@@ -1051,14 +1052,54 @@ fn Actor.check_round(self, allowed: u64) {
   [row] = rows else panic("it should have one row")
   cells = row.words().list()
   expect cells[5] == "{after.soft}B" and cells[6] == "{after.hard}B"
-  if not @has_grown { expect after == before and not row.contains("its first") }
+  was_low = @is_low_under(before, share)
+  if not @has_grown {
+    expect (was_low or after == before) and not row.contains("its first")
+  }
+
   if after == before {
     expect raises.is_empty()
   } else {
     expect after.hard == before.hard and before.soft < after.soft <= min(allowed, before.hard)
     expect raises.size == 1 and raises[0].contains("from {before.soft}B to {after.soft}B")
-    expect raises[0].ends_with("now has {cells[8]})")
+    if row.contains("its first") or not was_low {
+      expect raises[0].ends_with("now has {cells[8]})")
+    } else {
+      expect not raises[0].contains("bought")
+    }
   }
+
+  // A low limit gets twice the share, or all that it may. Only its trend can earn it more.
+  is_for_reserve = raises.any(line => line.contains("to keep"))
+  if was_low and share is some(percent) {
+    var enough = before.soft
+    while enough < min(allowed, before.hard) and @has_less_free(enough, 2 * percent) { enough += 1 }
+    expect after.soft == enough or (after.soft > enough and not is_for_reserve)
+  } else {
+    expect not is_for_reserve
+  }
+
+  if @is_low_under(after, share) {
+    expect after.soft >= min(allowed, after.hard)
+    why = if after.soft == after.hard {
+      "it's at the hard limit"
+    } else {
+      "the allowance is used up"
+    }
+
+    percent = max(100 * (Int(after.soft) - @process.bytes) / Int(after.soft), 0)
+    expect row.ends_with("LOW: {percent}% free; not raised: {why}")
+  } else {
+    expect not row.contains("LOW") and lines_with("{pid} (api) address space: LOW").is_empty()
+  }
+}
+
+fn Actor.is_low_under(self, limit: Limit, share: Share?) -> Bool {
+  share is some(percent) and @has_less_free(limit.soft, percent)
+}
+
+fn Actor.has_less_free(self, soft: u64, percent: Int) -> Bool {
+  100 * (Int(soft) - @process.bytes) < percent * Int(soft)
 }
 
 fn printed_dates() -> List<Text> {
@@ -1071,6 +1112,21 @@ test "the rules hold in every round, whatever the processes and their rivals do"
   events: Events,
   allowed: Amount,
 ) {
+  expect play_rounds(rates, events, allowed, none) == 0
+}
+
+test "they hold with a share to keep free too" (
+  rates: [Rate; 3],
+  events: Events,
+  allowed: Amount,
+  share: Share,
+) {
+  code = play_rounds(rates, events, allowed, share)
+  expect code == if listed_marks().is_empty() { 0 } else { 3 }
+}
+
+// Only the last round's output is left afterward.
+fn play_rounds(rates: [Rate; 3], events: Events, allowed: Amount, share: Share?) -> u8 {
   start = Stage {
     actors: List.filled_by(3, which => Actor {
       process: FakeProcess {
@@ -1085,9 +1141,10 @@ test "the rules hold in every round, whatever the processes and their rivals do"
 
   options =
     "--every 1s --report-every 1s --for 40s --window 20s --lead 30s --allow-memory {allowed}"
-  code = run_with_state("7 8 9 {options}", start, (edit stage, second) => {
+  keep_free = share.map(percent => "--keep-free {percent}%") else ""
+  run_with_state("7 8 9 {options} {keep_free}", start, (edit stage, second) => {
     if second > 0 {
-      for actor in stage.actors { actor.check_round(allowed) }
+      for actor in stage.actors { actor.check_round(allowed, share) }
       expect printed_dates().is_sorted()
       Stdout.out.clear()
     }
@@ -1096,6 +1153,4 @@ test "the rules hold in every round, whatever the processes and their rivals do"
     if second % 2 == 0 and events.get(second / 2 - 7) is some(event) { stage.apply(event) }
     for actor in stage.actors { actor.show() }
   })
-
-  expect code == 0
 }

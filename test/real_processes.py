@@ -6,7 +6,7 @@ import re
 import subprocess
 import sys
 import time
-from resource import RLIMIT_CPU, RLIMIT_NOFILE, prlimit
+from resource import RLIMIT_AS, RLIMIT_CPU, RLIMIT_NOFILE, prlimit
 
 LEAKER = """
 import ctypes, os, sys, threading, time
@@ -31,6 +31,13 @@ for _ in range(min(soft, 20000) - 10):
 print(len(os.listdir("/proc/self/fd")) - 1, flush=True)
 time.sleep(300)
 """
+HOLDER = """
+import os, sys, time
+for number in eval(sys.argv[1]):
+    os.dup2(0, number)
+print(flush=True)
+time.sleep(300)
+"""
 QUICKLY = ["--every", "100ms", "--window", "4s", "--report-every", "200ms", "--min-gain", "1ms"]
 children = []
 
@@ -49,6 +56,14 @@ def start_limited(command):
 
 def start_leaker(*arguments):
     return start_limited([sys.executable, "-c", LEAKER, *arguments])
+
+
+def start_holder(numbers, soft):
+    """`numbers` is an expression for the descriptors that it opens beside the standard streams."""
+    holder = start([sys.executable, "-c", HOLDER, numbers], stdin=subprocess.DEVNULL, stdout=subprocess.PIPE)
+    holder.stdout.readline()
+    prlimit(holder.pid, RLIMIT_NOFILE, (soft, 1000))
+    return holder.pid
 
 
 class Watcher:
@@ -124,6 +139,37 @@ def several_watchers_leave_the_highest_allowance():
     assert prlimit(leaker, RLIMIT_NOFILE) == (950, 1000)
 
 
+def low_limits_are_raised_at_once():
+    pids = [
+        start_holder("range(3, 150)", 200),
+        start_holder("range(3, 151)", 200),
+        start_holder("[*range(3, 80), *range(140, 160)]", 100),
+        start_holder("[*range(3, 80), *range(200, 220)]", 100),
+        start_holder("range(3, 600)", 100),
+    ]
+    with open(f"/proc/{pids[0]}/stat") as stat:
+        mapped = int(stat.read().split()[22])
+    prlimit(pids[0], RLIMIT_AS, (mapped + 4096, 1 << 40))
+    options = ["--keep-free", "25%", "--allow-files", "700", "--allow-memory", "1T", "--for", "0s"]
+    result = subprocess.run([os.environ["PROGRAM"], *options, *map(str, pids)], capture_output=True, text=True)
+    assert [prlimit(pid, RLIMIT_NOFILE) for pid in pids] == [(n, 1000) for n in (200, 302, 200, 160, 700)]
+    assert prlimit(pids[0], RLIMIT_AS) == (2 * mapped, 1 << 40)
+    assert result.returncode == 3 and result.stdout.count("to keep 25% free") == 5, result
+    assert result.stdout.count("LOW") == 2, result
+    assert result.stdout.count("LOW: 14% free; not raised: the allowance is used up") == 2, result
+
+
+def several_watchers_leave_the_largest_reserve():
+    holder = start_holder("range(3, 150)", 200)
+    watchers = [Watcher(holder, "--keep-free", "25%", "--allow-files", n) for n in (160, 190, 170, 180)]
+    for watcher in watchers:
+        watcher.wait_for(r"open files +150 +200 ")
+    prlimit(holder, RLIMIT_NOFILE, (150, 1000))
+    for watcher in watchers:
+        watcher.wait_for(r"open files +150 +190 +1000 .* LOW: 21% free; not raised: the allowance is used up")
+    assert prlimit(holder, RLIMIT_NOFILE) == (190, 1000)
+
+
 def a_raise_is_told_though_nobody_reads_the_output():
     leaker = start_leaker()
     reader, writer = os.pipe()
@@ -157,6 +203,8 @@ for check in (
     a_thread_is_refused,
     flat_use_has_no_date_while_its_limit_rises,
     several_watchers_leave_the_highest_allowance,
+    low_limits_are_raised_at_once,
+    several_watchers_leave_the_largest_reserve,
     a_raise_is_told_though_nobody_reads_the_output,
     many_processes_and_many_descriptors,
 ):
