@@ -85,6 +85,12 @@ pub fn Policy.decide(self, subject: Forecast, all: [Forecast]) -> Decision {
       and if @decide_by_trend(subject, all) is :raise(other, _) { other.soft < raise.soft }
   }
 
+  // A raise for being low doesn't leave the process short of room that it could have been given.
+  claim if result is :raise(raise, :low(_)) {
+    raised = Gauge { ..subject.gauge, limit: Limit { ..raise.from, soft: raise.soft } }
+    not @finds_low(raised) or @obstacle(raised) is not none
+  }
+
   // A low limit's raise only claims time if the limit has a date, and never less than none.
   claim if result is :raise(raise, :low(relief)) {
     if subject.outlook is :collision(collision) {
@@ -138,7 +144,7 @@ pub spec fn Policy.is_stopped_by(self, obstacle: Obstacle, gauge: Gauge) -> Bool
   (soft, hard) = (gauge.limit.soft, gauge.limit.hard)
   match obstacle {
     :hard_limit => soft >= hard
-    :warning => gauge.resource is :cpu and soft < hard <= soft + 5
+    :warning => gauge.resource is :cpu and hard != unlimited and soft < hard <= soft + 5
     :no_allowance => @allowance.of(gauge.resource) is none
     :allowance => @allowance.of(gauge.resource) is some(allowed) and soft >= allowed
     :too_little(_) | :few_readings => false
@@ -169,23 +175,7 @@ fn Policy.decide_by_trend(self, subject: Forecast, all: [Forecast]) -> Decision 
   // The gain is worked out for the very limit that's to be set.
   claim if result is :raise(raise, :trend(gain)) {
     subject.outlook is :collision(collision)
-      and gain.after == (time_left(subject.gauge, collision.trend, raise.soft) else far_off)
-      and if gain.cut_short_by is none { gain.bought == gain.after - gain.before }
-  }
-
-  // It only falls short of that where another limit would stop the process, even if that's raised.
-  claim if result is :raise(raise, :trend(gain)) {
-    every other in all {
-      if other.gauge.resource != raise.resource {
-        gain.bought <= @longest_life(other) - gain.before
-      }
-    }
-  }
-
-  claim if result is :raise(_, :trend(gain)) and gain.cut_short_by is some(resource) {
-    any other in all {
-      other.gauge.resource == resource and gain.bought == @longest_life(other) - gain.before
-    }
+      and gain == @gain(subject.gauge, collision, raise.soft, all)
   }
 
   // With an allowance, a collision that's near gets a raise, or else a reason that's true.
@@ -241,6 +231,24 @@ pub fn Policy.obstacle(self, gauge: Gauge) -> Obstacle? {
 
 // Returns the time that a raise to `soft` would buy the process.
 fn Policy.gain(self, gauge: Gauge, collision: Collision, soft: u64, all: [Forecast]) -> Gain {
+  claim result.before == collision.expected
+    and result.after == (time_left(gauge, collision.trend, soft) else far_off)
+    and result.bought <= result.after - result.before
+    and if result.cut_short_by is none { result.bought == result.after - result.before }
+
+  // It only falls short of that where another limit would stop the process, even if that's raised.
+  claim every other in all {
+    if other.gauge.resource != gauge.resource {
+      result.bought <= @longest_life(other) - result.before
+    }
+  }
+
+  claim if result.cut_short_by is some(resource) {
+    any other in all {
+      other.gauge.resource == resource and result.bought == @longest_life(other) - result.before
+    }
+  }
+
   after = time_left(gauge, collision.trend, soft) else far_off
   var gain = Gain {
     before: collision.expected,
