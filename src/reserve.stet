@@ -85,8 +85,6 @@ proof fn outside_between(numbers: [u64], at: Int, soft: u64) {
   claim if every i in at..numbers.size { numbers[i] >= soft } {
     numbers.count(number => number >= soft) >= numbers.size - at
   }
-
-  count_join(numbers[..at], numbers[at..], number => number >= soft)
 }
 
 fn limit_to_hold(gauge: Gauge, used: Size, share: Share) -> u64 {
