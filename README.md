@@ -2,7 +2,7 @@
 
 Forecasts which resource limit each watched Linux process will hit first: open files, address space
 or processor time. If you allow it, it raises a soft limit that's about to be hit, and says how much
-time that bought.
+time that bought. It can also keep a share of each limit free, for what no trend foresees.
 
 ## Build and run
 
@@ -13,6 +13,7 @@ Keep the folder main.foreign beside the program. Here it watches your shell:
     tmp/main $$ --for 0s                 # show its limits and use, and stop
     tmp/main $$ --every 1s --for 20s     # forecast, and change nothing
     tmp/main $$ --for 20s --allow-files 65536 --allow-memory 8G --allow-cpu 48h
+    tmp/main $$ --for 0s --keep-free 25% --allow-files 65536    # raise it once, if it's low
 
 Give it as many PIDs as you like. The ID of any other thread is refused, with its process's PID. Without
 `--for`, it runs until they have all exited or you press Ctrl-C. For a process that leaks address
@@ -34,9 +35,37 @@ The limits that get no date follow, each with the reason.
 | `--allow-files N`, `--allow-memory SIZE`, `--allow-cpu TIME` | | The highest soft limit that it may set. Sizes are in powers of 1,024. |
 | `--lead TIME` | 1h | Raise a limit once it has this long left, by enough to last twice as long. |
 | `--min-gain TIME` | a tenth of the lead | Only raise it if that buys the process this long. |
+| `--keep-free PERCENT` | | Also raise a limit that has less than this share free, or else mark it LOW. It's a whole percentage from `1%` to `40%`. |
 
-It exits with 1 if a process can't be watched at the start or output is lost, and with 2 for a wrong
-option. Run it as the processes' own user. Raising another user's limits takes CAP_SYS_RESOURCE.
+It exits with 1 if a process can't be watched at the start or output is lost, with 2 for a wrong
+option, and with 3 if `--for` ends the watch and the last list has a limit marked LOW. Run it as the
+processes' own user. Raising another user's limits takes CAP_SYS_RESOURCE.
+
+## Keeping a share free
+
+No trend catches a sudden, fast leak in time, or use that's stuck at its limit. With `--keep-free 25%`,
+a limit is *low* when less than 25% of the soft limit is free, by the latest reading. That goes for all
+three resources of every process.
+
+A low limit that has an allowance is raised at that very reading, even the first, whatever its trend.
+The wait for readings, `--lead` and `--min-gain` don't apply, so even one burst can raise it for good.
+The new limit is the lowest that leaves twice the share free, or as near to that as the allowance and
+the hard limit let it be. If the trend earns a higher raise, that's made instead. The news only gives
+the time bought if the limit has a date.
+
+    2027-01-06T06:21:31Z 4492 (api) open files: raised the soft limit from 1024 to 1800 to keep 25% free (it had 124 free, and now has 900)
+
+A limit that's still low is marked in the list, with the reason. It's announced at once too, and then
+not again until it has gone a whole window without the mark.
+
+    2027-01-06T06:21:31Z 4492 (api) open files: LOW: 12% free; not raised: there's no allowance for it
+
+So without an allowance, this is a check for alerts that changes nothing:
+
+    tmp/main $$ --for 0s --keep-free 25% || echo "exit code $?"    # 3 if a limit is low
+
+**A jump larger than the reserve between two readings can still hit the limit.** Choose the share and
+`--every` so that the process can't use that much from one reading to the next.
 
 ## Reading a forecast
 
@@ -47,9 +76,9 @@ The time left is counted from the peaks of use, if they come in five of the stre
 
 Use counts as rising once it has risen across about half of the readings in the window, and by more than
 it jitters. So choose a long window for a slow leak, and a short one to catch a sudden leak. At the
-defaults, a sudden leak has no date for about 8 minutes, so a fast one can kill first, and a leak that
-has stopped can keep its date as long. A cycle of growth and release, such as a garbage collector's, has
-to fit in the window twice to be seen as flat.
+defaults, a sudden leak has no date for about 8 minutes, so without `--keep-free` a fast one can kill
+first, and a leak that has stopped can keep its date as long. A cycle of growth and release, such as a
+garbage collector's, has to fit in the window twice to be seen as flat.
 
 To see a leak under such a cycle, the lowest and the highest use in each quarter of the window are
 fitted too. For that the cycle has to fit in the window four times, and shouldn't free more than the
@@ -78,9 +107,9 @@ grow, in half a window, by more than use moves between two readings near their t
 
 **A new watch waits for evidence before it raises.** From the 16th reading, which by default is 75s
 in, it dates a collision by the readings that it has, so a process that's still warming up looks like
-a leak. Until they reach back a whole window, it only raises a limit that's expected to be hit within
-the time that they cover. Otherwise the list says that the raise awaits more readings. The same goes
-after a long gap in the readings. A warm-up that gets over halfway to its limit can still be raised.
+a leak. Until they reach back a whole window, it only raises a limit that's low, or expected to be hit
+within the time that they cover. Otherwise the list says that the raise awaits more readings. The same
+goes after a long gap in the readings. A warm-up that gets over halfway to its limit can still be raised.
 
 Give it an output that's always read, such as a file. While a pipe is full, the watch waits.
 
@@ -102,16 +131,21 @@ Raises:
   previous write replaced. NOTES.md says when that's needed.
 - A raise of processor time stops at least 5s below a finite hard limit.
 - A raise goes to the process and the resource whose current forecast chose it.
-- A raise is only chosen for a collision that's expected within the lead, and when its gain is at least
-  the minimum. Such a collision gets a raise or a reason, if there's an allowance, and each raise that's
-  chosen is tried. That a raise is chosen whenever it would be useful is only tested.
-- Until a resource's readings have reached back a whole window, its collision also has to be expected
-  within the time that they cover. That the window is the command line's, and that this wait ends, and
-  starts again after a gap, is only tested.
+- A raise is only chosen for a limit that's low, by the command line's share, or else for a collision
+  that's expected within the lead, when its gain is at least the minimum. Such a limit or collision gets
+  a raise or a reason, if there's an allowance, and each raise that's chosen is tried. That a trend
+  earns a raise whenever it would be useful is only tested.
+- Until a resource's readings have reached back a whole window, a trend only earns a raise if its
+  collision is expected within the time that they cover. That the window is the command line's, and
+  that this wait ends, and starts again after a gap, is only tested.
+- A low limit's raise is to the lowest limit that leaves twice the share free, counting the descriptors
+  that it takes in, or else as far as it may go. If the trend earns one that's at least as high, that's
+  chosen instead. A raise for being low has a gain just when the limit has a date, and it's never
+  below 0s.
 - The gain is worked out for the very limit that the kernel is given. It ends where another of the
   process's limits is expected to stop it, supposing that one is raised as far as it may be. If the
   process handles SIGXCPU, processor time only stops it at the hard limit. Telling that is only tested.
-- Each raise that's made is announced, from its own limit and gain, and one that isn't made is not. If
+- Each raise that's made is announced, from its own limit and cause, and one that isn't made is not. If
   a raise replaced someone's limit and couldn't put it back, there's a warning. Once something couldn't
   be printed, nothing more is raised.
 
@@ -123,6 +157,10 @@ Forecasts:
   doesn't alter the readings, and open files are counted without regard to the limit.
 - The printed list has each expected collision once, soonest first. Each line has its own forecast's
   PID, resource, soft and hard limit, time left and date.
+- A row of the list is given a LOW mark just when less than the share of its soft limit is free, with
+  that percentage rounded down. If the hard limit, the 5s before it or the allowance rules out a raise,
+  the mark's reason is one of those, and it's true. Printing the mark, and its other reasons (a refusal,
+  or a limit that has only just changed), are only tested.
 - An ID is only accepted at the start if /proc has given it as the PID of its own process.
 - After each reading, and before each raise, the PID's start time has been found to be the watched
   process's. It could still be reused in the microseconds between that and the raise.
@@ -134,6 +172,7 @@ That each expected time lies within its range is checked on every forecast.
 - The loop that calls those steps: that each process is read, considered for a raise and reported, in
   that order and on time. A generated test runs the whole program beside three fake processes, with
   rivals and strangers, and compares each round's output with what the fake kernel holds.
+- When LOW is announced, the exit code, and the amounts that a raise's news gives as free.
 - Parsing /proc and the command line, dropping readings that are older than the window, discounting
   bursts and noise, and finding a leak, steps or peaks at all. Noise and random peaks are still taken
   for a trend now and then: the tests allow that in 3 of 100 watches of 360 readings. Noise with one or
@@ -145,6 +184,6 @@ That each expected time lies within its range is checked on every forecast.
 - That a rival who changes a limit again while theirs is being put back has the last word.
 - src/kernel.c, which calls `prlimit`. It runs outside the sandbox, and the proofs take its answers on
   trust. The scripts check it against the real kernel for each resource, which takes util-linux's
-  `prlimit` command, and raise real processes' limits on files and processor time. They don't limit
-  address space, so a whole raise of that is tested against a fake kernel, and was tried on a real
+  `prlimit` command, and raise real processes' limits on all three. They only raise address space for
+  being low, so a trend's raise of that is tested against a fake kernel, and was tried on a real
   process by hand.
