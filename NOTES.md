@@ -1,11 +1,11 @@
 # Notes
 
 ## Open questions
-- **Is a soft limit of 0 low, if nothing counts against it?** It's taken that it isn't, since exactly
-  the share of 0 is free. So a limit of 0 open files is marked AT ITS LIMIT, but isn't LOW or raised.
-- **May a limit be raised twice at one reading?** It's taken that it may not. A trend's raise can take
-  in so many descriptors from above the old limit that the new one is low, and someone else can set a
-  low limit during a raise. Either is marked LOW, as having only just changed, until the next reading.
+- **What if a PID file is left behind, and a stranger gets its PID?** The file then names a process that
+  isn't being watched, but rule 7 says to leave that one alone. It's taken that rule 7 wins until the
+  file is written again, as it is by a service that restarts with the same PID.
+- **Should that go for a PID that was never watched too?** It's taken that it shouldn't. If a file is
+  stale at the start, or its service died before a reading found it, whatever has that PID is watched.
 
 ## Rules that must always hold
 1. A limit is never lowered, and a hard limit is never changed.
@@ -20,6 +20,9 @@
 8. No raise puts the soft limit on processor time within 5s of a finite hard limit.
 9. With `--keep-free`, every limit in the list that's low is marked LOW with a true reason, and no
    other is.
+10. A service that restarts and writes its PID file is watched again from the next reading.
+11. No process is listed twice, or forecast from another's readings.
+12. A PID file is only ever read.
 
 ## Other rules
 - Linux sets the soft and the hard limit together, whatever they were. So a limit that someone else
@@ -56,7 +59,7 @@
 - LOW is announced at once, and not again until the limit has gone a whole window unmarked, even if the
   reason changes. That counts from the first reading that finds it not low, or can't be taken.
 - The exit code is 3 if `--for` ends the watch and the last list has a limit marked LOW. It's 0 if the
-  watch ends because every process has exited.
+  watch ends because every process has exited. Waiting for a process doesn't change it.
 - A collision that's over 1,000 years away gets no date. A range ends in "never" if growth often pauses.
 - The use that's shown for open files is the descriptors numbered below the soft limit, since only
   those take up its room. The trend is of all that are open, so a change of limit isn't growth.
@@ -67,6 +70,16 @@
   else's change.
 - Processor time is that of all the process's threads, without its children's.
 - A zombie has exited. A process whose main thread has exited is watched until its last thread does.
+- A PID file has to be a regular file, or a link to one. Its PID is its first line, in decimal digits,
+  with any blanks around them.
+- At the start, each PID file has to name a process that can be watched, or nothing is changed. After
+  that, one that doesn't is tried again at each reading, with no news.
+- A process that a PID file names after the start is announced as now watched, after that reading's news
+  of the others and before any raise of its own. It starts with no readings, and stays until it exits.
+- A PID file counts as written again once its modification time, size or inode is new.
+- While the last process that a PID file gave has exited, each list ends with a line that says so. That
+  process may be one that was already watched. A path that's given twice has one line.
+- With a PID file, only `--for`, a signal or lost output ends the watch.
 - A process that can't be read is announced once, and has no forecast or raise until it can be.
 - A raise that the kernel refuses is announced once, and tried again at each reading. For a limit that's
   low on and off, the same refusal isn't announced again any sooner than LOW is.

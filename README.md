@@ -67,6 +67,13 @@ So without an allowance, this is a check for alerts that changes nothing:
 **A jump larger than the reserve between two readings can still hit the limit.** Choose the share and
 `--every` so that the process can't use that much from one reading to the next.
 
+A soft limit of 0 isn't low if nothing counts against it, since exactly the share of 0 is free. So a
+limit of 0 open files is marked AT ITS LIMIT, but isn't LOW or raised.
+
+A limit is raised at most once a reading. A trend's raise can take in so many descriptors from above
+the old limit that the new one is low, and someone else can set a low limit during a raise. Either is
+marked LOW, as having only just changed, until the next reading.
+
 ## Reading a forecast
 
 The readings in the window are cut into 16 stretches, and the rate is the median of the slopes between
