@@ -1,4 +1,4 @@
-// timeleft [OPTIONS] PID...
+// timeleft [OPTIONS] [--pid-file PATH]... [PID]...
 //
 // Forecasts which resource limit each process will hit first, and raises soft limits within an
 // allowance when that would buy useful time, or keep a share of them free.
@@ -8,6 +8,7 @@ import sockets
 import system
 import ./kernel { Kernel }
 import ./options { Options }
+import ./pid_file
 import ./policy { Policy, Raise }
 import ./procfs
 import ./raising
@@ -47,11 +48,20 @@ fn run(given: Options) -> u8 {
   var processes = List<Watched>()
   for pid in Set.of(given.pids) {
     reading = procfs.read_any(pid) catch e {
-      why = if e is :unreadable(reason) { reason } else { "no such process is running" }
-      return io.report(1, "timeleft: can't watch {pid}: {system.unquoted_line(why)}")
+      return io.report(1, "timeleft: can't watch {pid}: {system.unquoted_line(e.why())}")
     }
 
     processes.push(Watched.new(reading))
+  }
+
+  for file in given.pid_files {
+    (_, reading) = pid_file.open(file.path()) catch e {
+      return io.report(1, "timeleft: can't watch a process from {system.unquoted_line(e.problem)}")
+    }
+
+    if not processes.any(other => other.process.pid == reading.process.pid) {
+      processes.push(Watched.new(reading))
+    }
   }
 
   is_low = watcher.watch(processes, given.schedule(), given.policy()) catch e {

@@ -987,6 +987,54 @@ test "lost output ends the watch with 1, though a limit is low" {
   expect Log.lines[0].contains("address space: LOW: 12% free") == (lost_at == 0)
 }
 
+// Follows api.pid, with a reading each tenth of a second.
+fn run_following(arguments: Str, play: concurrent fn(Int) fails io.Error) -> u8 {
+  options = "--pid-file api.pid --every 100ms --window 18s --report-every 1s"
+  run_with_state("{options} {arguments}", 0, (edit _unused, reading) => play(reading), 100ms)
+}
+
+test "a PID file gives the same list as its PID, however often that's named" {
+  expect run_with("7 --for 0s", _ => holding(400).show()) == 0
+  by_pid = Stdout.out.utf8_lossy()
+  Stdout.out.clear()
+  others = each("", "7", "--pid-file other.pid", "--pid-file api.pid")
+  code = run_following("{others} --for 0s", _ => {
+    io.save("api.pid", " 7\n/srv/data\n")
+    io.save("other.pid", "7")
+  })
+
+  expect code == 0 and Stdout.out.utf8_lossy() == by_pid and lines_with("open files").size == 1
+}
+
+test "a PID file that names nothing to watch is refused, and nothing is changed" {
+  (contents, why) = each<(Str?, Str)>(
+    (none, "no such file or folder"),
+    ("", "its first line isn't a process ID"),
+    ("starting\n", "its first line isn't a process ID"),
+    ("0\n", "its first line isn't a process ID"),
+    ("4194305\n", "it names 4194305: no such process is running"),
+    ("8\n", "it names 8: it's a thread of process 7"),
+  )
+
+  options = "--pid-file run/api.pid --keep-free 25% {ample} --for 0s"
+  code = run_following("{each("", "7")} {options}", _ => {
+    show_with_kernel(mapping(900))
+    FakeProcess { pid: 8, thread_of: 7 }.show()
+    io.save("api.pid", "7")
+    io.make_folders("run")
+    if contents is some(text) { io.save("run/api.pid", text) }
+  })
+
+  expect code == 1 and Stdout.out.is_empty() and Kernel.swap_limit never called
+  expect Log.lines == ["timeleft: can't watch a process from run/api.pid: {why}"]
+}
+
+test "it needs a PID or a PID file" {
+  (arguments, culprit) = each(("--for 0s", "PID"), ("--for 0s --pid-file", "--pid-file"))
+  expect run_with(arguments, _ => {}) == 2
+  expect Stdout.out.is_empty() and Log.lines.any(line => line.contains(culprit))
+}
+
 // The last tests play three processes through generated events, and judge each round by what the
 // kernel holds. Address space is kept under 1,000 bytes, so that it's printed exactly.
 type Which = Int where 0 <= it <= 2

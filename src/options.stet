@@ -10,7 +10,8 @@ import ./watcher { Schedule }
 // Forecasts which resource limit each process will hit first. It changes nothing unless an
 // --allow option says how high a soft limit may go.
 pub data Options {
-  pids: Pids,
+  pids: List<Pid>,
+  pid_files: List<cli.File>,  // watch the process that this file names, and follow its restarts
   every: Period = 5s,         // how often to read each process
   window: Period = 15m,       // how far back a trend looks
   report_every: Period = 1m,  // how often to list the forecasts
@@ -22,10 +23,10 @@ pub data Options {
   min_gain: Period?,          // only if that buys this long (a tenth of --lead by default)
   keep_free: Percentage?,     // also raise or mark a limit with less than this free, as in 25%
 }
-  where window >= every * trend.min_samples, "--window has to be at least 16 times --every",
+  where pids.size + pid_files.size > 0, "give at least one PID or --pid-file",
+    window >= every * trend.min_samples, "--window has to be at least 16 times --every",
     (min_gain else lead) <= lead, "--min-gain can't be more than --lead"
 
-pub type Pids = List<Pid> where it.size > 0
 pub type Period = Duration where it > 0s, "has to be more than 0s"
 pub type Span = Duration where it >= 0s, "can't be negative"
 
@@ -64,6 +65,7 @@ pub Percentage is FromText {
 
 pub Options is cli.Cli {
   pids as "PID"
+  pid_files as "--pid-file PATH"
   every as "--every TIME"
   window as "--window TIME"
   report_every as "--report-every TIME"

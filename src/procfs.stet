@@ -44,6 +44,10 @@ spec fn has_each_resource(gauges: [Gauge]) -> Bool {
 
 pub type ReadError = gone | unreadable(Text)
 
+pub fn ReadError.why(self) -> Text {
+  if self is :unreadable(reason) { reason } else { "no such process is running" }
+}
+
 data Stat {
   name: Text,
   has_exited: Bool,

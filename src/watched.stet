@@ -15,7 +15,7 @@ import ./trend
 import ./units { amount_text, duration_text, exact_limit_text, moment_text }
 
 pub type Watched {
-  process: Identity,
+  pub readonly process: Identity,
   name: Text,
   tracks: List<Track>,
   // Why each limit that needed raising in the last round wasn't raised.
