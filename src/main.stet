@@ -8,7 +8,7 @@ import sockets
 import system
 import ./kernel { Kernel }
 import ./options { Options }
-import ./pid_file
+import ./pid_file { PidFile }
 import ./policy { Policy, Raise }
 import ./procfs
 import ./raising
@@ -54,17 +54,19 @@ fn run(given: Options) -> u8 {
     processes.push(Watched.new(reading))
   }
 
-  for file in given.pid_files {
-    (_, reading) = pid_file.open(file.path()) catch e {
+  var files = List<PidFile>()
+  for given_file in given.pid_files {
+    (file, reading) = pid_file.open(given_file.path()) catch e {
       return io.report(1, "timeleft: can't watch a process from {system.unquoted_line(e.problem)}")
     }
 
+    if not files.any(other => other.name == file.name) { files.push(file) }
     if not processes.any(other => other.process.pid == reading.process.pid) {
       processes.push(Watched.new(reading))
     }
   }
 
-  is_low = watcher.watch(processes, given.schedule(), given.policy()) catch e {
+  is_low = watcher.watch(processes, files, given.schedule(), given.policy()) catch e {
     return io.report(1, "timeleft: output was lost: {e}")
   }
 

@@ -1035,6 +1035,68 @@ test "it needs a PID or a PID file" {
   expect Stdout.out.is_empty() and Log.lines.any(line => line.contains(culprit))
 }
 
+const waiting = "waiting for a process from api.pid"
+
+// Shows a service that has just started, or is still running. It writes its PID file at the start.
+fn serve(process: FakeProcess) {
+  if not io.exists("/proc/{process.pid}") { io.save("api.pid", "{process.pid}\n") }
+  show_with_kernel(process)
+}
+
+fn end_process(pid: Int) { io.remove_tree("/proc/{pid}", durable: false) }
+
+test "the watch waits for a service that doesn't come back, until --for ends it" {
+  start = Clock.monotonic()
+  code = run_following("{each("", "--pid-file api.pid")} --for 4s", reading => {
+    if reading < 10 { serve(holding(400)) }
+    if reading == 10 {
+      io.remove("api.pid")
+      end_process(7)
+    }
+  })
+
+  empty_list: List<Text> = ["expected collisions: 0", waiting]
+  expect code == 0 and Clock.monotonic() - start == 4s and lines_with("waiting").size == 4
+  expect lines_with("").last_items(9)
+    == ["7 (api) has exited"] + List.filled(4, empty_list).join([])
+}
+
+test "each file that's waiting ends the list, and doesn't change the exit code" {
+  (bytes, expected) = each((700, 0), (900, 3))
+  code = run_following("9 --pid-file db.pid --pid-file web.pid --keep-free 25% --for 1s", at => {
+    if at == 0 {
+      serve(mapping(0))
+      io.save("db.pid", "9")
+      io.save("web.pid", "7")
+    }
+
+    FakeProcess { ..mapping(bytes), pid: 9 }.show()
+    if at == 5 { end_process(7) }
+  })
+
+  expect Int(code) == expected and lines_with("waiting").size == 2
+  expect lines_with("").last_items(2) == [waiting, "waiting for a process from web.pid"]
+}
+
+test "a service that can't be read hasn't exited, so nothing waits for it" {
+  code = run_following("--for 2s", reading => {
+    serve(mapping(0))
+    if reading > 0 { io.save("/proc/7/limits", "") }
+  })
+
+  expect code == 0 and lines_with("waiting").is_empty() and lines_with("can't be read").size == 1
+}
+
+test "lost output ends a watch that's waiting" {
+  code = run_following("", reading => {
+    if reading == 0 { serve(mapping(0)) }
+    if reading == 1 { end_process(7) }
+    if reading == 25 { Stdout.write_unbuffered.answer_next(:failed(:full)) }
+  })
+
+  expect code == 1 and lines_with("waiting") == [waiting, waiting]
+}
+
 // The last tests play three processes through generated events, and judge each round by what the
 // kernel holds. Address space is kept under 1,000 bytes, so that it's printed exactly.
 type Which = Int where 0 <= it <= 2

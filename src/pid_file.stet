@@ -4,6 +4,7 @@ import ./procfs { Identity, Pid, ReadError, Reading }
 
 pub type PidFile {
   path: Path,
+  pub readonly name: Text,
   // The last process that it gave.
   pub readonly process: Identity,
 }
@@ -15,7 +16,7 @@ pub data Unusable { problem: Text }
 pub fn open(path: Path) -> (PidFile, Reading) {
   pid = read_pid(path)
   reading = procfs.read_any(pid) catch e { fail unusable(path, "it names {pid}: {e.why()}") }
-  (PidFile { path, process: reading.process }, reading)
+  (PidFile { path, name: path.display(), process: reading.process }, reading)
 }
 
 fn unusable(path: Path, why: Str) -> Unusable { Unusable { problem: "{path.display()}: {why}" } }

@@ -1,4 +1,5 @@
 // Lays out the forecasts: the expected collisions, soonest first, and then the other limits.
+import printf
 import unicode
 import ./forecast { Collision, Forecast, Outlook }
 import ./procfs { Gauge, Pid }
@@ -35,6 +36,11 @@ pub fn render(rows: [Row], now: Moment) -> Text {
   due = soonest_first(rows).filter(has_collision)
   others = rows.filter(row => not has_collision(row))
   heading(due.size, now) + table_text(collision_table(due, now)) + table_text(outlook_table(others))
+}
+
+// Returns the lines that end a list while these PID files have no process.
+pub fn waiting_text(files: [Text]) -> Text {
+  files.map(file => "waiting for a process from {printf.replace_control_chars(file)}\n").join("")
 }
 
 fn has_collision(row: Row) -> Bool { row.forecast.outlook is :collision(_) }

@@ -69,3 +69,5 @@ test "a process's name can't forge a line or control the terminal" {
   text = render([row(7, "a\n\x1b[2J", leak(:files, soft(9), 3, 0))], Moment.epoch())
   expect text.lines().size == 4 and not text.contains("\x1b")
 }
+
+expect waiting_text(["a\nb.pid"]) == "waiting for a process from a\u{fffd}b.pid\n"

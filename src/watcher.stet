@@ -1,18 +1,24 @@
 // The loop that reads the processes, raises their limits and reports on them.
 import io
 import tasks
+import ./pid_file { PidFile }
 import ./policy { Policy }
 import ./raising
 import ./report
 import ./watched { Watched }
 
-// With no `run_for`, it watches until every process has exited.
+// With no `run_for`, it watches until every process has exited, or for good if it has a PID file.
 pub data Schedule { every: Duration, window: Duration, report_every: Duration, run_for: Duration? }
   where every > 0s and report_every > 0s
 
 // Each process has just been read for the first time. If the task is canceled, this ends with one
 // more reading and a report. Returns whether it ended with a list that has a limit marked LOW.
-pub fn watch(take processes: List<Watched>, schedule: Schedule, rules: Policy) -> Bool {
+pub fn watch(
+  take processes: List<Watched>,
+  take files: List<PidFile>,
+  schedule: Schedule,
+  rules: Policy,
+) -> Bool {
   claim before raising.apply(_, raise) { rules.allowance.covers(raise) }
 
   // It never goes on raising limits once it has failed to print something.
@@ -32,11 +38,11 @@ pub fn watch(take processes: List<Watched>, schedule: Schedule, rules: Policy) -
 
   loop {
     processes.retain(process => process.state is not :exited)
-    if processes.is_empty() { return false }
+    if processes.is_empty() and files.is_empty() { return false }
 
     elapsed = Clock.monotonic() - start
     if is_last or elapsed >= report_due {
-      has_low = uninterrupted(() => print_report(processes, rules))
+      has_low = uninterrupted(() => print_report(processes, files, rules))
       if is_last { return has_low }
       report_due = next_multiple(elapsed, schedule.report_every)
     }
@@ -64,17 +70,26 @@ fn uninterrupted<R>(work: fn() -> R fails io.Error) -> R { tasks.uncanceled(fore
 
 fn next_multiple(elapsed: Duration, step: Duration) -> Duration { elapsed.round_down(step) + step }
 
+// Whether the last process that this file gave has exited, and been dropped.
+fn is_waiting(file: PidFile, processes: [Watched]) -> Bool {
+  not processes.any(watched => watched.process == file.process)
+}
+
 // Returns whether any limit in it is marked LOW.
-fn print_report(processes: [Watched], rules: Policy) -> Bool {
-  // What's printed is the report on every process's rows, and nothing else.
+fn print_report(processes: [Watched], files: [PidFile], rules: Policy) -> Bool {
+  // What's printed is the report on every process's rows, then a line for each file that's waiting,
+  // and nothing else.
   claim if succeeds {
     last report.render(rows, _) returned text
       and identical(rows, processes.flat_map(process => process.rows(rules)))
-      and io.printed() == text.bytes
+      and last report.waiting_text(names) returned ending
+      and names == files.filter(file => is_waiting(file, processes)).map(file => file.name)
+      and io.printed() == (text + ending).bytes
       and result == rows.any(row => row.low is not none)
   }
 
   listed = processes.flat_map(process => process.rows(rules))
-  io.write_stdout(report.render(listed, Clock.now()))
+  awaited = files.filter(file => is_waiting(file, processes)).map(file => file.name)
+  io.write_stdout(report.render(listed, Clock.now()) + report.waiting_text(awaited))
   listed.any(row => row.low is not none)
 }
