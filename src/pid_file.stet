@@ -1,5 +1,6 @@
 // A file in which a service writes its PID.
 import io
+import system { Stat }
 import ./procfs { Identity, Pid, ReadError, Reading }
 
 pub type PidFile {
@@ -7,31 +8,61 @@ pub type PidFile {
   pub readonly name: Text,
   // The last process that it gave.
   pub readonly process: Identity,
+  // What it last meant by each PID.
+  meanings: Map<Pid, Meaning>,
 }
+
+// The version changes whenever the file is written.
+data Entry { pid: Pid, version: Stat }
+
+// A version of the file only ever stands for one process, so that a file which is left behind
+// doesn't give a stranger. `process` is none if it had exited before that version was read.
+data Meaning { version: Stat, process: Identity? }
 
 // `problem` gives the file's path and the reason.
 pub data Unusable { problem: Text }
 
 // Reads the file for the first time, and the process that it names.
 pub fn open(path: Path) -> (PidFile, Reading) {
-  pid = read_pid(path)
+  Entry { pid, version } = read_entry(path)
   reading = procfs.read_any(pid) catch e { fail unusable(path, "it names {pid}: {e.why()}") }
-  (PidFile { path, name: path.display(), process: reading.process }, reading)
+  meanings = Map.of_pairs([(pid, Meaning { version, process: reading.process })])
+  (PidFile { path, name: path.display(), process: reading.process, meanings }, reading)
+}
+
+// Reads the file again, and the process that it names, if that can be watched and is no stranger.
+// `known` has the PID of every process that has ever been watched.
+pub fn PidFile.reread(edit self, known: Set<Pid>) -> Reading? {
+  Entry { pid, version } = read_entry(@path) catch _ { return none }
+  reading = procfs.read_any(pid) catch e {
+    if e is :gone and known.has(pid) { @meanings[pid] = Meaning { version, process: none } }
+    return none
+  }
+
+  if @meanings.get(pid) is some(meant) and meant.version == version {
+    if meant.process != reading.process { return none }
+  }
+
+  @meanings[pid] = Meaning { version, process: reading.process }
+  @process = reading.process
+  reading
 }
 
 fn unusable(path: Path, why: Str) -> Unusable { Unusable { problem: "{path.display()}: {why}" } }
 
-fn read_pid(path: Path) -> Pid {
-  line = read_first_line(path) catch e { fail Unusable { problem: e.unquoted() } }
-  parse_pid(line) else fail unusable(path, "its first line isn't a process ID")
+fn read_entry(path: Path) -> Entry {
+  (line, version) = read_first_line(path) catch e { fail Unusable { problem: e.unquoted() } }
+  pid = parse_pid(line) else fail unusable(path, "its first line isn't a process ID")
+  Entry { pid, version }
 }
 
 // This stops early at a line that can't be a PID, since the path may lead to a huge file.
-fn read_first_line(path: Path) -> List<u8> {
+fn read_first_line(path: Path) -> (List<u8>, Stat) {
   file = io.open(path)
+  version = file.stat()
 
   // A pipe could keep the watch waiting.
-  if file.stat().kind is not :file { fail file.error(:not_file) }
+  if version.kind is not :file { fail file.error(:not_file) }
   var line = List<u8>(), at: Size = 0
   while file.next_at(edit at) is some(chunk) {
     (part, rest) = chunk.cut('\n')
@@ -39,7 +70,7 @@ fn read_first_line(path: Path) -> List<u8> {
     if rest is not none or not part.all(byte => byte.is_digit() or byte.is_space()) { break }
   }
 
-  line
+  (line, version)
 }
 
 fn parse_pid(line: [u8]) -> Pid? { Pid.of(try line.trim().parse_digits(10)) }

@@ -1,27 +1,93 @@
 import system { FakeDisk }
+import tasks
+import ./fake_proc { FakeProcess }
 
 with Fs, Disk, FileInfo, FileControl = FakeDisk.new()
 
 test "the PID is the first line, without the blanks around it" (pid: Pid, rest: List<u8>) {
   blanks = each("", " \t", " ".repeat(100_000))
   io.save("api.pid", each(concat([blanks, "{pid}", blanks]), concat(["{blanks}{pid}\r\n", rest])))
-  expect read_pid("api.pid") == pid
+  expect read_entry("api.pid").pid == pid
 }
 
 test "no other first line is a PID" {
   io.save("api.pid", each("\n7", "7 8", "-7", "+7", "7x", "7.0", "2147483648", "9".repeat(30)))
-  expect read_pid("api.pid") fails Unusable {
+  expect read_entry("api.pid") fails Unusable {
     problem: "api.pid: its first line isn't a process ID",
   }
 }
 
 test "a huge file isn't read to its end" {
   io.save("api.pid", each("7\n", "") + each("x", "\0").repeat(1 << 20))
-  expect read_first_line("api.pid").size < 1 << 20
+  expect read_first_line("api.pid").0.size < 1 << 20
 }
 
 test "a folder or a device is no PID file" {
   io.make_folders("run")
   path = each<Path>("run", "/dev/null")
   expect read_first_line(path) fails io.Error { reason: :not_file, .. }
+}
+
+// Writes it in place, a moment later than the last time.
+fn write_pid(pid: Pid) {
+  _ = tasks.sleep(1s)
+  io.open_to_write("api.pid").write_at(0, "{pid}\n")
+}
+
+fn open_for(pid: Pid) -> PidFile {
+  FakeProcess { pid }.show()
+  write_pid(pid)
+  open("api.pid").0
+}
+
+test "a file that's left behind doesn't give a stranger, until it's written again" {
+  var file = open_for(7)
+  known = Set.of([file.process.pid])
+  if each(false, true) {
+    io.remove_tree("/proc/7")
+    expect file.reread(known) is none
+  }
+
+  FakeProcess { pid: 7, started: 9000 }.show()
+  expect file.reread(known) is none and file.process.started == 5000
+  write_pid(7)
+  expect file.reread(known)?.process == Identity { pid: 7, started: 9000 }
+  expect file.process.started == 9000
+}
+
+test "a file that's moved away and back hasn't been written again" {
+  var file = open_for(7)
+  known = Set.of<Pid>([7, 8])
+  io.rename("api.pid", "api.pid.old")
+  expect file.reread(known) is none
+  FakeProcess { pid: 8 }.show()
+  write_pid(8)
+  expect file.reread(known)?.process.pid == 8
+  started = each(5000, 9000)
+  FakeProcess { pid: 7, started }.show()
+  io.rename("api.pid.old", "api.pid")
+  expect (file.reread(known) is none) == (started == 9000)
+}
+
+test "a PID that has no process is tried again, unless it was a watched one's" {
+  var file = open_for(7)
+  pid: Pid = each(7, 8, 9)
+  known = Set.of<Pid>([7, 8])
+  write_pid(pid)
+  io.remove_tree("/proc/7")
+  expect file.reread(known) is none
+  FakeProcess { pid, started: 9000 }.show()
+  expect (file.reread(known) is none) == known.has(pid)
+}
+
+test "a process that can't be read at first is given once it can be" {
+  var file = open_for(7)
+  known = Set.of([file.process.pid])
+  restarted = FakeProcess { pid: each(7, 8), started: 9000 }
+  restarted.show()
+  io.save("/proc/{restarted.pid}/limits", "")
+  write_pid(restarted.pid)
+  expect file.reread(known) is none
+  restarted.show()
+  expect file.reread(known)?.process.started == 9000
 }
