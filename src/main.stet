@@ -61,9 +61,7 @@ fn run(given: Options) -> u8 {
     }
 
     if not files.any(other => other.name == file.name) { files.push(file) }
-    if not processes.any(other => other.process.pid == reading.process.pid) {
-      processes.push(Watched.new(reading))
-    }
+    if not watcher.has_pid(processes, reading.process.pid) { processes.push(Watched.new(reading)) }
   }
 
   is_low = watcher.watch(processes, files, given.schedule(), given.policy()) catch e {

@@ -1097,6 +1097,129 @@ test "lost output ends a watch that's waiting" {
   expect code == 1 and lines_with("waiting") == [waiting, waiting]
 }
 
+// Returns the lines of each list, without its headings. News is left out.
+fn lists() -> List<List<Text>> {
+  var found = List<List<Text>>()
+  for line in lines_with(" ") {
+    if line.starts_with("expected collisions") {
+      found.push([])
+    } else if not line.starts_with("PID ") and not line.contains("(api)") {
+      found[found.size - 1].push(line)
+    }
+  }
+
+  found
+}
+
+test "a service that restarts is watched again, and inherits no readings" {
+  pid = each(8, 7)
+  code = run_following("--for 12s", reading => {
+    if reading < 50 { serve(holding(3 + 3 * reading)) }
+    if reading == 50 {
+      io.remove("api.pid")
+      end_process(7)
+    }
+
+    if reading == 75 { serve(FakeProcess { ..holding(400), pid, started: 9000 }) }
+    expect lines_with("now watched").size == if reading > 75 { 1 } else { 0 }
+  })
+
+  shown = lists()
+  expect code == 0 and shown[4][0].ends_with("its first")
+  expect lines_with("(api)") == ["7 (api) has exited", "{pid} (api) is now watched, from api.pid"]
+  for list in shown[5..8] { expect list == [waiting] }
+  expect shown[8][0] == "{pid} api open files 400 1024 100000 learning, with 6 of 16 readings"
+  for list in shown[8..] {
+    expect list.size == 3 and not list.any(row => row.contains("its first"))
+  }
+}
+
+test "a service that restarts is raised from its own limit, at the reading that finds it" {
+  pid = each(8, 7)
+  code = run_following("--keep-free 25% --allow-files 4000 --for 1s", reading => {
+    if reading < 10 { return serve(holding(900)) }
+    end_process(7)
+    Kernel.limits.clear()
+    serve(FakeProcess { ..holding(800), pid, started: 9000 })
+  })
+
+  expect code == 0 and Kernel.limits.get((pid, :files))?.soft == 1600
+  expect lines_with("(api)").map(line => line.cut_text(" to keep").0) == [
+    "7 (api) open files: raised the soft limit from 1024 to 1800",
+    "7 (api) has exited",
+    "{pid} (api) is now watched, from api.pid",
+    "{pid} (api) open files: raised the soft limit from 1024 to 1600",
+  ]
+
+  expect lines_with("waiting").is_empty()
+  expect lists()[1][0] == "{pid} api open files 800 1600 100000 learning, with 1 of 16 readings"
+}
+
+test "a new process's low limit is announced at the reading that finds it" {
+  code = run_following("--keep-free 25% --for 1s", reading => {
+    serve(if reading < 10 { mapping(0) } else { FakeProcess { ..mapping(900), pid: 8 } })
+  })
+
+  expect code == 3
+    and lines_with("(api)").map(line => line.cut(';').0)
+      == ["8 (api) is now watched, from api.pid", "8 (api) address space: LOW: 12% free"]
+}
+
+test "a process that has been replaced in the file is watched until it exits" {
+  code = run_following("--for 6s", reading => {
+    if reading == 0 { serve(FakeProcess { pid: 7 }) }
+    if reading == 20 { serve(FakeProcess { pid: 8 }) }
+    if reading == 50 { end_process(7) }
+  })
+
+  pids = lists().map(list => list.map(row => row.cut(' ').0).join(""))
+  expect code == 0 and pids == ["777", "777", "777888", "777888", "777888", "888", "888"]
+  expect lines_with("(api)") == ["8 (api) is now watched, from api.pid", "7 (api) has exited"]
+}
+
+test "a service keeps its readings whatever becomes of its file" {
+  code = run_following("--for 5s", reading => {
+    serve(mapping(reading))
+    match reading {
+      10 => io.save("api.pid", "")
+      20 => io.save("api.pid", "starting")
+      25 => io.save("api.pid", "4194305")
+      30 => io.remove("api.pid")
+      40 => io.save("api.pid", "7")
+      else => {}
+    }
+
+    Fs.denied = if 45 <= reading < 48 { ["api.pid"] } else { [] }
+  })
+
+  expect code == 0 and lines_with("(api)").is_empty() and lines_with("waiting").is_empty()
+  expect lists().map(list => list.size) == [3, 3, 3, 3, 3, 3] and lines_with("its first").size == 4
+}
+
+test "a stranger that gets the PID in a file that's left behind is left alone" {
+  arrives_at = each(5, 8)
+  code = run_following("{each("", "7")} --keep-free 25% {ample} --for 2s", reading => {
+    if reading == 0 { serve(mapping(0)) }
+    if reading == 5 { end_process(7) }
+    if reading == arrives_at {
+      show_with_kernel(FakeProcess { ..mapping(900), started: 9000 })
+    }
+  })
+
+  expect code == 0 and Kernel.swap_limit never called
+  expect lines_with("(api)") == ["7 (api) has exited"] and lists()[1..] == [[waiting], [waiting]]
+}
+
+test "a new process isn't raised if its arrival can't be printed" {
+  code = run_following("--keep-free 25% {ample}", reading => {
+    serve(if reading < 5 { mapping(0) } else { FakeProcess { ..mapping(900), pid: 8 } })
+    if reading == 5 { Stdout.write_unbuffered.answer_next(:failed(:full)) }
+  })
+
+  expect code == 1 and Kernel.swap_limit never called
+  expect Log.lines[0].ends_with("8 (api) is now watched, from api.pid")
+}
+
 // The last tests play three processes through generated events, and judge each round by what the
 // kernel holds. Address space is kept under 1,000 bytes, so that it's printed exactly.
 type Which = Int where 0 <= it <= 2

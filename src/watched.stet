@@ -376,7 +376,7 @@ pub fn Watched.rows(self, rules: Policy) -> List<Row> {
   })
 }
 
-fn Watched.announce(self, news: Str) {
+pub fn Watched.announce(self, news: Str) {
   claim if succeeds {
     last Clock.now returned now and io.printed() == "{@news_line(now, news)}\n".bytes
   }

@@ -3,6 +3,7 @@ import io
 import tasks
 import ./pid_file { PidFile }
 import ./policy { Policy }
+import ./procfs { Pid }
 import ./raising
 import ./report
 import ./watched { Watched }
@@ -27,6 +28,7 @@ pub fn watch(
 
   start = Clock.monotonic()
   var report_due = 0s, is_last = schedule.run_for == some(0s)
+  var known = Set.of(processes.map(watched => watched.process.pid))
 
   // A limit may be low already, and that needs no more readings.
   uninterrupted(() => {
@@ -61,8 +63,36 @@ pub fn watch(
         process.raise_limits(rules)
         process.announce_low_limits(rules, schedule.window)
       }
+
+      // A service may restart with the same PID, so its old process has to go first.
+      processes.retain(process => process.state is not :exited)
+      for edit file in files {
+        follow(edit file, edit processes, edit known, schedule, rules)
+      }
     })
   }
+}
+
+// Starts to watch the process that this file names now, unless its PID is being watched.
+fn follow(
+  edit file: PidFile,
+  edit processes: List<Watched>,
+  edit known: Set<Pid>,
+  schedule: Schedule,
+  rules: Policy,
+) {
+  reading = file.reread(known) else return
+  if has_pid(processes, reading.process.pid) { return }
+  known.add(reading.process.pid)
+  var process = Watched.new(reading)
+  process.announce("is now watched, from {file.name}")
+  process.raise_limits(rules)
+  process.announce_low_limits(rules, schedule.window)
+  processes.push(process)
+}
+
+pub fn has_pid(processes: [Watched], pid: Pid) -> Bool {
+  processes.any(watched => watched.process.pid == pid)
 }
 
 // A signal would otherwise make reads fail, and lose what's being printed.
