@@ -3,6 +3,7 @@
 import fcntl
 import os
 import re
+import shutil
 import subprocess
 import sys
 import time
@@ -197,6 +198,55 @@ def many_processes_and_many_descriptors():
     assert output.count(b"open files") == 2 * 501
 
 
+def start_service(path, files):
+    pid = start_holder(f"range(3, {files})", 200)
+    os.makedirs(os.path.dirname(path), exist_ok=True)
+    with open(path, "w") as file:
+        file.write(f" {pid}\n/srv/data\n")
+    return children[-1]
+
+
+def a_service_is_followed_by_its_pid_file():
+    first = start_service("run/api.pid", 180)
+    options = ["--pid-file", "run/api.pid", "--keep-free", "25%", "--allow-files", 900]
+    watchers = [Watcher(*options), Watcher(first.pid, *options)]
+    for watcher in watchers:
+        watcher.wait_for(rf"^{first.pid} .* open files +180 +360 ")
+
+    # A service manager may remove the whole folder. The process is left as a zombie.
+    shutil.rmtree("run")
+    first.kill()
+    for watcher in watchers:
+        watcher.wait_for(r"collisions: 0\nwaiting for a process from run/api.pid\n")
+    second = start_service("run/api.pid", 160)
+    for watcher in watchers:
+        watcher.wait_for(rf"^{second.pid} .* open files +160 +320 ")
+        before, after = watcher.output().split(" is now watched, from run/api.pid\n")
+        assert before.count("has exited") == 1 and "waiting" not in after, watcher.output()
+    assert prlimit(second.pid, RLIMIT_NOFILE) == (320, 1000)
+
+
+def a_pipe_or_a_huge_file_is_refused_at_once():
+    os.mkfifo("pipe.pid")
+    with open("huge.pid", "w") as file:
+        file.truncate(1 << 36)
+    for path in ("pipe.pid", "huge.pid", "/dev/zero"):
+        command = [os.environ["PROGRAM"], "--pid-file", path]
+        result = subprocess.run(command, capture_output=True, text=True, timeout=20)
+        assert (result.returncode, result.stdout) == (1, "") and path in result.stderr, result
+    os.remove("huge.pid")
+
+
+def many_pid_files():
+    options = []
+    for number in range(500):
+        with open(f"{number}.pid", "w") as file:
+            file.write(str(start(["sleep", "300"]).pid))
+        options += ["--pid-file", f"{number}.pid"]
+    output = subprocess.check_output([os.environ["PROGRAM"], "--for", "1s", *options])
+    assert output.count(b"open files") == 2 * 500 and b"waiting" not in output
+
+
 for check in (
     raises_stop_at_the_allowance_or_the_hard_limit,
     a_change_by_someone_else_is_followed,
@@ -207,6 +257,9 @@ for check in (
     several_watchers_leave_the_largest_reserve,
     a_raise_is_told_though_nobody_reads_the_output,
     many_processes_and_many_descriptors,
+    a_service_is_followed_by_its_pid_file,
+    a_pipe_or_a_huge_file_is_refused_at_once,
+    many_pid_files,
 ):
     try:
         check()
