@@ -31,6 +31,7 @@ pub type Track {
 
 pub fn Track.new(gauge: Gauge, at: MonotonicTime) -> Track {
   claim not result.fills_window
+  claim result.samples.size <= 1 and every sample in result.samples { gauge.used == sample.used }
 
   var track = Track { gauge }
   track.record(gauge, at, 0s)

@@ -24,6 +24,9 @@ claim never uses Kernel except [raising.apply]
 claim never uses raising.apply except [Watched.carry_out]
 claim never uses Watched.carry_out except [Watched.raise_limits]
 
+// No file is ever written, so a PID file is only read.
+claim never uses files except [files.read, Kernel]
+
 // A raise is chosen by the command line's lead, least gain and share to keep free.
 claim before Policy.decide(rules, _, _) {
   any cli.read<Options>(_, _, _, _, _) returned given {
@@ -46,7 +49,11 @@ const grace = 5s
 
 fn run(given: Options) -> u8 {
   var processes = List<Watched>()
-  for pid in Set.of(given.pids) {
+  pids = Set.of(given.pids).keys()
+  for next, pid in pids {
+    invariant processes.size == next
+    invariant every at, watched in processes { watched.process.pid == pids[at] }
+
     reading = procfs.read_any(pid) catch e {
       return io.report(1, "timeleft: can't watch {pid}: {system.unquoted_line(e.why())}")
     }
@@ -56,6 +63,8 @@ fn run(given: Options) -> u8 {
 
   var files = List<PidFile>()
   for given_file in given.pid_files {
+    invariant watcher.has_each_pid_once(processes)
+
     (file, reading) = pid_file.open(given_file.path()) catch e {
       return io.report(1, "timeleft: can't watch a process from {system.unquoted_line(e.problem)}")
     }

@@ -24,6 +24,14 @@ pub data Unusable { problem: Text }
 
 // Reads the file for the first time, and the process that it names.
 pub fn open(path: Path) -> (PidFile, Reading) {
+  claim if succeeds {
+    last read_entry(_) returned entry
+      and last procfs.read_any(entry.pid) returned reading
+      and result.1 == reading
+      and result.0.process == reading.process
+      and result.0.stands_for(entry, reading.process)
+  }
+
   Entry { pid, version } = read_entry(path)
   reading = procfs.read_any(pid) catch e { fail unusable(path, "it names {pid}: {e.why()}") }
   meanings = Map.of_pairs([(pid, Meaning { version, process: reading.process })])
@@ -33,6 +41,33 @@ pub fn open(path: Path) -> (PidFile, Reading) {
 // Reads the file again, and the process that it names, if that can be watched and is no stranger.
 // `known` has the PID of every process that has ever been watched.
 pub fn PidFile.reread(edit self, known: Set<Pid>) -> Reading? {
+  claim read_entry.calls.size == 1
+
+  // It gives the process that the file names, and remembers that.
+  claim if result is some(given) {
+    last read_entry(_) returned entry
+      and last procfs.read_any(entry.pid) returned reading
+      and given == reading
+      and @process == given.process
+      and @stands_for(entry, given.process)
+  } else {
+    @process == old @process
+  }
+
+  // A file that's been written since always gives its process, if that can be read.
+  claim after read_entry(_) returned entry { procfs.read_any(entry.pid) called }
+  claim result is not none
+    or read_entry failed _
+    or procfs.read_any failed _
+    or (last read_entry(_) returned entry and (old self).has_met(entry))
+
+  // One that hasn't never gives another process than it did.
+  claim every read_entry(_) returned entry {
+    if (old self).has_met(entry) {
+      @has_met(entry) and if result is some(given) { (old self).stands_for(entry, given.process) }
+    }
+  }
+
   Entry { pid, version } = read_entry(@path) catch _ { return none }
   reading = procfs.read_any(pid) catch e {
     if e is :gone and known.has(pid) { @meanings[pid] = Meaning { version, process: none } }
@@ -46,6 +81,14 @@ pub fn PidFile.reread(edit self, known: Set<Pid>) -> Reading? {
   @meanings[pid] = Meaning { version, process: reading.process }
   @process = reading.process
   reading
+}
+
+spec fn PidFile.has_met(self, entry: Entry) -> Bool {
+  @meanings.get(entry.pid) is some(meant) and meant.version == entry.version
+}
+
+spec fn PidFile.stands_for(self, entry: Entry, process: Identity) -> Bool {
+  @meanings.get(entry.pid) == Meaning { version: entry.version, process }
 }
 
 fn unusable(path: Path, why: Str) -> Unusable { Unusable { problem: "{path.display()}: {why}" } }

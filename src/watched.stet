@@ -39,6 +39,7 @@ const print_patience = 1s
 
 pub fn Watched.new(reading: Reading) -> Watched {
   claim result.process == reading.process and result.has_recorded(reading)
+  claim result.has_only(reading)
 
   now = Clock.monotonic()
   tracks = reading.gauges.map(gauge => Track.new(gauge, now))
@@ -48,6 +49,14 @@ pub fn Watched.new(reading: Reading) -> Watched {
 // Whether each track has the limit and the use that were read for its resource.
 spec fn Watched.has_recorded(self, reading: Reading) -> Bool {
   every at, gauge in reading.gauges { @tracks[at].gauge == gauge }
+}
+
+// Whether it's this reading's process, and has no other reading.
+pub spec fn Watched.has_only(self, reading: Reading) -> Bool {
+  @process == reading.process and every at, track in @tracks {
+    track.samples.size <= 1
+      and every sample in track.samples { reading.gauges[at].used == sample.used }
+  }
 }
 
 // Takes a new reading.

@@ -20,6 +20,7 @@ pub fn watch(
   schedule: Schedule,
   rules: Policy,
 ) -> Bool {
+  proved require has_each_pid_once(processes)
   claim before raising.apply(_, raise) { rules.allowance.covers(raise) }
 
   // It never goes on raising limits once it has failed to print something.
@@ -33,13 +34,17 @@ pub fn watch(
   // A limit may be low already, and that needs no more readings.
   uninterrupted(() => {
     for edit process in processes {
+      invariant has_each_pid_once(processes)
+
       process.raise_limits(rules)
       process.announce_low_limits(rules, schedule.window)
     }
   })
 
   loop {
-    processes.retain(process => process.state is not :exited)
+    invariant has_each_pid_once(processes)
+
+    drop_exited(edit processes)
     if processes.is_empty() and files.is_empty() { return false }
 
     elapsed = Clock.monotonic() - start
@@ -57,20 +62,46 @@ pub fn watch(
     }
 
     if tasks.sleep(max(start + wake - Clock.monotonic(), 0s)) is not :woke { is_last = true }
-    uninterrupted(() => {
-      for edit process in processes {
-        process.refresh(schedule.window)
-        process.raise_limits(rules)
-        process.announce_low_limits(rules, schedule.window)
-      }
-
-      // A service may restart with the same PID, so its old process has to go first.
-      processes.retain(process => process.state is not :exited)
-      for edit file in files {
-        follow(edit file, edit processes, edit known, schedule, rules)
-      }
-    })
+    uninterrupted(() => read_round(edit processes, edit files, edit known, schedule, rules))
   }
+}
+
+// Reads each process and each PID file, and makes the raises that are due.
+fn read_round(
+  edit processes: List<Watched>,
+  edit files: List<PidFile>,
+  edit known: Set<Pid>,
+  schedule: Schedule,
+  rules: Policy,
+) {
+  proved require has_each_pid_once(processes)
+  claim has_each_pid_once(processes)
+  claim before raising.apply(_, raise) { rules.allowance.covers(raise) }
+  claim before raising.apply(_, _) { io.write_stdout never failed }
+  claim if succeeds { io.write_stdout never failed }
+
+  for edit process in processes {
+    invariant has_each_pid_once(processes)
+
+    process.refresh(schedule.window)
+    process.raise_limits(rules)
+    process.announce_low_limits(rules, schedule.window)
+  }
+
+  // A service may restart with the same PID, so its old process has to go first.
+  drop_exited(edit processes)
+  for edit file in files {
+    invariant has_each_pid_once(processes)
+
+    follow(edit file, edit processes, edit known, schedule, rules)
+  }
+}
+
+fn drop_exited(edit processes: List<Watched>) {
+  proved require has_each_pid_once(processes)
+  claim has_each_pid_once(processes)
+
+  processes.retain(process => process.state is not :exited)
 }
 
 // Starts to watch the process that this file names now, unless its PID is being watched.
@@ -81,6 +112,29 @@ fn follow(
   schedule: Schedule,
   rules: Policy,
 ) {
+  proved require has_each_pid_once(processes)
+  claim has_each_pid_once(processes)
+  claim before raising.apply(_, raise) { rules.allowance.covers(raise) }
+  claim before raising.apply(_, _) { io.write_stdout never failed }
+  claim if succeeds { io.write_stdout never failed }
+
+  // The PID that the file gives is watched from now on, and no other process is touched.
+  claim if succeeds {
+    every PidFile.reread returned given {
+      if given is some(reading) { has_pid(processes, reading.process.pid) }
+    }
+  }
+
+  claim processes.size >= (old processes).size
+  claim every at, earlier in old processes { identical(processes[at], earlier) }
+
+  // A new process has only the reading that found it.
+  claim every at in (old processes).size..processes.size {
+    last PidFile.reread returned given
+      and given is some(reading)
+      and processes[at].has_only(reading)
+  }
+
   reading = file.reread(known) else return
   if has_pid(processes, reading.process.pid) { return }
   known.add(reading.process.pid)
@@ -95,6 +149,14 @@ pub fn has_pid(processes: [Watched], pid: Pid) -> Bool {
   processes.any(watched => watched.process.pid == pid)
 }
 
+pub spec fn has_each_pid_once(processes: [Watched]) -> Bool {
+  every later in 0..processes.size {
+    every earlier in 0..later {
+      processes[earlier].process.pid != processes[later].process.pid
+    }
+  }
+}
+
 // A signal would otherwise make reads fail, and lose what's being printed.
 fn uninterrupted<R>(work: fn() -> R fails io.Error) -> R { tasks.uncanceled(forever, work) }
 
@@ -107,6 +169,8 @@ fn is_waiting(file: PidFile, processes: [Watched]) -> Bool {
 
 // Returns whether any limit in it is marked LOW.
 fn print_report(processes: [Watched], files: [PidFile], rules: Policy) -> Bool {
+  proved require has_each_pid_once(processes)
+
   // What's printed is the report on every process's rows, then a line for each file that's waiting,
   // and nothing else.
   claim if succeeds {
