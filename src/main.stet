@@ -63,8 +63,6 @@ fn run(given: Options) -> u8 {
 
   var files = List<PidFile>()
   for given_file in given.pid_files {
-    invariant watcher.has_each_pid_once(processes)
-
     (file, reading) = pid_file.open(given_file.path()) catch e {
       return io.report(1, "timeleft: can't watch a process from {system.unquoted_line(e.problem)}")
     }

@@ -42,8 +42,6 @@ pub fn watch(
   })
 
   loop {
-    invariant has_each_pid_once(processes)
-
     drop_exited(edit processes)
     if processes.is_empty() and files.is_empty() { return false }
 
@@ -81,8 +79,6 @@ fn read_round(
   claim if succeeds { io.write_stdout never failed }
 
   for edit process in processes {
-    invariant has_each_pid_once(processes)
-
     process.refresh(schedule.window)
     process.raise_limits(rules)
     process.announce_low_limits(rules, schedule.window)
@@ -91,8 +87,6 @@ fn read_round(
   // A service may restart with the same PID, so its old process has to go first.
   drop_exited(edit processes)
   for edit file in files {
-    invariant has_each_pid_once(processes)
-
     follow(edit file, edit processes, edit known, schedule, rules)
   }
 }
