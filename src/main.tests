@@ -1210,6 +1210,25 @@ test "a stranger that gets the PID in a file that's left behind is left alone" {
   expect lines_with("(api)") == ["7 (api) has exited"] and lists()[1..] == [[waiting], [waiting]]
 }
 
+test "so is one whose PID a service wrote again just before it exited" {
+  pid = each(7, 8)
+  code = run_following("--keep-free 25% {ample} --for 2s", reading => {
+    if reading == 0 { serve(mapping(0)) }
+    if reading == 2 { serve(FakeProcess { ..mapping(0), pid }) }
+    if reading == 5 {
+      io.save("api.pid", "{pid}\n")
+      end_process(pid)
+    }
+
+    if reading == 6 {
+      show_with_kernel(FakeProcess { ..mapping(900), pid, started: 9000 })
+    }
+  })
+
+  expect code == 0 and Kernel.swap_limit never called
+  expect lines_with("(api)").last() == "{pid} (api) has exited" and lines_with("").last() == waiting
+}
+
 test "a new process isn't raised if its arrival can't be printed" {
   code = run_following("--keep-free 25% {ample}", reading => {
     serve(if reading < 5 { mapping(0) } else { FakeProcess { ..mapping(900), pid: 8 } })
