@@ -15,9 +15,9 @@ Keep the folder main.foreign beside the program. Here it watches your shell:
     tmp/main $$ --for 20s --allow-files 65536 --allow-memory 8G --allow-cpu 48h
     tmp/main $$ --for 0s --keep-free 25% --allow-files 65536    # raise it once, if it's low
 
-Give it as many PIDs as you like. The ID of any other thread is refused, with its process's PID. Without
-`--for`, it runs until they have all exited or you press Ctrl-C. For a process that leaks address
-space, it prints lines like these:
+Give it as many PIDs or PID files as you like. The ID of any other thread is refused, with its process's
+PID. Without `--for` or a PID file, it runs until they have all exited or you press Ctrl-C. For a
+process that leaks address space, it prints lines like these:
 
     2027-01-06T06:21:31Z 4492 (api) address space: raised the soft limit from 100MiB to 165MiB, which bought 3.2s (it had 2.7s left, and now has 6s)
     2027-01-06T06:21:32Z expected collisions: 1
@@ -28,6 +28,7 @@ The limits that get no date follow, each with the reason.
 
 | Option | Default | Meaning |
 |-|-|-|
+| `--pid-file PATH` | | Watch the process that this file names, and follow its restarts. It may be given several times. |
 | `--every TIME` | 5s | How often to read each process. The first forecast takes 16 readings. |
 | `--window TIME` | 15m | How far back a trend looks. |
 | `--report-every TIME` | 1m | How often to list the forecasts. Raises, changes and exits are printed at once. |
@@ -40,6 +41,35 @@ The limits that get no date follow, each with the reason.
 It exits with 1 if a process can't be watched at the start or output is lost, with 2 for a wrong
 option, and with 3 if `--for` ends the watch and the last list has a limit marked LOW. Run it as the
 processes' own user. Raising another user's limits takes CAP_SYS_RESOURCE.
+
+## Following a service
+
+To go on watching a service when it restarts, name its PID file, with or without other PIDs:
+
+    echo $$ > tmp/api.pid    # a service does this itself
+    tmp/main --pid-file tmp/api.pid --every 1s --for 20s --allow-files 65536
+
+The PID is the file's first line, ignoring blanks around it. At the start, each file has to name a
+process that can be watched, or the exit code is 1 and nothing is changed. It's read again at every
+reading, and a new process that it names is watched from then on, under the same options:
+
+    2027-01-06T06:21:31Z 4492 (api) has exited
+    2027-01-06T06:21:32Z expected collisions: 0
+    waiting for a process from api.pid
+    2027-01-06T06:21:33Z 4510 (api) is now watched, from api.pid
+
+The new process starts with no readings and its own limits. The old one is watched until it exits,
+whatever becomes of the file, and a process that's named twice is watched once. A file that's missing,
+unreadable or malformed, or names nothing that can be watched, is tried again at the next reading.
+
+While the last process that a file gave has exited, each list ends with the waiting line. That doesn't
+change the exit code. Only `--for`, a signal or lost output ends the watch.
+
+If a service dies and leaves its file behind, a stranger that gets its PID is left alone. That PID is
+only watched again once the file is written again. The stranger isn't noticed if the file was written,
+the service exited and its PID was reused, all between two readings. Nor is one whose PID was never
+watched, as when the file was already stale at the start. **Whoever can write the file chooses whose
+limits may be raised,** among the processes that you have the right to change.
 
 ## Keeping a share free
 
@@ -172,6 +202,17 @@ Forecasts:
 - After each reading, and before each raise, the PID's start time has been found to be the watched
   process's. It could still be reused in the microseconds between that and the raise.
 
+PID files:
+
+- No file is ever written, if src/kernel.c is taken on trust.
+- No two of the processes in a list have the same PID.
+- When a PID file is read again and has been written since, it gives the process that it names, if that
+  can be read. That PID is then watched, and a new process starts with only the reading that found it.
+  No other process's readings are touched.
+- A file that hasn't been written since it gave a process doesn't give another with that PID. The
+  claims cover one reading at a time, so that this is remembered while the file names other PIDs is only
+  tested. So is leaving a stranger alone if the service wrote its file and exited between two readings.
+
 That each expected time lies within its range is checked on every forecast.
 
 ## What's only tested
@@ -179,6 +220,10 @@ That each expected time lies within its range is checked on every forecast.
 - The loop that calls those steps: that each process is read, considered for a raise and reported, in
   that order and on time. A generated test runs the whole program beside three fake processes, with
   rivals and strangers, and compares each round's output with what the fake kernel holds.
+- That each PID file is read at the start and at every reading, parsing it, telling that it has been
+  written, announcing a new process, and the waiting line. A generated test restarts and replaces three
+  fake processes behind two files. The scripts restart a real one, but a real PID's reuse was only
+  tried by hand.
 - When LOW is announced, the exit code, and the amounts that a raise's news gives as free.
 - Parsing /proc and the command line, dropping readings that are older than the window, discounting
   bursts and noise, and finding a leak, steps or peaks at all. Noise and random peaks are still taken
