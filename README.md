@@ -160,58 +160,62 @@ the process gets SIGXCPU before it's killed.
 
 ## What's proved
 
+Several of these rules share a gap. It's only tested that they get the whole of your allowance, that they
+get your `--window`, and that LOW marks go by your `--keep-free`.
+
 Raises:
 
 - A raise only happens with an `--allow` option for that resource, and never goes beyond it.
-- A raise sets a soft limit that's above the one that the kernel has just reported, and no higher than
-  the hard limit, which it passes back unchanged. The only other write puts back the limit that the
-  previous write replaced. NOTES.md says when that's needed.
+- A raise sets a soft limit above the one that the kernel has just reported, and no higher than the hard
+  limit, which it leaves as reported. The only other change is to put back a limit that someone else set
+  at that very moment. NOTES.md says more about that.
 - A raise of processor time stops at least 5s below a finite hard limit.
 - A raise goes to the process and the resource whose current forecast chose it.
-- A raise is only chosen for a limit that's low, by the command line's share, or else for a collision
-  that's expected within the lead, when its gain is at least the minimum. Such a limit or collision gets
-  a raise or a reason, if there's an allowance, and each raise that's chosen is tried. That a trend
-  earns a raise whenever it would be useful is only tested.
+- A limit is only raised if it's low by `--keep-free`, or if it's expected to be hit within `--lead` and
+  the raise buys at least `--min-gain`. The lead is never less than two readings.
+- If a limit with an allowance is low, or expected to be hit within `--lead`, a raise is tried or there's
+  a reason why not. That a trend earns a raise whenever it would be useful is only tested.
 - Until a resource's readings have reached back a whole window, a trend only earns a raise if its
-  collision is expected within the time that they cover. That the window is the command line's, and
-  that this wait ends, and starts again after a gap, is only tested.
+  collision is expected within the time that they cover. That this wait ends, and starts again after a
+  gap, is only tested.
 - A low limit's raise is to the lowest limit that leaves twice the share free, counting the descriptors
   that it takes in, or else as far as it may go. If the trend earns one that's at least as high, that's
-  chosen instead. A raise for being low has a gain just when the limit has a date, and it's never
-  below 0s.
-- The gain is worked out for the very limit that the kernel is given. It ends where another of the
-  process's limits is expected to stop it, supposing that one is raised as far as it may be. If the
-  process handles SIGXCPU, processor time only stops it at the hard limit. Telling that is only tested.
-- Each raise that's made is announced, from its own limit and cause, and one that isn't made is not. If
-  a raise replaced someone's limit and couldn't put it back, there's a warning. Once something couldn't
-  be printed, nothing more is raised.
+  chosen instead.
+- The time that a raise bought is worked out for the very limit that's set. A low limit's raise gives
+  that time just when the limit has a date, and never as less than 0s.
+- The time bought ends where another of the process's limits is expected to stop it, even if that one is
+  raised as far as it may be. If the process handles SIGXCPU, processor time only stops it at the hard
+  limit. Telling whether it does is only tested.
+- Each raise that's made is announced, and one that isn't made is not. If a raise replaced someone's
+  limit and couldn't put it back, there's a warning. Once something couldn't be printed, nothing more
+  is raised.
 
 Forecasts:
 
 - A process's forecasts use the limits from its last reading, each for its own resource, or those that
   a raise has set or found since. A process whose last reading failed has no forecast.
-- If no reading that's held is higher than an earlier one, there's no collision date. A change of limit
-  doesn't alter the readings, and open files are counted without regard to the limit.
+- Use that never rises within the window gets no collision date, and a change of limit isn't taken for
+  a rise. That bursts and noise get no date isn't proved.
 - The printed list has each expected collision once, soonest first. Each line has its own forecast's
   PID, resource, soft and hard limit, time left and date.
 - A row of the list is given a LOW mark just when less than the share of its soft limit is free, with
   that percentage rounded down. If the hard limit, the 5s before it or the allowance rules out a raise,
   the mark's reason is one of those, and it's true. Printing the mark, and its other reasons (a refusal,
   or a limit that has only just changed), are only tested.
-- An ID is only accepted at the start if /proc has given it as the PID of its own process.
-- After each reading, and before each raise, the PID's start time has been found to be the watched
+- An ID is only accepted if it's a process's own PID, and not another thread's.
+- After each reading, and before each raise, the start time shows that the PID is still the watched
   process's. It could still be reused in the microseconds between that and the raise.
 
 PID files:
 
 - No file is ever written, if src/kernel.c is taken on trust.
 - No two of the processes in a list have the same PID.
-- When a PID file is read again and has been written since, it gives the process that it names, if that
-  can be read. That PID is then watched, and a new process starts with only the reading that found it.
-  No other process's readings are touched.
-- A file that hasn't been written since it gave a process doesn't give another with that PID. The
-  claims cover one reading at a time, so that this is remembered while the file names other PIDs is only
-  tested. So is leaving a stranger alone if the service wrote its file and exited between two readings.
+- When a reading finds a PID file newly written, the PID in it is watched, if that process can be read.
+  A new process starts with only that reading, and no other process's readings are touched.
+- If a reading found a service through its file, and the file hasn't been written since, the next reading
+  doesn't take a stranger with that PID for it. **Leaving a stranger alone at any later reading is only
+  tested,** and that's the usual case. So is leaving one alone if the service wrote its file and exited
+  between two readings.
 
 That each expected time lies within its range is checked on every forecast.
 
@@ -224,7 +228,8 @@ That each expected time lies within its range is checked on every forecast.
   written, announcing a new process, and the waiting line. A generated test restarts and replaces three
   fake processes behind two files. The scripts restart a real one, but a real PID's reuse was only
   tried by hand.
-- When LOW is announced, the exit code, and the amounts that a raise's news gives as free.
+- When LOW is announced, the AT ITS LIMIT mark, the exit code, and the amounts that a raise's news
+  gives as free.
 - Parsing /proc and the command line, dropping readings that are older than the window, discounting
   bursts and noise, and finding a leak, steps or peaks at all. Noise and random peaks are still taken
   for a trend now and then: the tests allow that in 3 of 100 watches of 360 readings. Noise with one or
