@@ -67,3 +67,61 @@ README.md or NOTES.md names each of these.
 - 19,000 descriptors over a lowered limit, a window of thousands of readings, control characters in a
   process's name, extreme options, the three signals and `nohup`.
 - Not tried: another user's processes, a raise that the kernel refuses, and a rival during a raise.
+
+## 2027-01-07, second review, at f23cbe1
+This looked where the first didn't. Shapes of use were swept through the forecast code in a scratch copy,
+and each finding was then seen with the built program on a real process. Unless it says otherwise, the
+options are `--every 100ms --window 18s --lead 72s --report-every 1s`, and the soft limit is 1024 files.
+
+### Bugs, worst first
+1. **A regular job's leak gets no date or raise, if the job also borrows files while it runs.** At the
+   defaults, it's a job that runs for 100s of every 275s.
+   - Input: `PID --for 120s --allow-files 20000`. The process starts with 100 files. Every 5.5s a job opens
+     100, and 2s later closes 50 of them. So use is `100 + 50*(t//5.5) + 100*(t%5.5 >= 3.5)`.
+   - Right: a date that stays, and a raise. README.md says that three like steps that are kept and evenly
+     spread are a trend, and that the date stays if the window is over three times the job's period.
+   - Seen: one list of 97 had a date, at 16s. From then on they said `no steady rise`, and the process ran
+     out of files at 97s, with its allowance unused. With a job of 1s, it was dated, raised and lived.
+2. **A moment's dip in use takes the date off a leak that comes in steps, and stops its raise.** Unlike
+   the first review's bug 2, use is back where it was within two readings.
+   - Input: `PID --for 50s`. The process starts with 100 files and opens 120 more every 5.5s. At 30s it
+     closes all but 10, and opens them again 0.15s later, as in a reload.
+   - Right: the date stays, as it did without the dip. SPEC.md discounts isolated bursts, and README.md says
+     that a spike or a one-off jump doesn't change a trend.
+   - Seen: it had a date from 17s to the dip. Every later list said `no steady rise`, and it ran out of files
+     at 44s. With `--lead 8s --allow-files 20000` it ran out too, unraised. Without the dip, it was raised.
+3. **A process is promised time that it doesn't get, if only its main thread blocks SIGXCPU.**
+   - Input: `PID --every 100ms --window 2s --lead 30s --for 9s --allow-files 9000`. The soft limits are 400
+     files and 6s of processor time, with a hard one of 1000s. A busy thread opens 50 files a second. The
+     main thread starts it, and then blocks SIGXCPU for itself alone. There's no handler.
+   - Right: no raise, as when no thread blocks it. The signal goes to the other thread and kills the
+     process, and NOTES.md says that a limit isn't raised if another would stop the process about as soon.
+   - Seen: `raised the soft limit from 400 to 3111, which bought 54s`. SIGXCPU killed it 4s later.
+
+### Known gaps that could hurt, for the owner to decide
+README.md or NOTES.md names each of these. Each was run with an allowance.
+- **Growing peaks are missed if the base grows too.** With use of `300 + 5*t + 300*(t%2.4 < 0.8)`, there was
+  no date after 3s, and the process ran out at 86s, unraised. The same peaks over a flat base were dated and
+  raised. README.md says both that such peaks are a trend, and that a cycle shouldn't free this much.
+- **Rare peaks make the date far too late.** With `300 + 3*t + 500*(t%6 < 0.3)`, the last list gave 2m41s
+  left, with a range from 2m34s. The process ran out a second later, at its 13th like peak, unraised.
+- **A rise that has stopped blocks another limit's raise.** Address space grew from 19s to 29.5s and stayed
+  at 500MiB of 512MiB, with no allowance. It was listed with 0s left, so a leak of 58 files a second was
+  `not raised: address space would run out anyway`, and ran out at 36s. Without that rise, it was raised.
+- **A steady leak into an array that doubles looks like bursts.** At 5MB a second under 400MiB, it had
+  `no steady rise` for most of its life, and `realloc` failed at 55s. `--keep-free 25%` didn't help.
+- **Ordinary traffic passes for a leak more often than README.md's 3 in 100 suggests.** Each of 100
+  processes held about 700 files, opened at random and kept for 1.2s on average (a minute at the defaults).
+  In 360 readings, 19 got a date and 7 were raised, one to 2393. None was seen with over 803.
+
+### Tried, with nothing wrong
+- A rival that set the limit 32,000 times during 18,000 raises, half of the time lowering the hard limit
+  too. None of its limits was lost. A raise that's refused (by a seccomp filter) was announced once, and
+  had the right reason in the list and in its LOW mark.
+- Signals sent to the whole process group, a watcher that was stopped for 10s, one that watched itself,
+  and an output that was closed or on a full disk.
+- 600 PID files at once, a swapped link to a parent folder, and paths with `..`, commas, stars and bytes
+  that aren't UTF-8. Process names that are empty, wide or look like lines of /proc. Sizes such as `1.5G`.
+- In the scratch copy: even, paired and noisy steps, jobs that use processor time, flat cycles of five
+  shapes, and leaks that stop.
+- Not tried: another user's processes, since this review wasn't allowed to change user.
