@@ -322,15 +322,19 @@ test "processor time only cuts a gain short where it's sure to stop the process"
 
 // Runs the program at a fiftieth of the default times, so that 6s stands for five minutes.
 // `process(n)` is what it will find at reading n, after n tenths of a second.
-fn run_briskly(seconds: Int, process: concurrent fn(Int) -> FakeProcess) -> u8 {
-  options = "--every 100ms --window 18s --lead 72s --min-gain 2s --report-every 1s --for {seconds}s"
-  allowances = "--allow-files 100000 --allow-memory 100G --allow-cpu 10h"
+fn run_briskly_with(options: Str, process: concurrent fn(Int) -> FakeProcess) -> u8 {
   run_with_state(
-    "7 {options} {allowances}",
+    "7 --every 100ms --window 18s --report-every 1s {options}",
     0,
     (edit _unused, reading) => show_with_kernel(process(reading)),
     100ms,
   )
+}
+
+const ample = "--allow-files 100000 --allow-memory 100G --allow-cpu 10h"
+
+fn run_briskly(seconds: Int, process: concurrent fn(Int) -> FakeProcess) -> u8 {
+  run_briskly_with("--lead 72s --min-gain 2s --for {seconds}s {ample}", process)
 }
 
 fn soft_limit(resource: Resource) -> u64 {
@@ -678,12 +682,34 @@ test "two steps get no date though the use between them jitters" {
   expect code == 0 and lines_with("its first") == [] and Kernel.swap_limit never called
 }
 
+// Returns how much two bursts have added by this reading. They start at 20s and at 26.75s.
+fn two_bursts(reading: Int, size: Int, length: Duration) -> Int {
+  starts = [20s, 26750ms]
+  starts.sum(start => size * (100ms * reading - start).ms().clamp(0, length.ms()) / length.ms())
+}
+
+test "two bursts that take a while get no date and no raise" {
+  length = each(1300ms, 2s, 2500ms)
+  code = run_briskly(44, reading => holding(100 + two_bursts(reading, 300, length)))
+  expect code == 0 and lines_with("its first") == [] and soft_limit(:files) == 1024
+}
+
+test "nor do two spells of work in a process that's otherwise asleep" {
+  code = run_briskly(44, reading => {
+    FakeProcess {
+      pid: 7,
+      user_ticks: two_bursts(reading, 200, 2s),
+      cpu: Limit { ..no_limit, soft: 6 },
+    }
+  })
+
+  expect code == 0 and lines_with("its first") == [] and soft_limit(:cpu) == 6
+}
+
 test "the same rise is a burst once there are enough readings before it" {
   expect run_warm_up(30, "--for 70s --report-every 1s") == 0
   expect Kernel.swap_limit never called and lines_with("its first").is_empty()
 }
-
-const ample = "--allow-files 100000 --allow-memory 100G --allow-cpu 10h"
 
 // Keeps a quarter of each limit free, with a reading each tenth of a second.
 fn run_with_reserve(arguments: Str, play: concurrent fn(Int) fails io.Error) -> u8 {
