@@ -54,6 +54,48 @@ test "nor do two bursts" {
   }
 }
 
+// Use climbs by `pace` at each of `length` readings after `start`, and stays up.
+data Spell { start: Int, length: Int, pace: Int }
+
+fn Spell.added(self, i: Int) -> Int { @pace * (i - @start).clamp(0, @length) }
+
+// Draws two spells that last for no more than `longest` in all. They may overlap, or be cut short
+// by either end of the samples.
+fn draw_spells(edit rng: random.Rng, count: Int, longest: Int) -> List<Spell> {
+  first = rng.below(longest + 1)
+  lengths = [first, longest - first - rng.below(min(longest - first, 3) + 1)]
+  lengths.map(length => {
+    Spell { start: rng.below(count + length) - length, length, pace: 10 << rng.below(6) }
+  })
+}
+
+test "nor do two long ones, while they last for under half of the window in all" (seed: u32) {
+  var rng = random.new(Int(seed))
+  count = each(16, 25, 60, 181)
+  base = each("flat", "falling", "ticking", "released")
+  for longest in 1..=count * 7 / 16 {
+    spells = draw_spells(edit rng, count, longest)
+    event = rng.below(count)
+    expect fit(series(count, i => {
+      added = spells.sum(spell => spell.added(i))
+      match base {
+        "flat" => added
+        "falling" => 1000 - i + added
+        "ticking" => added + if i >= event { 1 } else { 0 }
+        else => if i < count - event / 8 { added } else { 0 }
+      }
+    })) is none
+  }
+}
+
+test "two long bursts don't change the rate of a leak" (seed: u32) {
+  var rng = random.new(Int(seed))
+  for longest in 1..=60 {
+    spells = draw_spells(edit rng, 181, longest)
+    expect rising(series(181, i => 2 * i + spells.sum(spell => spell.added(i)))).typical == 2.0
+  }
+}
+
 test "a warm-up that lasts for four of the first readings is never a trend" {
   for count in 16..=181 { expect fit(series(count, i => 100 * min(i, 4))) is none }
 }
@@ -399,6 +441,19 @@ test "few watches take noise for a trend because of one or two bursts" {
   }
 
   expect mistakes <= 10
+}
+
+test "nor because of two long bursts" {
+  var rng = random.new(1), mistakes = 0
+  spread = each(3, 20)
+  for _ in 0..50 {
+    first = Spell { start: 170, length: 13 + rng.below(18), pace: 20 }
+    second = Spell { ..first, start: 200 + rng.below(80) }
+    samples = series(360, i => rng.below(spread) + first.added(i) + second.added(i))
+    if is_ever_a_trend(samples) { mistakes += 1 }
+  }
+
+  expect mistakes <= 5
 }
 
 test "a leak is still found under noise and a burst" {
