@@ -121,6 +121,13 @@ To see a leak under such a cycle, the lowest and the highest use in each quarter
 fitted too. For that the cycle has to fit in the window four times, and shouldn't free more than the
 whole window leaks.
 
+**Bursts.** One or two climbs that are over three times as steep as the usual use, and over three times
+as large as any other, are bursts. Use is only dated if it rises without them too. The rule for long
+ones is that they're bursts while they last for no more than 7/16 of the readings in all, which is about
+6½ minutes at the defaults. Any longer, and they can't be told from a leak, and may be dated and raised.
+A pause of a 32nd of the readings ends a climb. Long bursts that don't stand out like that from noise or
+a cycle may get a passing date.
+
 **Steps,** such as a regular job makes, are a trend once three like ones are kept and spread evenly
 across the readings. The rate is their average. One or two are isolated bursts, so the window has to be
 over three times the job's period for the date to stay.
@@ -134,7 +141,7 @@ The newest step counts as kept at once, unless spikes of half its size have come
 window. So a first spike that comes just when a third step was due gets a date while it lasts, and may
 get a raise.
 
-Flat, noisy use with two large steps still gets a passing date in about 1 of 10 simulated watches. A
+Flat, noisy use with two large bursts still gets a passing date in about 1 of 20 simulated watches. A
 stricter rule would miss more of the faint leaks that a burst lands on.
 
 **Peaks** that come four or more times a window and keep growing are a trend, even over a flat base,

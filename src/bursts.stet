@@ -1,9 +1,98 @@
-// Tells a rise from noisy, flat use that one or two bursts have lifted. Each burst adds rises to
-// those that the noise makes by chance, and together they can pass for a trend.
+// Tells a rise from flat use that one or two bursts have lifted.
 import ./trend { Sample }
 
-// Whether three flat levels fit the points far better than growth at this rate does, and there's
-// no clear rise within those levels.
+// Use climbs by `size`, from the sample at `foot` to the one at `top`.
+data Climb { foot: Int, top: Int, size: Int }
+
+// A burst is over this many times as steep as the usual use, and as large as any climb but one.
+const burst_factor = 3
+
+// Returns the samples as they'd be if the bursts and the time that they took had never been.
+// Returns none if there's one short burst at most, which a median outvotes, or if they last for
+// about half of the samples, as a leak does.
+pub fn cut_out(samples: [Sample]) -> List<Sample>? {
+  require samples.size >= trend.min_samples
+  claim if result is some(rest) { rest.size >= trend.min_samples }
+
+  climbs = steep_climbs(samples)
+  third_largest = climbs.map(climb => climb.size).sorted().reversed().get(2) else 0
+  found = climbs.filter(climb => {
+    climb.size > third_largest * burst_factor and not ends_a_dip(samples, climb)
+  })
+
+  length = found.sum(burst => burst.top - burst.foot)
+  is_harmless = found.size < 2 and length <= samples.size / 16
+  if is_harmless or length * 16 > samples.size * 7 { return none }
+
+  var rest = copy samples
+  for _, burst in reverse found { cut(edit rest, burst, noise: third_largest / 4) }
+
+  // If too few are left for a fit, some count twice.
+  count = max(rest.size, trend.min_samples)
+  List.filled_by(count, i => rest[i * rest.size / count])
+}
+
+// Whether use had been over halfway up this climb before, and for longer than a spike.
+fn ends_a_dip(samples: [Sample], climb: Climb) -> Bool {
+  halfway = samples[climb.foot].used + climb.size / 2
+  samples[..climb.foot].count(sample => sample.used > halfway) > samples.size / 16
+}
+
+// Use that falls by no more than `noise` hasn't given any of the burst back.
+fn cut(edit samples: List<Sample>, burst: Climb, noise: Int) {
+  foot = samples[burst.foot]
+  span = samples[burst.top].at - foot.at
+
+  // Only what's still held is taken off, or the end of a spike would be left as a drop.
+  var held = burst.size
+  for edit sample in samples[burst.top + 1..] {
+    held = (sample.used - max(foot.used - noise, 0)).clamp(0, held)
+    sample = Sample { at: sample.at - span, used: sample.used - held }
+  }
+
+  samples.remove_range(burst.foot + 1, burst.top + 1)
+}
+
+// Returns the spells in which use grew far faster than usual, in order. Growth is taken over a few
+// samples, so that a short pause doesn't cut a climb in two.
+fn steep_climbs(samples: [Sample]) -> List<Climb> {
+  reach = max(samples.size / 32, 1)
+  gains = List.filled_by(samples.size - reach, i => samples[i + reach].used - samples[i].used)
+
+  // Bursts may make half of the gains, so the usual one is taken from well below the median.
+  usual = max(gains.sorted()[gains.size / 3], 0)
+  var climbs = List<Climb>(), start = 0
+  for i in 0..=gains.size {
+    if i < gains.size and gains[i] > usual * burst_factor { continue }
+    if start < i {
+      // It may overlap the climb before it, whose growth mustn't count twice.
+      climbs.push(climb_within(samples, max(start, climbs.last()?.top else 0), i + reach))
+    }
+
+    start = i + 1
+  }
+
+  climbs
+}
+
+// Returns the shortest climb to the highest of the samples `from..to`, from the lowest before it.
+fn climb_within(samples: [Sample], from: Int, to: Int) -> Climb {
+  var top = from
+  for i in from..to {
+    if samples[i].used > samples[top].used { top = i }
+  }
+
+  var foot = top
+  for i in reverse from..top {
+    if samples[i].used < samples[foot].used { foot = i }
+  }
+
+  Climb { foot, top, size: samples[top].used - samples[foot].used }
+}
+
+// A burst that doesn't stand out from the noise adds rises to those that the noise makes by chance,
+// and together they can pass for a trend. This says whether three flat levels fit the points far
+// better than growth at this rate does, and there's no clear rise within those levels.
 pub fn explain(points: [Sample], rate: F64) -> Bool {
   require points.size >= 3
 

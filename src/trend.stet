@@ -4,6 +4,7 @@
 // spike. Growth is measured from each stretch to the next but one, which gives 14 slopes. A burst
 // that stays, as one of processor time does, spoils only the two or three slopes that span it. So
 // the rate is the median slope, and the range leaves out the three lowest and the three highest.
+// Longer bursts can spoil most of the slopes, so the rise has to show with the bursts cut out too.
 //
 // A limit is met by the peaks of use, so a peak that comes in five stretches counts in the level.
 //
@@ -41,7 +42,7 @@ pub fn fit(samples: [Sample]) -> Trend? {
   // Flat or falling use has no trend.
   claim if never_rises(samples) { result is none }
 
-  base = fit_steps(samples) else fit_steady(samples)
+  base = fit_steps(samples) else fit_around_bursts(samples)
   by_peaks = peaks.fit(samples) else return base
   if base is some(fitted) and fitted.typical >= by_peaks.slow { return base }
   Trend { ..by_peaks, level: max(by_peaks.level, level(samples, by_peaks.typical)) }
@@ -59,6 +60,22 @@ fn fit_steps(samples: [Sample]) -> Trend? {
     typical: found.rate,
     fast: max(slopes[slope_count - 1 - outlier_count], found.rate),
   }
+}
+
+fn fit_around_bursts(samples: [Sample]) -> Trend? {
+  require samples.size >= min_samples
+  claim if never_rises(samples) { result is none }
+
+  whole = fit_steady(samples)
+  if whole is none and not mostly_rises(stretch_middles(samples)) { return none }
+  rest = bursts.cut_out(samples) else return whole
+  calm = try fit_steady(rest)
+
+  // The whole has more samples to go by, so it wins unless the rest rules its rate out. The rest
+  // alone has to rise evenly, or noise would get a second chance.
+  if whole is some(fitted) and fitted.typical <= calm.fast { return fitted }
+  if whole is none and calm.fast > calm.slow * 3.0 { return none }
+  Trend { ..calm, level: level(samples, calm.typical), fast: whole?.fast else calm.fast }
 }
 
 fn fit_steady(samples: [Sample]) -> Trend? {

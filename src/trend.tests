@@ -73,7 +73,10 @@ test "nor do two long ones, while they last for under half of the window in all"
   var rng = random.new(Int(seed))
   count = each(16, 25, 60, 181)
   base = each("flat", "falling", "ticking", "released")
-  for longest in 1..=count * 7 / 16 {
+
+  // A tick, or a short pause between the two, adds to the time that use climbs for.
+  pause = max(count / 32, 1)
+  for longest in 1..=count * 7 / 16 - 2 * pause {
     spells = draw_spells(edit rng, count, longest)
     event = rng.below(count)
     expect fit(series(count, i => {
@@ -96,6 +99,11 @@ test "two long bursts don't change the rate of a leak" (seed: u32) {
   }
 }
 
+test "nor do they take its date off, though they make most of its slopes far too steep" {
+  spells = [Spell { start: 11, length: 13, pace: 320 }, Spell { start: 115, length: 45, pace: 320 }]
+  expect rising(series(181, i => 2 * i + spells.sum(spell => spell.added(i)))).typical == 2.0
+}
+
 test "a warm-up that lasts for four of the first readings is never a trend" {
   for count in 16..=181 { expect fit(series(count, i => 100 * min(i, 4))) is none }
 }
@@ -106,6 +114,16 @@ test "a burst doesn't change the rate of a leak, wherever it comes" {
   for start in 0..count {
     trend = rising(series(count, i => 1000 + 2 * i + burst.added(count, start, i)))
     expect trend.typical == 2.0 and trend.slow == 2.0 and trend.fast == 2.0
+  }
+}
+
+test "nor does a long dip's end pass for a burst" {
+  for length in 12..=20 {
+    for start in 0..160 by 3 {
+      trend =
+        rising(series(181, i => 1000 + 2 * i - if start <= i < start + length { 900 } else { 0 }))
+      expect trend.typical == 2.0
+    }
   }
 }
 
