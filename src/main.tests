@@ -631,6 +631,36 @@ test "a process that maps 48MiB more every 6s is raised after its third step" {
   expect code == 0 and lines_with("its first")[0].contains("+8MiB/s")
 }
 
+// Expects a date in each of these seconds' lists, and growth within a tenth of `rate` bytes a
+// second.
+fn expect_dates(from: Int, to: Int, rate: F64) {
+  for row in lines_with("7 api address space")[from..to + 1] {
+    growth = row.cut('+').1?.cut_text("B/s").0.to_float() else 0.0
+    expect row.contains("its first") and (growth - rate).abs() <= rate / 10.0
+  }
+}
+
+// Maps this much, and expects the limit to have been raised in time for it.
+fn mapping_within_limit(bytes: Int) -> FakeProcess {
+  expect bytes <= Int(Kernel.limits.get((7, :memory))?.soft else 1024)
+  mapping(bytes)
+}
+
+// Every 5.5s a job takes 100, and 2s later it frees all but `kept` of that.
+fn borrowing_job(reading: Int, kept: Int) -> Int {
+  100 + kept * (reading / 55) + if reading % 55 >= 35 { 100 } else { 0 }
+}
+
+test "a job that borrows more than it keeps is dated by what it keeps, and raised in time" {
+  expect run_briskly(120, reading => mapping_within_limit(borrowing_job(reading, 50))) == 0
+  expect_dates(20, 120, 9.0)
+}
+
+test "a job that keeps nothing gets no date and no raise" {
+  expect run_briskly(120, reading => mapping(borrowing_job(reading, 0))) == 0
+  expect lines_with("its first") == [] and Kernel.swap_limit never called
+}
+
 test "a job that spends 0.7s every 6s is listed at its average, and not at the trickle between" {
   code = run_briskly(40, reading => {
     job = 70 * (reading / 60) + 10 * min(reading % 60, 7)
