@@ -227,6 +227,29 @@ test "a job is followed by what it keeps, and not by what it borrows or by a bur
   expect is_within_a_third(rising(burst).typical, rate)
 }
 
+// Returns the use at reading i, if each run keeps `kept`, and holds `borrowed` more for `length`.
+fn Job.used(self, i: Int, kept: Int, borrowed: Int, length: Int) -> Int {
+  (kept * @done(i) + borrowed * (@done(i) - @done(i - length))) / 1000
+}
+
+test "however much it borrows and for however long, and it's counted from the tops" (
+  size: u16,
+  phase: u8,
+) {
+  period = each(8, 13, 24, 37, 46, 55, 60)
+  borrowed = each(10, 50, 1 + Int(size))
+  for length in 1..period by 1 + period / 12 {
+    job = Job { first: (Int(phase) + 7 * length) % period - period, period }
+    trend = rising(series(181, i => job.used(i, 50, borrowed, length)))
+    expect is_within_a_third(trend.typical, 50.0 / F64(period))
+
+    // The level is between the top of the last run and that of the next, give or take a reading.
+    top = F64(job.used(180, 50, 0, length) + borrowed)
+    expect top - trend.typical <= trend.level <= top + 50.0 + trend.typical
+    expect fit(series(181, i => job.used(i, 0, borrowed, length))) is none
+  }
+}
+
 test "the level of rare steps reaches the next one's by the time that it comes" {
   period = each(37..=60)
   for first in 0..period {
