@@ -39,8 +39,8 @@
   the way of a raise, the list says that it awaits more readings.
 - That wait starts again if a gap in the readings leaves the oldest eighth of the window empty.
 - There's a single window, so a forecast takes up to about half of it to follow a change in use.
-- Time left under steps is counted from the line through their tops, so it may end up to a step early.
-  Processor time is counted from what's been spent.
+- Time left under steps is counted from the line through their tops, with whatever a job borrows, so it
+  may end up to a step early. Processor time is counted from what's been spent.
 - Open files may be raised past the 1024 that `select` can use.
 - A limit that someone else lowers may be raised again, within the allowance.
 - Use that's stuck at its limit is flat, so it has no date, and isn't raised without `--keep-free`.

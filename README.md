@@ -132,6 +132,10 @@ a cycle may get a passing date.
 across the readings. The rate is their average. One or two are isolated bursts, so the window has to be
 over three times the job's period for the date to stay.
 
+A job may also borrow any amount while it runs. Its rate is what it keeps, and the time left is counted
+from the tops of its runs. If it holds that loan for over a quarter of the time, its runs have to be
+alike, and a step has to be over twice what use usually moves between two readings.
+
 The rule for uneven steps is that they count as like within a factor of three of the third largest,
 and as evenly spread if they span about half of the readings, with no gap over twice as long as
 another. Any other steps are bursts, unless there are about five or more across the readings, which

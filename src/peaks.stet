@@ -1,5 +1,5 @@
 // Finds peaks that keep growing, whatever use does between them.
-import ./steps { kept_use }
+import ./steps { kept_use, loans, usual_loan }
 import ./trend { Sample, Trend, never_rises }
 
 // `height` is how much of the use at its top was given back. `blur` is how far the next highest
@@ -60,10 +60,8 @@ fn never_grows(samples: [Sample]) -> Bool {
 // Returns the spells in which use is at least a third as high as it gets in each third of the
 // samples. Heights are measured from what's kept, so a leak below the peaks doesn't join them up.
 fn find_peaks(samples: [Sample]) -> List<Peak> {
-  kept = kept_use(samples)
-  heights = List.filled_by(samples.size, i => samples[i].used - kept[i].used)
-  tallest = List.filled_by(3, i => third(heights, i).max() else panic("no third is empty"))
-  reached = tallest.sorted()[0]
+  heights = loans(samples, kept_use(samples))
+  reached = usual_loan(heights)
   if reached == 0 { return [] }
 
   var peaks = List<Peak>(), start = 0
@@ -84,8 +82,4 @@ fn find_peaks(samples: [Sample]) -> List<Peak> {
   }
 
   peaks
-}
-
-fn third(heights: [Int], i: Int) -> [Int] {
-  heights[heights.size * i / 3..heights.size * (i + 1) / 3]
 }

@@ -22,17 +22,36 @@ pub fn fit(samples: [Sample]) -> Steps? {
   if samples.all(sample => sample.used >= now.used) { return none }
 
   kept = kept_use(samples)
+  fit_borrowing(samples, kept) else fit_kept(samples, kept, 0)
+}
+
+// A job may borrow more than it keeps, and give that back when it ends.
+fn fit_borrowing(samples: [Sample], kept: [Sample]) -> Steps? {
+  borrowed = usual_loan(loans(samples, kept))
+  if borrowed == 0 { return none }
+
+  // The newest run may not have ended, so it keeps no more than its top less the usual loan.
+  recent = samples[samples.size * 2 / 3..]
+  top = recent.map(sample => sample.used).max() else panic("no third is empty")
+  settled = kept.map(sample => Sample { ..sample, used: min(sample.used, top - borrowed) })
+  found = try fit_kept(samples, settled, borrowed)
+
+  // A leak that goes on during a run seems to be kept from its start, which puts the level early.
+  reached = trend.peak(recent, found.rate, samples[samples.size - 1].at)
+  Steps { ..found, level: min(found.level, reached) }
+}
+
+// `borrowed` is how far each run's top is above what it keeps.
+fn fit_kept(samples: [Sample], kept: [Sample], borrowed: Int) -> Steps? {
   rises = steep_rises(kept)
   usual = try rises.map(rise => rise.size).sorted().reversed().get(min_steps - 1)
   (smallest, largest) = (usual.ceil_div(size_factor), usual * size_factor)
   var steps = rises.filter(rise => smallest <= rise.size <= largest)
 
-  // Steps have to stand out from noise and cycles, which give back much of the time.
-  given_back = List.filled_by(samples.size, i => samples[i].used - kept[i].used).sorted()
-  if usual <= 2 * given_back[samples.size * 3 / 4] { return none }
-
-  // A step that has only just come has to stand out from any spikes too, or it may be one.
-  (lately, tallest_spike) = (samples.size - samples.size / 16, given_back[samples.size - 1])
+  // A step that has only just come has to stand out from any spikes, or it may be one.
+  given_back = loans(samples, kept)
+  lately = samples.size - samples.size / 16
+  tallest_spike = (given_back.max() else panic("there are samples")) - borrowed
   steps.retain(step => step.top < lately or step.size > 2 * tallest_spike)
   if steps.size < min_steps or not are_spread_evenly(steps, samples.size) { return none }
 
@@ -44,9 +63,26 @@ pub fn fit(samples: [Sample]) -> Steps? {
   discounted = bursts.sum(burst => burst.size)
   rate = trend.slope(kept[first], Sample { ..kept[last], used: kept[last].used - discounted })
 
+  // Noise and cycles give back much of the time, as a job that borrows may. But noise doesn't
+  // repeat, and a cycle that drifts against the readings climbs by less than it moves between two.
+  stands_out = if borrowed == 0 {
+    usual > 2 * given_back.sorted()[samples.size * 3 / 4]
+  } else {
+    repeats(samples, steps[1].top - first, rate) and usual > 2 * trend.usual_move(samples)
+  }
+
+  if not stands_out { return none }
+
   // A step that's overdue is still only one step.
-  since_newest = min(now.at - kept[newest].at, kept[newest].at - kept[previous].at)
-  Steps { rate, level: F64(kept[newest].used) + rate * since_newest.float_seconds() }
+  now = samples[samples.size - 1].at
+  since_newest = min(now - kept[newest].at, kept[newest].at - kept[previous].at)
+  Steps { rate, level: F64(kept[newest].used + borrowed) + rate * since_newest.float_seconds() }
+}
+
+// Whether most samples have grown at about this rate since the one that's `period` before them.
+fn repeats(samples: [Sample], period: Int, rate: F64) -> Bool {
+  slopes = List.filled_by(samples.size - period, i => trend.slope(samples[i], samples[i + period]))
+  slopes.count(slope => (slope - rate).abs() <= rate / 3.0) * 4 >= slopes.size * 3
 }
 
 // Returns how much of each sample's use has been held ever since.
@@ -54,6 +90,20 @@ pub fn kept_use(samples: [Sample]) -> List<Sample> {
   var kept = copy samples
   for i in reverse 1..kept.size { kept[i - 1].used = min(kept[i - 1].used, kept[i].used) }
   kept
+}
+
+// Returns how much of each sample's use isn't kept.
+pub fn loans(samples: [Sample], kept: [Sample]) -> List<Int> {
+  List.filled_by(samples.size, i => samples[i].used - kept[i].used)
+}
+
+// Returns how high these loans get in every third of the samples, so that two spikes don't count.
+pub fn usual_loan(amounts: [Int]) -> Int {
+  tallest = List.filled_by(3, i => {
+    amounts[amounts.size * i / 3..amounts.size * (i + 1) / 3].max() else panic("no third is empty")
+  })
+
+  tallest.sorted()[0]
 }
 
 // Returns the spells in which use grew faster than its usual pace. Growth is taken over a few

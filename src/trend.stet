@@ -216,6 +216,12 @@ pub fn slope(from: Sample, to: Sample) -> F64 {
   F64(to.used - from.used) / (to.at - from.at).float_seconds()
 }
 
+// Returns the median of how far use moves between one sample and the next.
+pub fn usual_move(samples: [Sample]) -> Int {
+  moves = List.filled_by(samples.size - 1, i => (samples[i + 1].used - samples[i].used).abs())
+  moves.sorted()[moves.size / 2]
+}
+
 // Returns the lower quartile of the first half of the samples, and that of the second.
 fn floors(samples: [Sample]) -> (Sample, Sample) {
   earlier = samples[..samples.size / 2]
@@ -251,7 +257,7 @@ fn cycle_peak(samples: [Sample], rate: F64) -> F64 {
   min(peaks.sorted()[quarter_count / 2], peaks[quarter_count - 1])
 }
 
-fn peak(samples: [Sample], rate: F64, now: MonotonicTime) -> F64 {
+pub fn peak(samples: [Sample], rate: F64, now: MonotonicTime) -> F64 {
   carried(samples, rate, now).max() else panic("no stretch is empty")
 }
 
