@@ -687,6 +687,36 @@ test "batches that keep growing are dated from their peaks, and raised in time" 
     ]
 }
 
+// It holds 300 more for the first 0.8s of every 2.4s.
+fn regular_peaks(reading: Int) -> Int {
+  300 + if reading % 24 < 8 { 300 } else { 0 }
+}
+
+test "a leak under far larger peaks is dated, and raised in time" {
+  code = run_briskly(100, reading => {
+    if reading == 840 { expect soft_limit(:memory) > 1024 }
+    mapping_within_limit(regular_peaks(reading) + reading / 2)
+  })
+
+  expect code == 0
+  expect_dates(20, 100, 5.0)
+}
+
+test "its date is counted from the peaks" {
+  expect run_briskly_with("--for 60s", reading => mapping(regular_peaks(reading) + reading / 2))
+    == 0
+  for second in 20..=60 {
+    left = lines_with("7 api address space")[second].words().get(8) else "none"
+    expect [83, 84, 85, 86].any(end => left == duration_text(1s * (end - second)))
+  }
+}
+
+test "the same peaks without the leak get no date and no raise" {
+  expect run_briskly(100, reading => mapping(regular_peaks(reading))) == 0
+  expect Kernel.swap_limit never called
+  expect lines_with("7 api address space")[20..].all(row => row.ends_with("no steady rise"))
+}
+
 test "two steps, level peaks and fading peaks get no date and no raise" {
   pattern = each("steps", "level", "fading")
   code = run_briskly(45, reading => {
