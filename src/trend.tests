@@ -363,6 +363,21 @@ test "peaks that keep growing are a trend, at their own rate and level" {
   }
 }
 
+test "so are peaks of any height that a leak lifts" (size: u16, phase: u8) {
+  shape = each(Shape.all)
+  period = each(7, 12, 19, 24, 33, 45)
+  leak = each(1, 20)
+  for width in [1, period / 3, period / 2, period - 1] {
+    // Where use is nearly always moving, the leak has to show above that.
+    height = if shape is :block or width <= period / 3 { Int(size) } else { leak * width * 10 }
+    cycle = List.filled_by(181, i => shape.at(i + Int(phase), period, width, _ => height))
+    trend = rising(series(181, i => 300 + leak * i + cycle[i]))
+    expect is_within_a_third(trend.typical, F64(leak))
+    expect (trend.level - F64(300 + leak * 180 + height)).abs() <= F64(leak * 45)
+    expect fit(series(181, i => 300 + cycle[i])) is none
+  }
+}
+
 test "so are peaks that grow unevenly, under noise or beside a burst" (seed: u32) {
   var rng = random.new(Int(seed))
   growth = each("jittery", "compound", "burst")
