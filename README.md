@@ -118,8 +118,10 @@ first, and a leak that has stopped can keep its date as long. A cycle of growth 
 garbage collector's, has to fit in the window twice to be seen as flat.
 
 To see a leak under such a cycle, the lowest and the highest use in each quarter of the window are
-fitted too. For that the cycle has to fit in the window four times, and shouldn't free more than the
-whole window leaks.
+fitted too, and the time left is counted from the peaks. For that the cycle has to fit in the window
+four times. It may free any amount, so long as the window leaks over four times what use usually moves
+between two readings. A slower leak can't be told from a flat cycle that drifts against the readings,
+so it's only seen if the cycle frees no more than the whole window leaks.
 
 **Bursts.** One or two climbs that are over three times as steep as the usual use, and over three times
 as large as any other, are bursts. Use is only dated if it rises without them too. The rule for long
@@ -148,10 +150,11 @@ get a raise.
 Flat, noisy use with two large bursts still gets a passing date in about 1 of 20 simulated watches. A
 stricter rule would miss more of the faint leaks that a burst lands on.
 
-**Peaks** that come four or more times a window and keep growing are a trend, even over a flat base,
-and the time left is counted from them. The fewer they are, the more evenly they have to grow: with
-four, no rise from one to the next may be over 1.5 times as steep as another. Sharp peaks also have to
-grow, in half a window, by more than use moves between two readings near their tops.
+**Peaks** that come four or more times a window and keep growing are a trend, and the time left is
+counted from them. If a leak lifts them, that's a leak under a cycle, as above. If they outgrow their
+base, which may be flat, then the fewer they are, the more evenly they have to grow: with four, no rise
+from one to the next may be over 1.5 times as steep as another. Sharp peaks also have to grow, in half
+a window, by more than use moves between two readings near their tops.
 
 **A new watch waits for evidence before it raises.** From the 16th reading, which by default is 75s
 in, it dates a collision by the readings that it has, so a process that's still warming up looks like

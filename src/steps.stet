@@ -82,7 +82,7 @@ fn fit_kept(samples: [Sample], kept: [Sample], borrowed: Int) -> Steps? {
 // Whether most samples have grown at about this rate since the one that's `period` before them.
 fn repeats(samples: [Sample], period: Int, rate: F64) -> Bool {
   slopes = List.filled_by(samples.size - period, i => trend.slope(samples[i], samples[i + period]))
-  slopes.count(slope => (slope - rate).abs() <= rate / 3.0) * 4 >= slopes.size * 3
+  slopes.count(slope => (slope - rate).abs() <= rate / 4.0) * 4 >= slopes.size * 3
 }
 
 // Returns how much of each sample's use has been held ever since.

@@ -130,18 +130,32 @@ fn fit_extremes(samples: [Sample]) -> Trend? {
   climb = lowest(quarter(samples, quarter_count - 1)).used - lowest(quarter(samples, 0)).used
   if climb <= 0 { return none }
 
-  // A cycle that drifts against the readings moves its lows a little, though it gets nowhere.
+  // A cycle that drifts against the readings moves its lows, though it gets nowhere. But that's by
+  // only a part of its swing, and by no more than it moves between two readings.
   lows = List.filled_by(quarter_count, i => lowest(quarter(samples, i)))
   highs = List.filled_by(quarter_count, i => highest(quarter(samples, i)))
   swings = List.filled_by(quarter_count, i => highs[i].used - lows[i].used)
-  if swings.all(swing => climb * 2 <= swing) { return none }
+  if swings.all(swing => climb * 2 <= swing) and climb <= 3 * usual_move(samples) { return none }
 
   // Neither noise nor two bursts move all of these alike.
   slopes = (sorted_slopes(lows) + sorted_slopes(highs)).sorted()
-  (slow, typical, fast) = (slopes[0], slopes[slopes.size / 2], slopes[slopes.size - 1])
+  (slow, fast) = (slopes[0], slopes[slopes.size - 1])
   if slow <= 0.0 or fast > slow * 3.0 { return none }
 
+  typical = extremes_rate(samples).clamp(slow, fast)
   Trend { level: level(samples, typical), slow, typical, fast }
+}
+
+// Returns the median slope of the lows and the highs, going by when in its quarter each one came.
+fn extremes_rate(samples: [Sample]) -> F64 {
+  var slopes = List<F64>()
+  for sign in [1, -1] {
+    slopes += sorted_slopes(List.filled_by(quarter_count, i => {
+      quarter(samples, i).min_by(sample => sign * sample.used) else panic("no quarter is empty")
+    }))
+  }
+
+  slopes.sorted()[slopes.size / 2]
 }
 
 // Each quarter overlaps the next by half.
