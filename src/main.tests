@@ -661,6 +661,21 @@ test "a job that keeps nothing gets no date and no raise" {
   expect lines_with("its first") == [] and Kernel.swap_limit never called
 }
 
+// It takes 120 more every 5.5s. At 30s a reload frees all but 10 for two readings.
+fn reloading(reading: Int) -> Int {
+  if reading is 300 | 301 { 10 } else { 100 + 120 * (reading / 55) }
+}
+
+test "a moment's dip leaves a leak in steps its date" {
+  expect run_briskly_with("--for 43s", reading => mapping(reloading(reading))) == 0
+  expect_dates(31, 43, 22.0)
+}
+
+test "and its raise, though that's only due after the dip" {
+  options = "--lead 8s --for 50s {ample}"
+  expect run_briskly_with(options, reading => mapping_within_limit(reloading(reading))) == 0
+}
+
 test "a job that spends 0.7s every 6s is listed at its average, and not at the trickle between" {
   code = run_briskly(40, reading => {
     job = 70 * (reading / 60) + 10 * min(reading % 60, 7)
