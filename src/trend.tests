@@ -393,6 +393,52 @@ test "so are peaks that grow unevenly, under noise or beside a burst" (seed: u32
   expect is_within_a_third(trend.typical, 2.5)
 }
 
+type Leak = steps | job | under_peaks | under_sawtooth | growing_peaks
+
+fn Leak.used(self, i: Int) -> Int {
+  match self {
+    :steps => 120 * (i / 55)
+    :job => 50 * (i / 55) + if i % 55 >= 35 { 100 } else { 0 }
+    :under_peaks => i + Shape.block.at(i, 24, 8, _ => 300)
+    :under_sawtooth => 2 * i + 3 * (i % 30)
+    :growing_peaks => Shape.block.at(i, 12, 3, n => 30 * (n + 1))
+  }
+}
+
+test "a dip or two that are over leave any leak its rate and its level" (seed: u32) {
+  var rng = random.new(Int(seed))
+  leak = each(Leak.all)
+  dip_count = each(1, 2)
+  for length in 1..=5 {
+    phase = rng.below(60)
+    starts = [12 + rng.below(60), 100 + rng.below(69)]
+    dips = starts.last_items(dip_count)
+    plain = series(181, i => 500 + leak.used(i + phase))
+    dipped =
+      series(181, i => if dips.any(at => at <= i < at + length) { 10 } else { plain[i].used })
+    (expected, trend) = (rising(plain), rising(dipped))
+
+    // Even with no dip, the rate under a long sawtooth is only good to within half.
+    slack = expected.typical / if leak is :under_sawtooth { 2.0 } else { 5.0 }
+    expect (trend.typical - expected.typical).abs() <= slack
+    expect (trend.level - expected.level).abs() <= expected.typical * 45.0
+  }
+}
+
+test "a short dip of any depth, or one in every period, leaves steps their date" {
+  steps = series(181, i => 500 + Leak.steps.used(i + 20))
+  depth = each(10, 100, 500)
+  length = each(1, 2, 5)
+  for at in 1..=180 - length {
+    dipped = series(181, i => steps[i].used - if at <= i < at + length { depth } else { 0 })
+    expect fit(dipped) is not none
+  }
+
+  for ago in 1..55 {
+    expect fit(series(181, i => if (180 - i) % 55 == ago { 10 } else { steps[i].used })) is not none
+  }
+}
+
 test "level or fading peaks are no trend, even with two that are higher" {
   shape = each(Shape.all)
   fade = each(0, 15)
