@@ -130,6 +130,11 @@ ones is that they're bursts while they last for no more than 7/16 of the reading
 A pause of a 32nd of the readings ends a climb. Long bursts that don't stand out like that from noise or
 a cycle may get a passing date.
 
+**Dips.** If use falls sharply and comes straight back, as in a reload, that's ignored. Dips can take a
+sixteenth of the readings in all, and any more are a cycle. One that's still under way can't be told
+from a release, so it may take a date off until it's over. A dip may be missed if it's just the size of
+a cycle's falls, and a long one that hides a step makes the step look late.
+
 **Steps,** such as a regular job makes, are a trend once three like ones are kept and spread evenly
 across the readings. The rate is their average. One or two are isolated bursts, so the window has to be
 over three times the job's period for the date to stay.

@@ -13,7 +13,9 @@
 //
 // A job that runs now and then makes steps, which those slopes would take for bursts or measure
 // badly. So steps are looked for first. Peaks that outgrow the use between them are fitted apart.
+// A moment's dip would mislead all of those, so it's filled in before any of them.
 import ./bursts
+import ./dips
 import ./peaks
 import ./steps
 
@@ -36,12 +38,13 @@ const recurring_count = 5
 pub const min_samples = stretch_count
 
 // Returns none unless use is rising steadily. Each sample has to be later than the one before.
-pub fn fit(samples: [Sample]) -> Trend? {
-  require samples.size >= min_samples
+pub fn fit(readings: [Sample]) -> Trend? {
+  require readings.size >= min_samples
 
   // Flat or falling use has no trend.
-  claim if never_rises(samples) { result is none }
+  claim if never_rises(readings) { result is none }
 
+  samples = dips.fill(readings)
   base = fit_steps(samples) else fit_around_bursts(samples)
   by_peaks = peaks.fit(samples) else return base
   if base is some(fitted) and fitted.typical >= by_peaks.slow { return base }
