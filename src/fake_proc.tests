@@ -26,7 +26,17 @@ pub data FakeProcess {
   caught_signals: u64 = 0,
 }
 
-pub fn FakeProcess.show(self) { @show_in("/proc/{@pid}") }
+// The machine booted an hour before the test began, so this is the `started` of a new process.
+pub const just_started = 360_000
+
+pub fn FakeProcess.show(self) {
+  if not io.exists("/proc/stat") {
+    io.make_folders("/proc")
+    io.save("/proc/stat", "cpu  9 0 9 9\nbtime {(Clock.now() - 1h).seconds()}\nprocesses 9\n")
+  }
+
+  @show_in("/proc/{@pid}")
+}
 
 pub fn FakeProcess.show_in(self, folder: Path) {
   // Saving is slow, so this only touches the descriptors that have changed.

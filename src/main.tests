@@ -1,13 +1,14 @@
 // These tests run the real main in simulated time, beside a task that plays the processes.
+import file_details
 import io
 import random
 import settings { SizeBase }
 import sim
 import sockets { FakeSignals }
-import system { FakeDisk, FakeEnv, FakeLog, FakeStdout }
+import system { FakeDisk, FakeEnv, FakeLog, FakeStdout, FileTime }
 import tasks
 import ./fake_kernel { FakeKernel }
-import ./fake_proc { FakeProcess, no_limit, sigxcpu }
+import ./fake_proc { FakeProcess, just_started, no_limit, sigxcpu }
 import ./kernel { Kernel }
 import ./limits { Limit, Resource, unlimited }
 import ./reserve { Share }
@@ -1113,6 +1114,9 @@ test "a PID file that names nothing to watch is refused, and nothing is changed"
     ("", "its first line isn't a process ID"),
     ("starting\n", "its first line isn't a process ID"),
     ("0\n", "its first line isn't a process ID"),
+    ("-1\n", "its first line isn't a process ID"),
+    ("\n7\n", "its first line isn't a process ID"),
+    (" 4194305 \r\n/srv/data\n", "it names 4194305: no such process is running"),
     ("4194305\n", "it names 4194305: no such process is running"),
     ("8\n", "it names 8: it's a thread of process 7"),
   )
@@ -1128,6 +1132,32 @@ test "a PID file that names nothing to watch is refused, and nothing is changed"
 
   expect code == 1 and Stdout.out.is_empty() and Kernel.swap_limit never called
   expect Log.lines == ["timeleft: can't watch a process from run/api.pid: {why}"]
+}
+
+// Writes a PID file, and dates it this long ago.
+fn save_dated(path: Path, pid: Int, age: Duration) {
+  io.save(path, "{pid}\n")
+  time = FileTime.of(Clock.now() - age)
+  file_details.set_times(path, time, time)
+}
+
+fn run_with_dated_file(arguments: Str, age: Duration) -> u8 {
+  run_with("{arguments} --keep-free 25% --allow-files 20000 --for 0s", _ => {
+    show_with_kernel(FakeProcess { ..holding(900), started: just_started })
+    show_with_kernel(FakeProcess { ..mapping(0), pid: 8, descriptors: 90 })
+    save_dated("api.pid", 7, age)
+  })
+}
+
+test "a PID file that's far older than its process is refused, and nothing is changed" {
+  expect run_with_dated_file("{each("", "8", "7")} --pid-file api.pid", each(24h, 2m)) == 1
+  expect Stdout.out.is_empty() and Kernel.swap_limit never called
+  expect Log.lines.size == 1 and Log.lines[0].contains("api.pid: it's stale")
+}
+
+test "one that's a little older or newer isn't, and nor is a PID that's given directly" {
+  (arguments, age) = each(("--pid-file api.pid", 30s), ("--pid-file api.pid", -24h), ("7", 24h))
+  expect run_with_dated_file(arguments, age) == 0 and soft_limit(:files) == 1800
 }
 
 test "it needs a PID or a PID file" {
