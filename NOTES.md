@@ -1,11 +1,8 @@
 # Notes
 
 ## Open questions
-- **What if a PID file is left behind, and a stranger gets its PID?** The file then names a process that
-  isn't being watched, but rule 7 says to leave that one alone. It's taken that rule 7 wins until the
-  file is written again, as it is by a service that restarts with the same PID.
-- **Should that go for a PID that was never watched too?** It's taken that it shouldn't. If a file is
-  stale at the start, or its service died before a reading found it, whatever has that PID is watched.
+- **What if a stale PID file names a PID that's given directly too?** It's taken that the file is still
+  refused, since that PID may well have been copied from it. The PID alone is never refused as stale.
 
 ## Rules that must always hold
 1. A limit is never lowered, and a hard limit is never changed.
@@ -72,8 +69,9 @@
 - A zombie has exited. A process whose main thread has exited is watched until its last thread does.
 - A PID file has to be a regular file, or a link to one. Its PID is its first line, in decimal digits,
   with any blanks around them.
-- At the start, each PID file has to name a process that can be watched, or nothing is changed. After
-  that, one that doesn't is tried again at each reading, with no news.
+- At the start, each PID file has to name a process that can be watched, and mustn't be stale, or
+  nothing is changed. If /proc/stat can't be read to tell that, the file is refused too. After the start,
+  one that names nothing to watch is tried again at each reading, with no news.
 - A process that a PID file names after the start is announced as now watched, after that reading's news
   of the others and before any raise of its own. It starts with no readings, and stays until it exits.
 - A PID file counts as written again once its modification time, size or inode is new.

@@ -65,11 +65,25 @@ unreadable or malformed, or names nothing that can be watched, is tried again at
 While the last process that a file gave has exited, each list ends with the waiting line. That doesn't
 change the exit code. Only `--for`, a signal or lost output ends the watch.
 
-If a service dies and leaves its file behind, a stranger that gets its PID is left alone. That PID is
-only watched again once the file is written again. The stranger isn't noticed if the file was written,
-the service exited and its PID was reused, all between two readings. Nor is one whose PID was never
-watched, as when the file was already stale at the start. **Whoever can write the file chooses whose
-limits may be raised,** among the processes that you have the right to change.
+If a service dies and leaves its file behind, a stranger may get its PID. Two rules leave that one alone:
+
+- At the start, a file is *stale* if its process started over a minute after the file's modification
+  time. That's refused with exit code 1, and nothing is changed. A PID that you give directly is never
+  stale.
+- After the start, a file's age doesn't matter. But once a reading finds that its process has gone, it
+  gives no process until it's written again, if that PID has been watched.
+
+The file can't always settle whose PID it is, so they have limits:
+
+- **A step of the clock can make a good file look stale,** if the clock was put forward after the file
+  was written. So can a file server whose clock is behind. Check the PID, and then `touch` the file or
+  give the PID directly. A step back can hide a stale file.
+- A stranger isn't noticed at the start if it began within a minute of the file's time, give or take a
+  second, or if the file is dated in the future.
+- After the start, it isn't noticed if the file was written, the service exited and its PID was reused,
+  all between two readings. Nor is it if a file that was left behind is touched, or replaced by a copy.
+- **Whoever can write the file chooses whose limits may be raised,** among the processes that you have
+  the right to change.
 
 ## Keeping a share free
 

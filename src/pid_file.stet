@@ -2,6 +2,7 @@
 import io
 import system { Stat }
 import ./procfs { Identity, Pid, ReadError, Reading }
+import ./units { duration_text }
 
 pub type PidFile {
   path: Path,
@@ -22,6 +23,9 @@ data Meaning { version: Stat, process: Identity? }
 // `problem` gives the file's path and the reason.
 pub data Unusable { problem: Text }
 
+// Whatever writes a PID file may do so a little before its service starts, but not by this long.
+const stale_after = 1m
+
 // Reads the file for the first time, and the process that it names.
 pub fn open(path: Path) -> (PidFile, Reading) {
   claim if succeeds {
@@ -32,8 +36,26 @@ pub fn open(path: Path) -> (PidFile, Reading) {
       and result.0.stands_for(entry, reading.process)
   }
 
+  // A file that can be read, with its process, is refused just when it's stale.
+  claim if succeeds { procfs.read_start(result.1.process) returned _ }
+  claim read_entry failed _
+    or procfs.read_any failed _
+    or procfs.read_start failed _
+    or (last read_entry(_) returned entry
+      and last procfs.read_start(_) returned start
+      and fails == (start - entry.version.modified.moment() > 60s))
+
   Entry { pid, version } = read_entry(path)
   reading = procfs.read_any(pid) catch e { fail unusable(path, "it names {pid}: {e.why()}") }
+  started = procfs.read_start(reading.process) catch e {
+    fail unusable(path, "there's no telling when {pid} started: {e.why()}")
+  }
+
+  gap = started - version.modified.moment()
+  if gap > stale_after {
+    fail unusable(path, "it's stale: {pid} started {duration_text(gap)} after the file was written")
+  }
+
   meanings = Map.of_pairs([(pid, Meaning { version, process: reading.process })])
   (PidFile { path, name: path.display(), process: reading.process, meanings }, reading)
 }

@@ -41,7 +41,7 @@ fn open_for(pid: Pid) -> PidFile {
   open("api.pid").0
 }
 
-// The clock reads a whole second at boot, so the times here are exact.
+// The fake machine booted on a whole second, so this is exact.
 fn started_at(ticks: u32) -> Moment { (Clock.now() - 1h).round_down(1s) + 10ms * Int(ticks) }
 
 fn date_file(time: Moment) {
@@ -58,6 +58,13 @@ test "at the start, a file is stale just when its process began over a minute af
   date_file(started_at(ticks) - gap)
   problem = (open("api.pid").0.name) catch e { e.problem }
   expect if gap > 1m { problem.starts_with("api.pid: it's stale") } else { problem == "api.pid" }
+}
+
+test "a file is refused if the time of the boot can't be read" {
+  _ = open_for(7)
+  if each(false, true) { io.remove("/proc/stat") } else { io.save("/proc/stat", "btime soon\n") }
+  problem = (open("api.pid").0.name) catch e { e.problem }
+  expect problem.starts_with("api.pid: there's no telling when 7 started: /proc/stat")
 }
 
 test "after the start, a file's age doesn't matter" (seconds: i32) {

@@ -111,6 +111,14 @@ pub fn check_running(process: Identity) {
   _ = read_running(process)
 }
 
+// Returns when a process started, by the clock as it's set now. Linux gives the time of its boot in
+// whole seconds, so this may be up to a second early.
+pub fn read_start(process: Identity) -> Moment {
+  listing = io.read("/proc/stat") catch e { fail ReadError.unreadable(e.unquoted()) }
+  parse_start(listing.utf8_lossy(), process)
+    else fail ReadError.unreadable("/proc/stat isn't in Linux's format")
+}
+
 fn read_running(process: Identity) -> Stat {
   stat = read_leader(process.pid)
   is_zombie = stat.has_exited and stat.threads <= 1
@@ -230,6 +238,12 @@ fn parse_owner(status: Str) -> Int? {
   }
 
   none
+}
+
+fn parse_start(listing: Str, process: Identity) -> Moment? {
+  seconds = try listing.lines().filter_map(line => line.strip_prefix("btime ")?.to_int()).first()
+  booted = try Moment.checked_from_seconds(seconds)
+  booted + 1s / Resource.cpu.scale * (try Size.of(process.started))
 }
 
 table limit_label(resource: Resource) -> Str {

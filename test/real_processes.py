@@ -226,6 +226,19 @@ def a_service_is_followed_by_its_pid_file():
     assert prlimit(second.pid, RLIMIT_NOFILE) == (320, 1000)
 
 
+def a_stale_pid_file_is_refused():
+    service = start_service("run/old.pid", 180)
+    command = [os.environ["PROGRAM"], "--pid-file", "run/old.pid", "--keep-free", "25%"]
+    command += ["--allow-files", "900", "--for", "0s"]
+    written = os.stat("run/old.pid").st_mtime
+    for age, is_stale in ((86400, True), (120, True), (30, False), (-86400, False)):
+        prlimit(service.pid, RLIMIT_NOFILE, (200, 1000))
+        os.utime("run/old.pid", (written - age, written - age))
+        result = subprocess.run(command, capture_output=True, text=True)
+        assert (result.returncode, "run/old.pid: it's stale" in result.stderr) == (is_stale, is_stale), result
+        assert prlimit(service.pid, RLIMIT_NOFILE) == (200 if is_stale else 360, 1000)
+
+
 def a_pipe_or_a_huge_file_is_refused_at_once():
     os.mkfifo("pipe.pid")
     with open("huge.pid", "w") as file:
@@ -258,6 +271,7 @@ for check in (
     a_raise_is_told_though_nobody_reads_the_output,
     many_processes_and_many_descriptors,
     a_service_is_followed_by_its_pid_file,
+    a_stale_pid_file_is_refused,
     a_pipe_or_a_huge_file_is_refused_at_once,
     many_pid_files,
 ):
