@@ -1360,6 +1360,30 @@ test "so is one whose PID a service wrote again just before it exited" {
   expect lines_with("(api)").last() == "{pid} (api) has exited" and lines_with("").last() == waiting
 }
 
+test "so is one whose service died before a reading found it, until the service is back" {
+  pid = each(8, 9)
+  code = run_following("--keep-free 25% {ample} --for 3s", reading => {
+    match reading {
+      0 => serve(holding(3))
+      5 => end_process(7)
+      6 => io.save("api.pid", "8\n")
+      9 => show_with_kernel(FakeProcess { ..holding(900), pid: 8, started: 9000 })
+      25 => {
+        expect lines_with("(api)") == ["7 (api) has exited"] and Kernel.swap_limit never called
+        expect lists()[1..] == [[waiting], [waiting]]
+        show_with_kernel(FakeProcess { ..holding(900), pid, started: just_started })
+        save_dated("new.pid", pid, 24h)
+        io.rename("new.pid", "api.pid")
+      }
+      26 => expect Kernel.limits.get((pid, :files))?.soft == 1800
+      else => {}
+    }
+  })
+
+  expect code == 0 and lines_with("now watched") == ["{pid} (api) is now watched, from api.pid"]
+  expect Kernel.swap_limit.calls.size == 1
+}
+
 test "a new process isn't raised if its arrival can't be printed" {
   code = run_following("--keep-free 25% {ample}", reading => {
     serve(if reading < 5 { mapping(0) } else { FakeProcess { ..mapping(900), pid: 8 } })
