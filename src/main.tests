@@ -1422,8 +1422,9 @@ fn Host.apply(edit self, change: Change, reading: Int) {
       if file is some(at) { @apply(:writes(which, at), reading) }
     }
     :writes(which, at) => {
-      edit service = @services.get(7 + which) else return
+      // If no process has that PID, the write is for none, whichever gets the PID later.
       io.save(pid_path(at), "{7 + which}\n")
+      edit service = @services.get(7 + which) else return
       service.watched_from = service.watched_from else reading
       @given[at] = service.born
     }

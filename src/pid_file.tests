@@ -105,15 +105,22 @@ test "a file that's moved away and back hasn't been written again" {
   expect (file.reread(known) is none) == (started == 9000)
 }
 
-test "a PID that has no process is tried again, unless it was a watched one's" {
+test "a file that names a PID which no process has gives none until it's written again" {
   var file = open_for(7)
-  pid: Pid = each(7, 8, 9)
-  known = Set.of<Pid>([7, 8])
+  pid: Pid = each(7, 8)
+  known = Set.of<Pid>([7])
   write_pid(pid)
-  io.remove_tree("/proc/7")
+  match each("nothing", "a zombie", "a thread") {
+    "nothing" => io.remove_tree("/proc/7")
+    "a zombie" => FakeProcess { pid, state: "Z" }.show()
+    else => FakeProcess { pid, thread_of: 5 }.show()
+  }
+
   expect file.reread(known) is none
   FakeProcess { pid, started: 9000 }.show()
-  expect (file.reread(known) is none) == known.has(pid)
+  for _ in 0..3 { expect file.reread(known) is none }
+  write_pid(pid)
+  expect file.reread(known)?.process == Identity { pid, started: 9000 }
 }
 
 test "a process that can't be read at first is given once it can be" {
