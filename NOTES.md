@@ -13,11 +13,13 @@
 5. Collisions are listed soonest first, and each lies within its range.
 6. A limit is only raised because that buys useful time or because it's low, and I'm told of each
    raise, with what it bought if the limit has a date.
-7. A stranger that gets the PID of a process that I watched is left alone.
+7. A stranger that gets the PID of a process that I watched is left alone. So is one whose PID is in a
+   file that's stale at the start, or that a reading has found to name no process since it was written.
 8. No raise puts the soft limit on processor time within 5s of a finite hard limit.
 9. With `--keep-free`, every limit in the list that's low is marked LOW with a true reason, and no
    other is.
-10. A service that restarts and writes its PID file is watched again from the next reading.
+10. A service that restarts and writes its PID file is watched again from the next reading, whatever
+    the clock says.
 11. No process is listed twice, or forecast from another's readings.
 12. A PID file is only ever read.
 
@@ -71,7 +73,8 @@
   with any blanks around them.
 - At the start, each PID file has to name a process that can be watched, and mustn't be stale, or
   nothing is changed. If /proc/stat can't be read to tell that, the file is refused too. After the start,
-  one that names nothing to watch is tried again at each reading, with no news.
+  one that names nothing to watch is read again at each reading, with no news.
+- A zombie's PID, or the ID of another thread, counts as a PID that no process has.
 - A process that a PID file names after the start is announced as now watched, after that reading's news
   of the others and before any raise of its own. It starts with no readings, and stays until it exits.
 - A PID file counts as written again once its modification time, size or inode is new.

@@ -60,7 +60,7 @@ reading, and a new process that it names is watched from then on, under the same
 
 The new process starts with no readings and its own limits. The old one is watched until it exits,
 whatever becomes of the file, and a process that's named twice is watched once. A file that's missing,
-unreadable or malformed, or names nothing that can be watched, is tried again at the next reading.
+unreadable or malformed, or names a process that can't be read, is tried again at the next reading.
 
 While the last process that a file gave has exited, each list ends with the waiting line. That doesn't
 change the exit code. Only `--for`, a signal or lost output ends the watch.
@@ -70,8 +70,8 @@ If a service dies and leaves its file behind, a stranger may get its PID. Two ru
 - At the start, a file is *stale* if its process started over a minute after the file's modification
   time. That's refused with exit code 1, and nothing is changed. A PID that you give directly is never
   stale.
-- After the start, a file's age doesn't matter. But once a reading finds that its process has gone, it
-  gives no process until it's written again, if that PID has been watched.
+- After the start, a file's age doesn't matter. But once a reading finds that it names a PID which no
+  process has, or that its process has been replaced, it gives no process until it's written again.
 
 The file can't always settle whose PID it is, so they have limits:
 
@@ -245,10 +245,13 @@ PID files:
 - No two of the processes in a list have the same PID.
 - When a reading finds a PID file newly written, the PID in it is watched, if that process can be read.
   A new process starts with only that reading, and no other process's readings are touched.
+- At the start, if a file and its process can be read, the file is refused just when it's stale. Working
+  out when the process started is only tested, and so is that the refusal changes nothing.
 - If a reading found a service through its file, and the file hasn't been written since, the next reading
-  doesn't take a stranger with that PID for it. **Leaving a stranger alone at any later reading is only
-  tested,** and that's the usual case. So is leaving one alone if the service wrote its file and exited
-  between two readings.
+  doesn't take a stranger with that PID for it. If the stranger has the PID by then, leaving it alone at
+  later readings is only tested.
+- Once a reading finds that a file names a PID which no process has, no later reading gets a process from
+  that file until it's written again.
 
 That each expected time lies within its range is checked on every forecast.
 
@@ -264,7 +267,7 @@ That each expected time lies within its range is checked on every forecast.
 - When LOW is announced, the AT ITS LIMIT mark, the exit code, and the amounts that a raise's news
   gives as free.
 - Parsing /proc and the command line, dropping readings that are older than the window, discounting
-  bursts and noise, and finding a leak, steps or peaks at all. Noise and random peaks are still taken
+  bursts, dips and noise, and finding a leak, steps or peaks at all. Noise and random peaks are still taken
   for a trend now and then: the tests allow that in 3 of 100 watches of 360 readings. Noise with one or
   two bursts on top does it more often: the test allows 1 in 5, and bursts that are no larger than the
   noise aren't told from a rise.

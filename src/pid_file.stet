@@ -17,7 +17,7 @@ pub type PidFile {
 data Entry { pid: Pid, version: Stat }
 
 // A version of the file only ever stands for one process, so that a file which is left behind
-// doesn't give a stranger. `process` is none if it had exited before that version was read.
+// doesn't give a stranger. `process` is none once a reading has found none with that PID.
 data Meaning { version: Stat, process: Identity? }
 
 // `problem` gives the file's path and the reason.
@@ -61,8 +61,7 @@ pub fn open(path: Path) -> (PidFile, Reading) {
 }
 
 // Reads the file again, and the process that it names, if that can be watched and is no stranger.
-// `known` has the PID of every process that has ever been watched.
-pub fn PidFile.reread(edit self, known: Set<Pid>) -> Reading? {
+pub fn PidFile.reread(edit self) -> Reading? {
   claim read_entry.calls.size == 1
 
   // It gives the process that the file names, and remembers that.
@@ -90,9 +89,18 @@ pub fn PidFile.reread(edit self, known: Set<Pid>) -> Reading? {
     }
   }
 
+  // Once its PID is found to be no process's, it stands for none, until that PID is written again.
+  claim not (procfs.read_any failed :gone or procfs.read_any failed :thread_of(_))
+    or (last read_entry(_) returned entry and @stands_for(entry, none))
+  claim every left: Entry {
+    not (old self).stands_for(left, none)
+      or @stands_for(left, none)
+      or (last read_entry(_) returned entry and entry.pid == left.pid and entry != left)
+  }
+
   Entry { pid, version } = read_entry(@path) catch _ { return none }
   reading = procfs.read_any(pid) catch e {
-    if e is :gone and known.has(pid) { @meanings[pid] = Meaning { version, process: none } }
+    if e is :gone | :thread_of(_) { @meanings[pid] = Meaning { version, process: none } }
     return none
   }
 
@@ -109,7 +117,7 @@ spec fn PidFile.has_met(self, entry: Entry) -> Bool {
   @meanings.get(entry.pid) is some(meant) and meant.version == entry.version
 }
 
-spec fn PidFile.stands_for(self, entry: Entry, process: Identity) -> Bool {
+spec fn PidFile.stands_for(self, entry: Entry, process: Identity?) -> Bool {
   @meanings.get(entry.pid) == Meaning { version: entry.version, process }
 }
 

@@ -73,42 +73,39 @@ test "after the start, a file's age doesn't matter" (seconds: i32) {
   FakeProcess { pid, started: 9000 }.show()
   io.save("api.pid", "{pid}")
   date_file(Clock.now() - 1s * Int(seconds))
-  expect file.reread(Set.of<Pid>([7]))?.process == Identity { pid, started: 9000 }
+  expect file.reread()?.process == Identity { pid, started: 9000 }
 }
 
 test "a file that's left behind doesn't give a stranger, until it's written again" {
   var file = open_for(7)
-  known = Set.of([file.process.pid])
   if each(false, true) {
     io.remove_tree("/proc/7")
-    expect file.reread(known) is none
+    expect file.reread() is none
   }
 
   FakeProcess { pid: 7, started: 9000 }.show()
-  expect file.reread(known) is none and file.process.started == 5000
+  expect file.reread() is none and file.process.started == 5000
   write_pid(7)
-  expect file.reread(known)?.process == Identity { pid: 7, started: 9000 }
+  expect file.reread()?.process == Identity { pid: 7, started: 9000 }
   expect file.process.started == 9000
 }
 
 test "a file that's moved away and back hasn't been written again" {
   var file = open_for(7)
-  known = Set.of<Pid>([7, 8])
   io.rename("api.pid", "api.pid.old")
-  expect file.reread(known) is none
+  expect file.reread() is none
   FakeProcess { pid: 8 }.show()
   write_pid(8)
-  expect file.reread(known)?.process.pid == 8
+  expect file.reread()?.process.pid == 8
   started = each(5000, 9000)
   FakeProcess { pid: 7, started }.show()
   io.rename("api.pid.old", "api.pid")
-  expect (file.reread(known) is none) == (started == 9000)
+  expect (file.reread() is none) == (started == 9000)
 }
 
 test "a file that names a PID which no process has gives none until it's written again" {
   var file = open_for(7)
   pid: Pid = each(7, 8)
-  known = Set.of<Pid>([7])
   write_pid(pid)
   match each("nothing", "a zombie", "a thread") {
     "nothing" => io.remove_tree("/proc/7")
@@ -116,21 +113,20 @@ test "a file that names a PID which no process has gives none until it's written
     else => FakeProcess { pid, thread_of: 5 }.show()
   }
 
-  expect file.reread(known) is none
+  expect file.reread() is none
   FakeProcess { pid, started: 9000 }.show()
-  for _ in 0..3 { expect file.reread(known) is none }
+  for _ in 0..3 { expect file.reread() is none }
   write_pid(pid)
-  expect file.reread(known)?.process == Identity { pid, started: 9000 }
+  expect file.reread()?.process == Identity { pid, started: 9000 }
 }
 
 test "a process that can't be read at first is given once it can be" {
   var file = open_for(7)
-  known = Set.of([file.process.pid])
   restarted = FakeProcess { pid: each(7, 8), started: 9000 }
   restarted.show()
   io.save("/proc/{restarted.pid}/limits", "")
   write_pid(restarted.pid)
-  expect file.reread(known) is none
+  expect file.reread() is none
   restarted.show()
-  expect file.reread(known)?.process.started == 9000
+  expect file.reread()?.process.started == 9000
 }

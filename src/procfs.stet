@@ -42,10 +42,15 @@ spec fn has_each_resource(gauges: [Gauge]) -> Bool {
   gauges.size == Resource.all.size and every at, gauge in gauges { Int(gauge.resource) == at }
 }
 
-pub type ReadError = gone | unreadable(Text)
+// No process has the PID unless it's `unreadable`, though a thread of another may.
+pub type ReadError = gone | thread_of(Int) | unreadable(Text)
 
 pub fn ReadError.why(self) -> Text {
-  if self is :unreadable(reason) { reason } else { "no such process is running" }
+  match self {
+    :gone => "no such process is running"
+    :thread_of(owner) => "it's a thread of process {owner}"
+    :unreadable(reason) => reason
+  }
 }
 
 data Stat {
@@ -71,10 +76,7 @@ pub fn read_any(pid: Pid) -> Reading {
 
   // /proc has a folder for each thread's ID too, which looks just like its process's.
   owner = read_owner(pid)
-  if owner != pid {
-    fail ReadError.unreadable("it's a thread of process {owner}")
-  }
-
+  if owner != pid { fail ReadError.thread_of(owner) }
   read_process(process)
 }
 

@@ -71,7 +71,7 @@ test "an ID is read just when it's a process's own" (pid: Pid, other: Pid, text:
   if owner == pid {
     expect read_any(pid).process.pid == pid
   } else {
-    expect read_any(pid) fails :unreadable("it's a thread of process {owner}")
+    expect read_any(pid) fails :thread_of(owner)
   }
 }
 

@@ -98,7 +98,7 @@ pub fn Watched.refresh(edit self, window: Duration) {
 
 fn Watched.notice_failure(edit self, failure: ReadError) {
   match failure {
-    :gone => {
+    :gone | :thread_of(_) => {
       @state = :exited
       @announce("has exited")
     }

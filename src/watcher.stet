@@ -29,7 +29,6 @@ pub fn watch(
 
   start = Clock.monotonic()
   var report_due = 0s, is_last = schedule.run_for == some(0s)
-  var known = Set.of(processes.map(watched => watched.process.pid))
 
   // A limit may be low already, and that needs no more readings.
   uninterrupted(() => {
@@ -60,7 +59,7 @@ pub fn watch(
     }
 
     if tasks.sleep(max(start + wake - Clock.monotonic(), 0s)) is not :woke { is_last = true }
-    uninterrupted(() => read_round(edit processes, edit files, edit known, schedule, rules))
+    uninterrupted(() => read_round(edit processes, edit files, schedule, rules))
   }
 }
 
@@ -68,7 +67,6 @@ pub fn watch(
 fn read_round(
   edit processes: List<Watched>,
   edit files: List<PidFile>,
-  edit known: Set<Pid>,
   schedule: Schedule,
   rules: Policy,
 ) {
@@ -86,9 +84,7 @@ fn read_round(
 
   // A service may restart with the same PID, so its old process has to go first.
   drop_exited(edit processes)
-  for edit file in files {
-    follow(edit file, edit processes, edit known, schedule, rules)
-  }
+  for edit file in files { follow(edit file, edit processes, schedule, rules) }
 }
 
 fn drop_exited(edit processes: List<Watched>) {
@@ -99,13 +95,7 @@ fn drop_exited(edit processes: List<Watched>) {
 }
 
 // Starts to watch the process that this file names now, unless its PID is being watched.
-fn follow(
-  edit file: PidFile,
-  edit processes: List<Watched>,
-  edit known: Set<Pid>,
-  schedule: Schedule,
-  rules: Policy,
-) {
+fn follow(edit file: PidFile, edit processes: List<Watched>, schedule: Schedule, rules: Policy) {
   proved require has_each_pid_once(processes)
   claim has_each_pid_once(processes)
   claim before raising.apply(_, raise) { rules.allowance.covers(raise) }
@@ -129,9 +119,8 @@ fn follow(
       and processes[at].has_only(reading)
   }
 
-  reading = file.reread(known) else return
+  reading = file.reread() else return
   if has_pid(processes, reading.process.pid) { return }
-  known.add(reading.process.pid)
   var process = Watched.new(reading)
   process.announce("is now watched, from {file.name}")
   process.raise_limits(rules)
