@@ -65,7 +65,7 @@ unreadable or malformed, or names a process that can't be read, is tried again a
 While the last process that a file gave has exited, each list ends with the waiting line. That doesn't
 change the exit code. Only `--for`, a signal or lost output ends the watch.
 
-If a service dies and leaves its file behind, a stranger may get its PID. Two rules leave that one alone:
+If a service dies and leaves its file behind, a stranger may get its PID. Two rules protect it:
 
 - At the start, a file is *stale* if its process started over a minute after the file's modification
   time. That's refused with exit code 1, and nothing is changed. A PID that you give directly is never
@@ -73,7 +73,7 @@ If a service dies and leaves its file behind, a stranger may get its PID. Two ru
 - After the start, a file's age doesn't matter. But once a reading finds that it names a PID which no
   process has, or that its process has been replaced, it gives no process until it's written again.
 
-The file can't always settle whose PID it is, so they have limits:
+The file can't always settle whose PID it is, so those rules have limits:
 
 - **A step of the clock can make a good file look stale,** if the clock was put forward after the file
   was written. So can a file server whose clock is behind. Check the PID, and then `touch` the file or
@@ -133,9 +133,10 @@ garbage collector's, has to fit in the window twice to be seen as flat.
 
 To see a leak under such a cycle, the lowest and the highest use in each quarter of the window are
 fitted too, and the time left is counted from the peaks. For that the cycle has to fit in the window
-four times. It may free any amount, so long as the window leaks over four times what use usually moves
-between two readings. A slower leak can't be told from a flat cycle that drifts against the readings,
-so it's only seen if the cycle frees no more than the whole window leaks.
+four times. It may free any amount, so long as the window leaks several times what use moves between
+two readings, apart from its jumps from one level to another. A slower leak, under a steep sawtooth or
+sharp peaks, can't be told from a flat cycle that drifts against the readings. It's seen if the cycle
+frees no more than the whole window leaks.
 
 **Bursts.** One or two climbs that are over three times as steep as the usual use, and over three times
 as large as any other, are bursts. Use is only dated if it rises without them too. The rule for long
@@ -245,8 +246,9 @@ PID files:
 - No two of the processes in a list have the same PID.
 - When a reading finds a PID file newly written, the PID in it is watched, if that process can be read.
   A new process starts with only that reading, and no other process's readings are touched.
-- At the start, if a file and its process can be read, the file is refused just when it's stale. Working
-  out when the process started is only tested, and so is that the refusal changes nothing.
+- At the start, if a file, its process and the time of the boot can be read, the file is refused just
+  when it's stale. Working out when the process started is only tested, and so is that the refusal
+  changes nothing.
 - If a reading found a service through its file, and the file hasn't been written since, the next reading
   doesn't take a stranger with that PID for it. If the stranger has the PID by then, leaving it alone at
   later readings is only tested.
@@ -267,10 +269,10 @@ That each expected time lies within its range is checked on every forecast.
 - When LOW is announced, the AT ITS LIMIT mark, the exit code, and the amounts that a raise's news
   gives as free.
 - Parsing /proc and the command line, dropping readings that are older than the window, discounting
-  bursts, dips and noise, and finding a leak, steps or peaks at all. Noise and random peaks are still taken
-  for a trend now and then: the tests allow that in 3 of 100 watches of 360 readings. Noise with one or
-  two bursts on top does it more often: the test allows 1 in 5, and bursts that are no larger than the
-  noise aren't told from a rise.
+  bursts, dips and noise, and finding a leak, steps or peaks at all. Noise and random peaks are still
+  taken for a trend now and then: the tests allow that in 3 of 100 watches of 360 readings. Noise with
+  one or two bursts on top does it more often: the tests allow up to 1 in 5, and bursts that are no
+  larger than the noise aren't told from a rise.
 - The arithmetic that turns a trend and a limit into a time, and back. The proofs above use it as it is.
 - That news goes to standard error when it has waited a second for its reader.
 - The wording of what's printed, how its numbers are rounded, and the list's other columns.

@@ -4,7 +4,8 @@ import ./trend { Sample }
 // Use climbs by `size`, from the sample at `foot` to the one at `top`.
 data Climb { foot: Int, top: Int, size: Int }
 
-// A burst is over this many times as steep as the usual use, and as large as any climb but one.
+// A burst is over this many times as steep as the usual use, and as large as the third largest
+// climb.
 const burst_factor = 3
 
 // Returns the samples as they'd be if the bursts and the time that they took had never been.
