@@ -1,9 +1,5 @@
 # Notes
 
-## Open questions
-- **What if a stale PID file names a PID that's given directly too?** It's taken that the file is still
-  refused, since that PID may well have been copied from it. The PID alone is never refused as stale.
-
 ## Rules that must always hold
 1. A limit is never lowered, and a hard limit is never changed.
 2. A soft limit is never raised beyond my allowance or the hard limit. With no allowance, nothing is
@@ -74,6 +70,7 @@
 - At the start, each PID file has to name a process that can be watched, and mustn't be stale, or
   nothing is changed. If /proc/stat can't be read to tell that, the file is refused too. After the start,
   one that names nothing to watch is read again at each reading, with no news.
+- A stale PID file is refused even if its PID is also given directly.
 - A zombie's PID, or the ID of another thread, counts as a PID that no process has.
 - A process that a PID file names after the start is announced as now watched, after that reading's news
   of the others and before any raise of its own. It starts with no readings, and stays until it exits.
