@@ -152,8 +152,12 @@ test "a refusal names what's wrong" {
   (arguments, code, culprit) = each(
     ("4194305", 1, "4194305"),
     ("1 --every 100ms --window 1500ms", 2, "--window"),
+    ("4194305 --every 100ms --window 1600ms", 1, "4194305"),
     ("1 --lead 72s --min-gain 73s", 2, "--min-gain"),
+    ("4194305 --lead 72s --min-gain 72s", 1, "4194305"),
     ("1 --allow-cpu 300000d", 2, "--allow-cpu"),
+    ("4194305 --allow-cpu 18446744073s --allow-memory 1.5G", 1, "4194305"),
+    ("1 --report-every 0s", 2, "--report-every"),
     ("4194305 --keep-free 1%", 1, "4194305"),
     ("4194305 --keep-free 40%", 1, "4194305"),
     ("1 --keep-free 0%", 2, "--keep-free"),
@@ -1115,6 +1119,8 @@ test "a PID file that names nothing to watch is refused, and nothing is changed"
     ("starting\n", "its first line isn't a process ID"),
     ("0\n", "its first line isn't a process ID"),
     ("-1\n", "its first line isn't a process ID"),
+    ("2147483648\n", "its first line isn't a process ID"),
+    ("\t2147483647", "it names 2147483647: no such process is running"),
     ("\n7\n", "its first line isn't a process ID"),
     (" 4194305 \r\n/srv/data\n", "it names 4194305: no such process is running"),
     ("4194305\n", "it names 4194305: no such process is running"),
@@ -1132,6 +1138,17 @@ test "a PID file that names nothing to watch is refused, and nothing is changed"
 
   expect code == 1 and Stdout.out.is_empty() and Kernel.swap_limit never called
   expect Log.lines == ["timeleft: can't watch a process from run/api.pid: {why}"]
+}
+
+test "a folder is refused as a PID file" {
+  code = run_with("--pid-file service --for 0s", _ => {
+    FakeProcess { pid: 1 }.show()
+    io.make_folders("service")
+    io.save("service/api.pid", "1\n")
+  })
+
+  expect code == 1 and Stdout.out.is_empty()
+  expect Log.lines.size == 1 and Log.lines[0].contains("can't watch a process from service: ")
 }
 
 // Writes a PID file, and dates it this long ago.
