@@ -1,7 +1,8 @@
 // Keeps one resource's recent use, and works out when it will meet its limit.
+import ./fits/series { Sample, Trend }
 import ./limits { Limit, unlimited }
 import ./procfs { Gauge }
-import ./trend { Sample, Trend }
+import ./trend
 import ./units { year }
 
 // The times are counted from the last reading. `latest` is none if it may never come.
@@ -42,7 +43,7 @@ pub fn Track.new(gauge: Gauge, at: MonotonicTime) -> Track {
 pub fn Track.record(edit self, gauge: Gauge, at: MonotonicTime, window: Duration) {
   claim @gauge == gauge
   claim if gauge.used is some(used) { @samples.last() == Sample { at, used } }
-  claim if (old self).stays_flat(gauge) { trend.never_rises(@samples) }
+  claim if (old self).stays_flat(gauge) { series.never_rises(@samples) }
 
   // The window isn't filled until a reading is that old.
   claim if @fills_window and not old @fills_window {
@@ -65,7 +66,7 @@ pub fn Track.record(edit self, gauge: Gauge, at: MonotonicTime, window: Duration
 
 // Whether use has been flat or falling, and still is with this reading.
 pub spec fn Track.stays_flat(self, gauge: Gauge) -> Bool {
-  trend.never_rises(@samples) and every sample in @samples { (gauge.used else 0) <= sample.used }
+  series.never_rises(@samples) and every sample in @samples { (gauge.used else 0) <= sample.used }
 }
 
 pub fn Track.set_limit(edit self, limit: Limit) {
@@ -77,7 +78,7 @@ pub fn Track.set_limit(edit self, limit: Limit) {
 // Nothing of a forecast is kept, so none can outlive the limit that it was made for.
 pub fn Track.forecast(self) -> Forecast {
   claim result.gauge == @gauge
-  claim if trend.never_rises(@samples) { result.outlook is not :collision(_) }
+  claim if series.never_rises(@samples) { result.outlook is not :collision(_) }
   claim if result.outlook is :collision(collision) {
     time_left(@gauge, collision.trend, @gauge.limit.soft) == some(collision.expected)
   }
@@ -99,7 +100,7 @@ fn Track.outlook(self) -> Outlook {
   soft = @gauge.limit.soft
   if soft == unlimited { return :no_limit }
   used = F64(@gauge.used else return :hidden)
-  if @samples.size < trend.min_samples { return :learning(@samples.size) }
+  if @samples.size < series.min_samples { return :learning(@samples.size) }
   var fitted = trend.fit(@samples) else return :not_rising
 
   // Processor time that a burst has spent is never given back.

@@ -1,10 +1,10 @@
 // The command line.
 import cli
 import settings
+import ./fits/series
 import ./policy { Allowance, Policy }
 import ./procfs { Pid }
 import ./reserve { Share }
-import ./trend
 import ./watcher { Schedule }
 
 // Forecasts which resource limit each process will hit first. It changes nothing unless an
@@ -24,7 +24,7 @@ pub data Options {
   keep_free: Percentage?,     // also raise or mark a limit with less than this free, as in 25%
 }
   where pids.size + pid_files.size > 0, "give at least one PID or --pid-file",
-    window >= every * trend.min_samples, "--window has to be at least 16 times --every",
+    window >= every * series.min_samples, "--window has to be at least 16 times --every",
     (min_gain else lead) <= lead, "--min-gain can't be more than --lead"
 
 pub type Period = Duration where it > 0s, "has to be more than 0s"

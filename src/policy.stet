@@ -1,9 +1,9 @@
 // Decides whether to raise a soft limit, and how far.
+import ./fits/series { Trend }
 import ./forecast { Collision, Forecast, far_off, time_left }
 import ./limits { Limit, Resource, unlimited }
 import ./procfs { Gauge }
 import ./reserve { Share }
-import ./trend { Trend }
 
 // The highest soft limits that the user allows, in the kernel's units. None allows no change.
 pub data Allowance { files: u64? = none, memory: u64? = none, cpu: u64? = none }

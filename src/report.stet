@@ -1,9 +1,9 @@
 // Lays out the forecasts: the expected collisions, soonest first, and then the other limits.
 import printf
 import unicode
+import ./fits/series
 import ./forecast { Collision, Forecast, Outlook }
 import ./procfs { Gauge, Pid }
-import ./trend
 import ./units { amount_text, duration_text, limit_text, moment_text, rate_text }
 
 // `not_raised` says why a limit that needs raising is still as it was. A low one gives its own
@@ -108,7 +108,7 @@ fn why_no_date(outlook: Outlook) -> Text? {
     :collision(_) => none
     :no_limit => "no limit"
     :hidden => "not permitted to see its use"
-    :learning(count) => "learning, with {count} of {trend.min_samples} readings"
+    :learning(count) => "learning, with {count} of {series.min_samples} readings"
     :not_rising => "no steady rise"
     :far_off => "over {forecast.far_off_years} years away"
   }

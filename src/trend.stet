@@ -14,28 +14,17 @@
 // A job that runs now and then makes steps, which those slopes would take for bursts or measure
 // badly. So steps are looked for first. Peaks that outgrow the use between them are fitted apart.
 // A moment's dip would mislead all of those, so it's filled in before any of them.
-import ./bursts
-import ./dips
-import ./peaks
-import ./steps
+import ./fits/bursts
+import ./fits/dips
+import ./fits/peaks
+import ./fits/series { Sample, Trend, min_samples, never_rises, peak, slope, usual_move }
+import ./fits/steps
+import ./fits/stretches {
+  level, mostly_rises, outlier_count, ranked, slope_count, sorted_slopes, stretch_middles,
+  stretches,
+}
 
-pub data Sample { at: MonotonicTime, used: Size }
-
-// The rates are in units of use per second. `level` is how high use goes at the time of the last
-// sample, counting peaks that keep coming, but no isolated burst that was under way.
-pub data Trend { level: F64, slow: F64, typical: F64, fast: F64 }
-
-const stretch_count = 16
-const slope_lag = 2
-const slope_count = stretch_count - slope_lag
-const outlier_count = 3
-const level_stretches = 3
 const quarter_count = 7
-
-// A burst can touch two stretches, so two bursts don't reach this.
-const recurring_count = 5
-
-pub const min_samples = stretch_count
 
 // Returns none unless use is rising steadily. Each sample has to be later than the one before.
 pub fn fit(readings: [Sample]) -> Trend? {
@@ -164,80 +153,8 @@ fn extremes_rate(samples: [Sample]) -> F64 {
 // Each quarter overlaps the next by half.
 fn quarter(samples: [Sample], i: Int) -> [Sample] { stretches(samples, 2 * i, 2 * i + 4) }
 
-// Returns the slopes from each point to the next but one.
-fn sorted_slopes(points: [Sample]) -> List<F64> {
-  List.filled_by(points.size - slope_lag, i => slope(points[i], points[i + slope_lag])).sorted()
-}
-
-pub spec fn never_rises(samples: [Sample]) -> Bool {
-  every later in 0..samples.size {
-    every earlier in 0..later { samples[later].used <= samples[earlier].used }
-  }
-}
-
-fn stretch_middles(samples: [Sample]) -> List<Sample> {
-  require samples.size >= min_samples
-  claim result.size == stretch_count
-  claim if never_rises(samples) { never_rises(result) }
-
-  var middles = List<Sample>()
-  for i in 0..stretch_count {
-    // Every middle so far is at least as high as every sample that's still to come.
-    invariant middles.size == i
-    invariant if never_rises(samples) {
-      never_rises(middles) and every earlier in middles {
-        every at in samples.size * i / stretch_count..samples.size {
-          samples[at].used <= earlier.used
-        }
-      }
-    }
-
-    middles.push(middle(stretches(samples, i, i + 1)))
-  }
-
-  middles
-}
-
-// Returns the samples of the stretches `from..to`.
-fn stretches(samples: [Sample], from: Int, to: Int) -> [Sample] {
-  samples[samples.size * from / stretch_count..samples.size * to / stretch_count]
-}
-
-fn middle(samples: [Sample]) -> Sample { ranked(samples, (samples.size - 1) / 2) }
-
 fn lowest(samples: [Sample]) -> Sample { ranked(samples, 0) }
 fn highest(samples: [Sample]) -> Sample { ranked(samples, samples.size - 1) }
-
-// Returns the use that has this rank, at the time that steady growth would have reached it.
-fn ranked(samples: [Sample], rank: Int) -> Sample {
-  claim any at in 0..samples.size { samples[at].used == result.used }
-
-  Sample { at: samples[rank].at, used: samples.map(sample => sample.used).sorted()[rank] }
-}
-
-// Noise around a flat line falls about as often as it rises, so it seldom passes this. Growth that
-// comes in steps has slopes that do neither.
-fn mostly_rises(middles: [Sample]) -> Bool {
-  claim if never_rises(middles) { not result }
-
-  var rises = 0, falls = 0
-  for i in 0..slope_count {
-    change = middles[i + slope_lag].used - middles[i].used
-    if change > 0 { rises += 1 } else if change < 0 { falls += 1 }
-  }
-
-  rises > slope_count / 2 and falls <= outlier_count
-}
-
-pub fn slope(from: Sample, to: Sample) -> F64 {
-  F64(to.used - from.used) / (to.at - from.at).float_seconds()
-}
-
-// Returns the median of how far use moves between one sample and the next.
-pub fn usual_move(samples: [Sample]) -> Int {
-  moves = List.filled_by(samples.size - 1, i => (samples[i + 1].used - samples[i].used).abs())
-  moves.sorted()[moves.size / 2]
-}
 
 // Returns the lower quartile of the first half of the samples, and that of the second.
 fn floors(samples: [Sample]) -> (Sample, Sample) {
@@ -255,30 +172,9 @@ fn zigzag(middles: [Sample]) -> Int {
   bends.sorted()[(bends.size - 1) / 2]
 }
 
-// Returns the median of the recent samples, or the height of peaks that recur if that's higher.
-fn level(samples: [Sample], rate: F64) -> F64 {
-  now = samples[samples.size - 1].at
-  recent = carried(stretches(samples, stretch_count - level_stretches, stretch_count), rate, now)
-  peaks = List.filled_by(stretch_count, i => peak(stretches(samples, i, i + 1), rate, now))
-
-  // Peaks only count while they're still coming, or a one-off drop would leave the level behind.
-  ranked_recent = recent.sorted()
-  recurring = min(peaks.sorted()[stretch_count - recurring_count], ranked_recent[recent.size - 1])
-  max(ranked_recent[(recent.size - 1) / 2], recurring)
-}
-
 // Returns the height that use reaches in most quarters, and in the last.
 fn cycle_peak(samples: [Sample], rate: F64) -> F64 {
   now = samples[samples.size - 1].at
   peaks = List.filled_by(quarter_count, i => peak(quarter(samples, i), rate, now))
   min(peaks.sorted()[quarter_count / 2], peaks[quarter_count - 1])
-}
-
-pub fn peak(samples: [Sample], rate: F64, now: MonotonicTime) -> F64 {
-  carried(samples, rate, now).max() else panic("no stretch is empty")
-}
-
-// Returns what each sample's use would have grown to by `now`.
-pub fn carried(samples: [Sample], rate: F64, now: MonotonicTime) -> List<F64> {
-  samples.map(sample => F64(sample.used) + rate * (now - sample.at).float_seconds())
 }

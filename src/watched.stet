@@ -3,6 +3,7 @@ import io
 import printf
 import system
 import tasks
+import ./fits/series
 import ./forecast { Track }
 import ./kernel { Refusal }
 import ./limits { Limit, Resource, warning_seconds }
@@ -11,7 +12,6 @@ import ./procfs { Gauge, Identity, ReadError, Reading }
 import ./raising { Outcome }
 import ./report { Low, Row }
 import ./reserve
-import ./trend
 import ./units { amount_text, duration_text, exact_limit_text, moment_text }
 
 pub type Watched {
@@ -73,7 +73,7 @@ pub fn Watched.refresh(edit self, window: Duration) {
   // Flat or falling use stays that way in its track, whatever has become of the limit.
   claim if succeeds {
     every at, track in @tracks {
-      if (old @tracks)[at].stays_flat(track.gauge) { trend.never_rises(track.samples) }
+      if (old @tracks)[at].stays_flat(track.gauge) { series.never_rises(track.samples) }
     }
   }
 
@@ -366,7 +366,7 @@ pub fn Watched.rows(self, rules: Policy) -> List<Row> {
   // So a row has the last limit that was recorded, and no date for flat or falling use.
   claim every at, row in result {
     row.forecast.gauge == @tracks[at].gauge
-      and if trend.never_rises(@tracks[at].samples) { row.forecast.outlook is not :collision(_) }
+      and if series.never_rises(@tracks[at].samples) { row.forecast.outlook is not :collision(_) }
   }
 
   // A row is marked if the limit that it shows is low, and only then.

@@ -1,6 +1,6 @@
 // Hides the moments in which use dips and comes straight back, as it does in a reload. Otherwise
 // they would pass for the lows of a cycle, and all the use before them would seem to be given back.
-import ./trend { Sample, never_rises }
+import ./series { Sample, min_samples, never_rises, usual_move }
 
 // Use that hardly ever moves may still wander by a few units.
 const least_noise = 4
@@ -10,7 +10,7 @@ const most_dips = 32
 
 // Returns the samples with use held where it was through each dip.
 pub fn fill(samples: [Sample]) -> List<Sample> {
-  require samples.size >= trend.min_samples
+  require samples.size >= min_samples
   claim result.size == samples.size
   claim if never_rises(samples) { never_rises(result) }
 
@@ -30,7 +30,7 @@ fn find(samples: [Sample]) -> Set<Int> {
   if falls.all(fall => fall <= least_noise) { return Set() }
 
   // Filling the lows of noise would make it likelier to pass for a trend.
-  noise = max(8 * trend.usual_move(samples), least_noise)
+  noise = max(8 * usual_move(samples), least_noise)
   sharp = falls.filter(fall => fall > noise).sorted()
   too_small = sharp.get(sharp.size - 1 - most_dips) else noise
   var low = Set<Int>(), dipped = Set<Int>()

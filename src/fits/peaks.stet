@@ -1,6 +1,6 @@
 // Finds peaks that keep growing, whatever use does between them.
-import ./steps { kept_use, loans, usual_loan }
-import ./trend { Sample, Trend, never_rises }
+import ./loans { kept_use, loans, usual_loan }
+import ./series { Sample, Trend, carried, min_samples, never_rises, slope }
 
 // `height` is how much of the use at its top was given back. `blur` is how far the next highest
 // sample of the peak is below that, and so about how much higher it may have gone between two.
@@ -10,7 +10,7 @@ const min_peaks = 4
 
 // Returns none unless there are four peaks or more across the samples, and they climb evenly.
 pub fn fit(samples: [Sample]) -> Trend? {
-  require samples.size >= trend.min_samples
+  require samples.size >= min_samples
   claim if never_rises(samples) { result is none }
 
   if never_grows(samples) { return none }
@@ -24,7 +24,7 @@ pub fn fit(samples: [Sample]) -> Trend? {
   // A few random peaks often rise by chance, so they have to rise very evenly. With more, the
   // slopes may differ more, and those that a burst has spoiled can be left out.
   lag = max(count / 5, 1)
-  slopes = List.filled_by(count - lag, i => trend.slope(peaks[i].top, peaks[i + lag].top)).sorted()
+  slopes = List.filled_by(count - lag, i => slope(peaks[i].top, peaks[i + lag].top)).sorted()
   outliers = (count - min_peaks) / 4
   (slow, typical, fast) =
     (slopes[outliers], slopes[(slopes.size - 1) / 2], slopes[slopes.size - 1 - outliers])
@@ -41,7 +41,7 @@ pub fn fit(samples: [Sample]) -> Trend? {
   if growth <= median(peaks.map(peak => peak.blur)) { return none }
 
   now = samples[samples.size - 1].at
-  recent = trend.carried(peaks.last_items(3).map(peak => peak.top), typical, now)
+  recent = carried(peaks.last_items(3).map(peak => peak.top), typical, now)
   Trend { level: recent.sorted()[1], slow, typical, fast }
 }
 

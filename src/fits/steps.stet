@@ -1,5 +1,6 @@
 // Finds growth that comes in regular steps, as a job that runs now and then makes.
-import ./trend { Sample, never_rises }
+import ./loans { kept_use, loans, usual_loan }
+import ./series { Sample, min_samples, never_rises, peak, usual_move }
 
 // The rate is in units of use per second. `level` is where the line through the tops of the steps
 // has got to by the last sample.
@@ -15,7 +16,7 @@ const size_factor = 3
 
 // Returns none unless three like steps are kept, and spread evenly across the samples.
 pub fn fit(samples: [Sample]) -> Steps? {
-  require samples.size >= trend.min_samples
+  require samples.size >= min_samples
   claim if never_rises(samples) { result is none }
 
   now = samples[samples.size - 1]
@@ -37,7 +38,7 @@ fn fit_borrowing(samples: [Sample], kept: [Sample]) -> Steps? {
   found = try fit_kept(samples, settled, borrowed)
 
   // A leak that goes on during a run seems to be kept from its start, which puts the level early.
-  reached = trend.peak(recent, found.rate, samples[samples.size - 1].at)
+  reached = peak(recent, found.rate, samples[samples.size - 1].at)
   Steps { ..found, level: min(found.level, reached) }
 }
 
@@ -61,14 +62,14 @@ fn fit_kept(samples: [Sample], kept: [Sample], borrowed: Int) -> Steps? {
   last = if newest < samples.size - 1 { newest } else { previous }
   bursts = rises.filter(rise => rise.size > largest and first < rise.top < last)
   discounted = bursts.sum(burst => burst.size)
-  rate = trend.slope(kept[first], Sample { ..kept[last], used: kept[last].used - discounted })
+  rate = series.slope(kept[first], Sample { ..kept[last], used: kept[last].used - discounted })
 
   // Noise and cycles give back much of the time, as a job that borrows may. But noise doesn't
   // repeat, and a cycle that drifts against the readings climbs by less than it moves between two.
   stands_out = if borrowed == 0 {
     usual > 2 * given_back.sorted()[samples.size * 3 / 4]
   } else {
-    repeats(samples, steps[1].top - first, rate) and usual > 2 * trend.usual_move(samples)
+    repeats(samples, steps[1].top - first, rate) and usual > 2 * usual_move(samples)
   }
 
   if not stands_out { return none }
@@ -81,29 +82,8 @@ fn fit_kept(samples: [Sample], kept: [Sample], borrowed: Int) -> Steps? {
 
 // Whether most samples have grown at about this rate since the one that's `period` before them.
 fn repeats(samples: [Sample], period: Int, rate: F64) -> Bool {
-  slopes = List.filled_by(samples.size - period, i => trend.slope(samples[i], samples[i + period]))
+  slopes = List.filled_by(samples.size - period, i => series.slope(samples[i], samples[i + period]))
   slopes.count(slope => (slope - rate).abs() <= rate / 4.0) * 4 >= slopes.size * 3
-}
-
-// Returns how much of each sample's use has been held ever since.
-pub fn kept_use(samples: [Sample]) -> List<Sample> {
-  var kept = copy samples
-  for i in reverse 1..kept.size { kept[i - 1].used = min(kept[i - 1].used, kept[i].used) }
-  kept
-}
-
-// Returns how much of each sample's use isn't kept.
-pub fn loans(samples: [Sample], kept: [Sample]) -> List<Int> {
-  List.filled_by(samples.size, i => samples[i].used - kept[i].used)
-}
-
-// Returns how high these loans get in every third of the samples, so that two spikes don't count.
-pub fn usual_loan(amounts: [Int]) -> Int {
-  tallest = List.filled_by(3, i => {
-    amounts[amounts.size * i / 3..amounts.size * (i + 1) / 3].max() else panic("no third is empty")
-  })
-
-  tallest.sorted()[0]
 }
 
 // Returns the spells in which use grew faster than its usual pace. Growth is taken over a few

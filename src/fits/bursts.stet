@@ -1,5 +1,5 @@
 // Tells a rise from flat use that one or two bursts have lifted.
-import ./trend { Sample }
+import ./series { Sample, carried, min_samples }
 
 // Use climbs by `size`, from the sample at `foot` to the one at `top`.
 data Climb { foot: Int, top: Int, size: Int }
@@ -12,8 +12,8 @@ const burst_factor = 3
 // Returns none if there's one short burst at most, which a median outvotes, or if they last for
 // about half of the samples, as a leak does.
 pub fn cut_out(samples: [Sample]) -> List<Sample>? {
-  require samples.size >= trend.min_samples
-  claim if result is some(rest) { rest.size >= trend.min_samples }
+  require samples.size >= min_samples
+  claim if result is some(rest) { rest.size >= min_samples }
 
   climbs = steep_climbs(samples)
   third_largest = climbs.map(climb => climb.size).sorted().reversed().get(2) else 0
@@ -29,7 +29,7 @@ pub fn cut_out(samples: [Sample]) -> List<Sample>? {
   for _, burst in reverse found { cut(edit rest, burst, noise: third_largest / 4) }
 
   // If too few are left for a fit, some count twice.
-  count = max(rest.size, trend.min_samples)
+  count = max(rest.size, min_samples)
   List.filled_by(count, i => rest[i * rest.size / count])
 }
 
@@ -105,7 +105,7 @@ pub fn explain(points: [Sample], rate: F64) -> Bool {
   }
 
   (first, second) = best_cuts(amounts)
-  off_the_line = scatter(trend.carried(points, rate, points[0].at))
+  off_the_line = scatter(carried(points, rate, points[0].at))
   if off_the_line < 3.0 * scatter_in_levels(amounts, first, second) { return false }
 
   var pairs = 0, net_rises = 0
