@@ -300,7 +300,7 @@ test "nor have the extremes, the peaks or the steps of one that drifts against t
     for phase in 0..tenths by 17 {
       sawtooth = series(181, i => 100 * ((10 * i + phase) % tenths))
       zigzag = series(181, i => 100 * (2 * ((10 * i + phase) % tenths) - tenths).abs())
-      expect fit_extremes(sawtooth) is none and peaks.fit(sawtooth) is none
+      expect extremes.fit(sawtooth) is none and peaks.fit(sawtooth) is none
       expect peaks.fit(zigzag) is none and steps.fit(sawtooth) is none and steps.fit(zigzag) is none
     }
   }

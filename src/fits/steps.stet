@@ -1,10 +1,11 @@
 // Finds growth that comes in regular steps, as a job that runs now and then makes.
 import ./loans { kept_use, loans, usual_loan }
-import ./series { Sample, min_samples, never_rises, peak, usual_move }
+import ./series { Sample, Trend, min_samples, never_rises, peak, usual_move }
+import ./stretches { level, outlier_count, slope_count, sorted_slopes, stretch_middles }
 
 // The rate is in units of use per second. `level` is where the line through the tops of the steps
 // has got to by the last sample.
-pub data Steps { rate: F64, level: F64 }
+data Steps { rate: F64, level: F64 }
 
 // `top` is the index of the sample that ends it.
 data Step { top: Int, size: Int }
@@ -15,7 +16,7 @@ const min_steps = 3
 const size_factor = 3
 
 // Returns none unless three like steps are kept, and spread evenly across the samples.
-pub fn fit(samples: [Sample]) -> Steps? {
+pub fn fit(samples: [Sample]) -> Trend? {
   require samples.size >= min_samples
   claim if never_rises(samples) { result is none }
 
@@ -23,7 +24,14 @@ pub fn fit(samples: [Sample]) -> Steps? {
   if samples.all(sample => sample.used >= now.used) { return none }
 
   kept = kept_use(samples)
-  fit_borrowing(samples, kept) else fit_kept(samples, kept, 0)
+  found = try (fit_borrowing(samples, kept) else fit_kept(samples, kept, 0))
+  slopes = sorted_slopes(stretch_middles(samples))
+  Trend {
+    level: max(found.level, level(samples, found.rate)),
+    slow: slopes[outlier_count].clamp(0.0, found.rate),
+    typical: found.rate,
+    fast: max(slopes[slope_count - 1 - outlier_count], found.rate),
+  }
 }
 
 // A job may borrow more than it keeps, and give that back when it ends.
