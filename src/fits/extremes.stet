@@ -1,6 +1,7 @@
 // Finds a leak under a cycle of growth and release. A cycle that's longer than a stretch swamps the
 // slopes of the middles, but the leak shows in the lowest and the highest use of each quarter of
 // the samples.
+import ./median
 import ./series { Sample, Trend, min_samples, never_rises, peak, usual_move }
 import ./stretches { level, ranked, sorted_slopes, stretches }
 
@@ -35,7 +36,8 @@ pub fn fit(samples: [Sample]) -> Trend? {
 pub fn cycle_peak(samples: [Sample], rate: F64) -> F64 {
   now = samples[samples.size - 1].at
   peaks = List.filled_by(quarter_count, i => peak(quarter(samples, i), rate, now))
-  min(peaks.sorted()[quarter_count / 2], peaks[quarter_count - 1])
+  last = peaks[quarter_count - 1]
+  min(median.lower(peaks), last)
 }
 
 // Returns the median slope of the lows and the highs, going by when in its quarter each one came.
@@ -47,7 +49,7 @@ fn extremes_rate(samples: [Sample]) -> F64 {
     }))
   }
 
-  slopes.sorted()[slopes.size / 2]
+  median.upper(slopes)
 }
 
 // Each quarter overlaps the next by half.

@@ -1,5 +1,6 @@
 // Finds an ordinary, steady rise. Its rate is the median slope of the stretches' middles.
 import ./bursts
+import ./median
 import ./series { Sample, Trend, min_samples, never_rises, slope }
 import ./stretches {
   level, mostly_rises, outlier_count, ranked, slope_count, sorted_slopes, stretch_middles,
@@ -14,7 +15,7 @@ pub fn fit(samples: [Sample]) -> Trend? {
   if not mostly_rises(middles) { return none }
 
   slopes = sorted_slopes(middles)
-  typical = slopes[(slope_count - 1) / 2]
+  typical = slopes[median.lower_rank(slope_count)]
 
   // A sawtooth, such as a garbage collector makes, rises most of the time and gets nowhere.
   (early, late) = floors(samples)
@@ -45,5 +46,5 @@ fn zigzag(middles: [Sample]) -> Int {
     (middles[i + 2].used - 2 * middles[i + 1].used + middles[i].used).abs()
   })
 
-  bends.sorted()[(bends.size - 1) / 2]
+  median.lower(bends)
 }

@@ -1,5 +1,6 @@
 // Finds peaks that keep growing, whatever use does between them.
 import ./loans { kept_use, loans, usual_loan }
+import ./median
 import ./series { Sample, Trend, carried, min_samples, never_rises, slope }
 
 // `height` is how much of the use at its top was given back. `blur` is how far the next highest
@@ -27,25 +28,24 @@ pub fn fit(samples: [Sample]) -> Trend? {
   slopes = List.filled_by(count - lag, i => slope(peaks[i].top, peaks[i + lag].top)).sorted()
   outliers = (count - min_peaks) / 4
   (slow, typical, fast) =
-    (slopes[outliers], slopes[(slopes.size - 1) / 2], slopes[slopes.size - 1 - outliers])
+    (slopes[outliers], slopes[median.lower_rank(slopes.size)], slopes[slopes.size - 1 - outliers])
   if slow <= 0.0 or fast > slow * F64(count - 1) / 2.0 { return none }
 
   // The heights have to make a real part of that rise, or it's the base's, or chance.
   (early, late) = (peaks[..count / 2], peaks[count - count / 2..])
-  growth = median(late.map(peak => peak.height)) - median(early.map(peak => peak.height))
+  growth =
+    median.upper(late.map(peak => peak.height)) - median.upper(early.map(peak => peak.height))
   if F64(growth) * 4.0 < typical * (late[0].top.at - early[0].top.at).float_seconds() {
     return none
   }
 
   // A cycle that drifts against the readings is caught ever nearer its top, but doesn't grow.
-  if growth <= median(peaks.map(peak => peak.blur)) { return none }
+  if growth <= median.upper(peaks.map(peak => peak.blur)) { return none }
 
   now = samples[samples.size - 1].at
   recent = carried(peaks.last_items(3).map(peak => peak.top), typical, now)
-  Trend { level: recent.sorted()[1], slow, typical, fast }
+  Trend { level: median.lower(recent), slow, typical, fast }
 }
-
-fn median(amounts: [Int]) -> Int { amounts.sorted()[amounts.size / 2] }
 
 fn never_grows(samples: [Sample]) -> Bool {
   claim if never_rises(samples) { result }

@@ -1,4 +1,5 @@
 // What every fit takes and gives, and the arithmetic that they share.
+import ./median
 
 pub data Sample { at: MonotonicTime, used: Size }
 
@@ -22,7 +23,7 @@ pub fn slope(from: Sample, to: Sample) -> F64 {
 // Returns the median of how far use moves between one sample and the next.
 pub fn usual_move(samples: [Sample]) -> Int {
   moves = List.filled_by(samples.size - 1, i => (samples[i + 1].used - samples[i].used).abs())
-  moves.sorted()[moves.size / 2]
+  median.upper(moves)
 }
 
 pub fn peak(samples: [Sample], rate: F64, now: MonotonicTime) -> F64 {

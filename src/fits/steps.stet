@@ -1,5 +1,6 @@
 // Finds growth that comes in regular steps, as a job that runs now and then makes.
 import ./loans { kept_use, loans, usual_loan }
+import ./median
 import ./series { Sample, Trend, min_samples, never_rises, peak, usual_move }
 import ./stretches { level, outlier_count, slope_count, sorted_slopes, stretch_middles }
 
@@ -99,7 +100,7 @@ fn repeats(samples: [Sample], period: Int, rate: F64) -> Bool {
 fn steep_rises(kept: [Sample]) -> List<Step> {
   third = (kept.size - 1) / 3
   gains = List.filled_by(3, i => kept[third * (i + 1)].used - kept[third * i].used)
-  pace = F64(gains.sorted()[1]) / F64(third)
+  pace = F64(median.lower(gains)) / F64(third)
   reach = max(kept.size / 32, 1)
 
   var rises = List<Step>(), start = 0

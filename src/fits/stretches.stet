@@ -3,6 +3,7 @@
 // Growth is measured from each stretch to the next but one, which gives 14 slopes. A burst that
 // stays, as one of processor time does, spoils only the two or three slopes that span it. So a
 // range leaves out the three lowest and the three highest.
+import ./median
 import ./series { Sample, carried, min_samples, never_rises, peak, slope }
 
 // Each stretch needs a sample.
@@ -46,7 +47,7 @@ pub fn stretch_middles(samples: [Sample]) -> List<Sample> {
   middles
 }
 
-fn middle(samples: [Sample]) -> Sample { ranked(samples, (samples.size - 1) / 2) }
+fn middle(samples: [Sample]) -> Sample { ranked(samples, median.lower_rank(samples.size)) }
 
 // Returns the use that has this rank, at the time that steady growth would have reached it.
 pub fn ranked(samples: [Sample], rank: Int) -> Sample {
@@ -82,7 +83,7 @@ pub fn level(samples: [Sample], rate: F64) -> F64 {
   peaks = List.filled_by(stretch_count, i => peak(stretches(samples, i, i + 1), rate, now))
 
   // Peaks only count while they're still coming, or a one-off drop would leave the level behind.
-  ranked_recent = recent.sorted()
-  recurring = min(peaks.sorted()[stretch_count - recurring_count], ranked_recent[recent.size - 1])
-  max(ranked_recent[(recent.size - 1) / 2], recurring)
+  highest_recent = recent.max() else panic("no stretch is empty")
+  recurring = min(peaks.sorted()[stretch_count - recurring_count], highest_recent)
+  max(median.lower(recent), recurring)
 }
