@@ -1,5 +1,6 @@
 // Tells a rise from flat use that one or two bursts have lifted.
 import ./series { Sample, carried, min_samples }
+import ./spans
 
 // Use climbs by `size`, from the sample at `foot` to the one at `top`.
 data Climb { foot: Int, top: Int, size: Int }
@@ -22,8 +23,8 @@ pub fn cut_out(samples: [Sample]) -> List<Sample>? {
   })
 
   length = found.sum(burst => burst.top - burst.foot)
-  is_harmless = found.size < 2 and length <= samples.size / 16
-  if is_harmless or length * 16 > samples.size * 7 { return none }
+  is_harmless = found.size < 2 and length <= spans.moment(samples.size)
+  if is_harmless or F64(length) > spans.about_half(samples.size) { return none }
 
   var rest = copy samples
   for _, burst in reverse found { cut(edit rest, burst, noise: third_largest / 4) }
@@ -36,7 +37,7 @@ pub fn cut_out(samples: [Sample]) -> List<Sample>? {
 // Whether use had been over halfway up this climb before, and for longer than a spike.
 fn ends_a_dip(samples: [Sample], climb: Climb) -> Bool {
   halfway = samples[climb.foot].used + climb.size / 2
-  samples[..climb.foot].count(sample => sample.used > halfway) > samples.size / 16
+  samples[..climb.foot].count(sample => sample.used > halfway) > spans.moment(samples.size)
 }
 
 // Use that falls by no more than `noise` hasn't given any of the burst back.
@@ -57,7 +58,7 @@ fn cut(edit samples: List<Sample>, burst: Climb, noise: Int) {
 // Returns the spells in which use grew far faster than usual, in order. Growth is taken over a few
 // samples, so that a short pause doesn't cut a climb in two.
 fn steep_climbs(samples: [Sample]) -> List<Climb> {
-  reach = max(samples.size / 32, 1)
+  reach = spans.pause(samples.size)
   gains = List.filled_by(samples.size - reach, i => samples[i + reach].used - samples[i].used)
 
   // Bursts may make half of the gains, so the usual one is taken from well below the median.

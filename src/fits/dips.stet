@@ -1,6 +1,7 @@
 // Hides the moments in which use dips and comes straight back, as it does in a reload. Otherwise
 // they would pass for the lows of a cycle, and all the use before them would seem to be given back.
 import ./series { Sample, min_samples, never_rises, usual_move }
+import ./spans
 
 // Use that hardly ever moves may still wander by a few units.
 const least_noise = 4
@@ -25,7 +26,7 @@ pub fn fill(samples: [Sample]) -> List<Sample> {
 
 // Returns the indexes of the samples that are in dips.
 fn find(samples: [Sample]) -> Set<Int> {
-  longest = samples.size / 16
+  longest = spans.moment(samples.size)
   falls = List.filled_by(samples.size - 1, i => samples[i].used - samples[i + 1].used)
   if falls.all(fall => fall <= least_noise) { return Set() }
 

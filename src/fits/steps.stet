@@ -2,6 +2,7 @@
 import ./loans { kept_use, loans, usual_loan }
 import ./median
 import ./series { Sample, Trend, min_samples, never_rises, peak, usual_move }
+import ./spans
 import ./stretches { level, outlier_count, slope_count, sorted_slopes, stretch_middles }
 
 // The rate is in units of use per second. `level` is where the line through the tops of the steps
@@ -60,7 +61,7 @@ fn fit_kept(samples: [Sample], kept: [Sample], borrowed: Int) -> Steps? {
 
   // A step that has only just come has to stand out from any spikes, or it may be one.
   given_back = loans(samples, kept)
-  lately = samples.size - samples.size / 16
+  lately = samples.size - spans.moment(samples.size)
   tallest_spike = (given_back.max() else panic("there are samples")) - borrowed
   steps.retain(step => step.top < lately or step.size > 2 * tallest_spike)
   if steps.size < min_steps or not are_spread_evenly(steps, samples.size) { return none }
@@ -101,7 +102,7 @@ fn steep_rises(kept: [Sample]) -> List<Step> {
   third = (kept.size - 1) / 3
   gains = List.filled_by(3, i => kept[third * (i + 1)].used - kept[third * i].used)
   pace = F64(median.lower(gains)) / F64(third)
-  reach = max(kept.size / 32, 1)
+  reach = spans.pause(kept.size)
 
   var rises = List<Step>(), start = 0
   for i in 0..=kept.size - reach {
@@ -130,5 +131,5 @@ fn furthest_ahead(spell: [Sample], pace: F64) -> Int {
 // Whether they span about half of the samples, and no gap is over twice as long as another.
 fn are_spread_evenly(steps: [Step], count: Int) -> Bool {
   gaps = List.filled_by(steps.size - 1, i => steps[i + 1].top - steps[i].top).sorted()
-  gaps.sum() * 16 >= count * 7 and gaps[gaps.size - 1] <= gaps[0] * 2
+  F64(gaps.sum()) >= spans.about_half(count) and gaps[gaps.size - 1] <= gaps[0] * 2
 }
