@@ -1,9 +1,7 @@
 // Tells a rise from flat use that one or two bursts have lifted.
+import ./climbs { Climb }
 import ./series { Sample, carried, min_samples }
 import ./spans
-
-// Use climbs by `size`, from the sample at `foot` to the one at `top`.
-data Climb { foot: Int, top: Int, size: Int }
 
 // A burst is over this many times as steep as the usual use, and as large as the third largest
 // climb.
@@ -16,9 +14,9 @@ pub fn cut_out(samples: [Sample]) -> List<Sample>? {
   require samples.size >= min_samples
   claim if result is some(rest) { rest.size >= min_samples }
 
-  climbs = steep_climbs(samples)
-  third_largest = climbs.map(climb => climb.size).sorted().reversed().get(2) else 0
-  found = climbs.filter(climb => {
+  steep = steep_climbs(samples)
+  third_largest = climbs.third_largest_size(steep) else 0
+  found = steep.filter(climb => {
     climb.size > third_largest * burst_factor and not ends_a_dip(samples, climb)
   })
 
@@ -55,26 +53,18 @@ fn cut(edit samples: List<Sample>, burst: Climb, noise: Int) {
   samples.remove_range(burst.foot + 1, burst.top + 1)
 }
 
-// Returns the spells in which use grew far faster than usual, in order. Growth is taken over a few
-// samples, so that a short pause doesn't cut a climb in two.
+// Returns the spells in which use grew far faster than usual, in order.
 fn steep_climbs(samples: [Sample]) -> List<Climb> {
   reach = spans.pause(samples.size)
   gains = List.filled_by(samples.size - reach, i => samples[i + reach].used - samples[i].used)
 
   // Bursts may make half of the gains, so the usual one is taken from well below the median.
   usual = max(gains.sorted()[gains.size / 3], 0)
-  var climbs = List<Climb>(), start = 0
-  for i in 0..=gains.size {
-    if i < gains.size and gains[i] > usual * burst_factor { continue }
-    if start < i {
-      // It may overlap the climb before it, whose growth mustn't count twice.
-      climbs.push(climb_within(samples, max(start, climbs.last()?.top else 0), i + reach))
-    }
-
-    start = i + 1
-  }
-
-  climbs
+  climbs.find(
+    samples,
+    gain => gain > usual * burst_factor,
+    (from, to) => climb_within(samples, from, to),
+  )
 }
 
 // Returns the shortest climb to the highest of the samples `from..to`, from the lowest before it.
@@ -89,7 +79,7 @@ fn climb_within(samples: [Sample], from: Int, to: Int) -> Climb {
     if samples[i].used < samples[foot].used { foot = i }
   }
 
-  Climb { foot, top, size: samples[top].used - samples[foot].used }
+  climbs.between(samples, foot, top)
 }
 
 // A burst that doesn't stand out from the noise adds rises to those that the noise makes by chance,

@@ -1,4 +1,5 @@
 // Finds growth that comes in regular steps, as a job that runs now and then makes.
+import ./climbs { Climb }
 import ./loans { kept_use, loans, usual_loan }
 import ./median
 import ./series { Sample, Trend, min_samples, never_rises, peak, usual_move }
@@ -9,12 +10,9 @@ import ./stretches { level, outlier_count, slope_count, sorted_slopes, stretch_m
 // has got to by the last sample.
 data Steps { rate: F64, level: F64 }
 
-// `top` is the index of the sample that ends it.
-data Step { top: Int, size: Int }
-
 const min_steps = 3
 
-// Steps are alike if they're within this factor of the third largest, which two bursts can't be.
+// Steps are alike if they're within this factor of the third largest.
 const size_factor = 3
 
 // Returns none unless three like steps are kept, and spread evenly across the samples.
@@ -55,7 +53,7 @@ fn fit_borrowing(samples: [Sample], kept: [Sample]) -> Steps? {
 // `borrowed` is how far each run's top is above what it keeps.
 fn fit_kept(samples: [Sample], kept: [Sample], borrowed: Int) -> Steps? {
   rises = steep_rises(kept)
-  usual = try rises.map(rise => rise.size).sorted().reversed().get(min_steps - 1)
+  usual = try climbs.third_largest_size(rises)
   (smallest, largest) = (usual.ceil_div(size_factor), usual * size_factor)
   var steps = rises.filter(rise => smallest <= rise.size <= largest)
 
@@ -96,30 +94,19 @@ fn repeats(samples: [Sample], period: Int, rate: F64) -> Bool {
   slopes.count(slope => (slope - rate).abs() <= rate / 4.0) * 4 >= slopes.size * 3
 }
 
-// Returns the spells in which use grew faster than its usual pace. Growth is taken over a few
-// samples, so that a short pause doesn't cut a step in two.
-fn steep_rises(kept: [Sample]) -> List<Step> {
+// Returns the spells in which use grew faster than its usual pace, in order.
+fn steep_rises(kept: [Sample]) -> List<Climb> {
   third = (kept.size - 1) / 3
   gains = List.filled_by(3, i => kept[third * (i + 1)].used - kept[third * i].used)
   pace = F64(median.lower(gains)) / F64(third)
-  reach = spans.pause(kept.size)
-
-  var rises = List<Step>(), start = 0
-  for i in 0..=kept.size - reach {
-    is_steep =
-      i + reach < kept.size and F64(kept[i + reach].used - kept[i].used) > pace * F64(reach)
-    if is_steep { continue }
-    if start < i {
-      // It may overlap the rise before it, whose growth mustn't count twice.
-      foot = max(start, rises.last()?.top else 0)
-      top = foot + furthest_ahead(kept[foot..i + reach], pace)
-      rises.push(Step { top, size: kept[top].used - kept[foot].used })
-    }
-
-    start = i + 1
-  }
-
-  rises
+  usual = pace * F64(spans.pause(kept.size))
+  climbs.find(
+    kept,
+    gain => F64(gain) > usual,
+    (from, to) => {
+      climbs.between(kept, from, from + furthest_ahead(kept[from..to], pace))
+    },
+  )
 }
 
 // Returns the index of the sample that's furthest above a line that climbs by `pace` at each.
@@ -129,7 +116,7 @@ fn furthest_ahead(spell: [Sample], pace: F64) -> Int {
 }
 
 // Whether they span about half of the samples, and no gap is over twice as long as another.
-fn are_spread_evenly(steps: [Step], count: Int) -> Bool {
+fn are_spread_evenly(steps: [Climb], count: Int) -> Bool {
   gaps = List.filled_by(steps.size - 1, i => steps[i + 1].top - steps[i].top).sorted()
   F64(gaps.sum()) >= spans.about_half(count) and gaps[gaps.size - 1] <= gaps[0] * 2
 }
