@@ -3,7 +3,7 @@
 // the samples.
 import ./median
 import ./series { Sample, Trend, min_samples, never_rises, peak, usual_move }
-import ./stretches { level, ranked, sorted_slopes, stretches }
+import ./stretches { level, sorted_slopes, stretches }
 
 // There are this many, since they overlap.
 const quarter_count = 7
@@ -55,5 +55,14 @@ fn extremes_rate(samples: [Sample]) -> F64 {
 // Each quarter overlaps the next by half.
 fn quarter(samples: [Sample], i: Int) -> [Sample] { stretches(samples, 2 * i, 2 * i + 4) }
 
-fn lowest(samples: [Sample]) -> Sample { ranked(samples, 0) }
-fn highest(samples: [Sample]) -> Sample { ranked(samples, samples.size - 1) }
+// Steady growth would have been at its lowest at the first sample.
+fn lowest(samples: [Sample]) -> Sample {
+  low = samples.min_by(sample => sample.used) else panic("no quarter is empty")
+  Sample { at: samples[0].at, used: low.used }
+}
+
+// Steady growth would have been at its highest at the last sample.
+fn highest(samples: [Sample]) -> Sample {
+  high = samples.max_by(sample => sample.used) else panic("no quarter is empty")
+  Sample { at: samples[samples.size - 1].at, used: high.used }
+}
