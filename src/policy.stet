@@ -102,29 +102,12 @@ pub fn Policy.decide(self, subject: Forecast, all: [Forecast]) -> Decision {
   }
 
   by_trend = @decide_by_trend(subject, all)
-  gauge = subject.gauge
-  (resource, limit) = (gauge.resource, gauge.limit)
-  share = @keep_free else return by_trend
-  if not reserve.is_low(gauge, share) { return by_trend }
-  allowed = @allowance.of(resource) else return :leave
-  if @obstacle(gauge) is some(obstacle) { return :hold(obstacle) }
-
-  soft = min(reserve.limit_to_restore(gauge, share), min(allowed, resource.ceiling(limit.hard)))
-  if by_trend is :raise(raise, _) and raise.soft >= soft { return by_trend }
-  var relief = Relief {
-    share,
-    before: reserve.free(gauge, limit.soft),
-    after: reserve.free(gauge, soft),
-    gain: none,
+  by_reserve = @decide_by_reserve(subject, all)
+  match (by_trend, by_reserve) {
+    (_, :leave) => by_trend
+    (:raise(for_trend, _), :raise(for_reserve, _)) if for_trend.soft >= for_reserve.soft => by_trend
+    else => by_reserve
   }
-
-  // This raise is made even if another limit will stop the process first, and then it buys nothing.
-  if subject.outlook is :collision(collision) {
-    gain = @gain(gauge, collision, soft, all)
-    relief.gain = Gain { ..gain, bought: max(gain.bought, 0s) }
-  }
-
-  :raise(Raise { resource, from: limit, soft }, :low(relief))
 }
 
 pub spec fn Policy.finds_low(self, gauge: Gauge) -> Bool {
@@ -151,6 +134,7 @@ pub spec fn Policy.is_stopped_by(self, obstacle: Obstacle, gauge: Gauge) -> Bool
   }
 }
 
+// Decides as if a coming collision were the only reason for a raise.
 fn Policy.decide_by_trend(self, subject: Forecast, all: [Forecast]) -> Decision {
   claim if result is :raise(raise, cause) {
     cause is :trend(_)
@@ -196,14 +180,13 @@ fn Policy.decide_by_trend(self, subject: Forecast, all: [Forecast]) -> Decision 
   }
 
   (resource, limit) = (subject.gauge.resource, subject.gauge.limit)
-  allowed = @allowance.of(resource) else return :leave
+  highest = @highest_allowed(subject.gauge) else return :leave
   :collision(collision) = subject.outlook else return :leave
   if collision.expected > @lead { return :leave }
   if @obstacle(subject.gauge) is some(obstacle) { return :hold(obstacle) }
 
   // Aiming for twice the lead leaves a whole lead before the next raise, and gives a leak no more
   // than it's about to need.
-  highest = min(allowed, resource.ceiling(limit.hard))
   soft = min(limit_to_last(subject.gauge, collision.trend, @lead * 2), highest)
   gain = @gain(subject.gauge, collision, soft, all)
   if soft <= limit.soft or gain.bought < @min_gain { return :hold(:too_little(gain)) }
@@ -212,6 +195,36 @@ fn Policy.decide_by_trend(self, subject: Forecast, all: [Forecast]) -> Decision 
   // tells the user that a raise will follow.
   if subject.partial_span is some(span) and gain.before > span { return :hold(:few_readings) }
   :raise(Raise { resource, from: limit, soft }, :trend(gain))
+}
+
+// Decides as if being low were the only reason for a raise.
+fn Policy.decide_by_reserve(self, subject: Forecast, all: [Forecast]) -> Decision {
+  gauge = subject.gauge
+  share = @keep_free else return :leave
+  if not reserve.is_low(gauge, share) { return :leave }
+  highest = @highest_allowed(gauge) else return :leave
+  if @obstacle(gauge) is some(obstacle) { return :hold(obstacle) }
+
+  soft = min(reserve.limit_to_restore(gauge, share), highest)
+  var relief = Relief {
+    share,
+    before: reserve.free(gauge, gauge.limit.soft),
+    after: reserve.free(gauge, soft),
+    gain: none,
+  }
+
+  // This raise is made even if another limit will stop the process first, and then it buys nothing.
+  if subject.outlook is :collision(collision) {
+    gain = @gain(gauge, collision, soft, all)
+    relief.gain = Gain { ..gain, bought: max(gain.bought, 0s) }
+  }
+
+  :raise(Raise { resource: gauge.resource, from: gauge.limit, soft }, :low(relief))
+}
+
+// Returns the highest soft limit that a raise may set, or none if there's no allowance.
+fn Policy.highest_allowed(self, gauge: Gauge) -> u64? {
+  min(try @allowance.of(gauge.resource), gauge.resource.ceiling(gauge.limit.hard))
 }
 
 // Returns why a soft limit can't be raised at all.
@@ -293,12 +306,11 @@ fn Policy.longest_life(self, subject: Forecast) -> Duration {
   }
 
   :collision(collision) = subject.outlook else return far_off
-  (resource, limit) = (subject.gauge.resource, subject.gauge.limit)
+  limit = subject.gauge.limit
   highest = if subject.gauge.may_pass_soft {
     limit.hard
   } else {
-    allowed = @allowance.of(resource) else return collision.expected
-    min(allowed, resource.ceiling(limit.hard))
+    @highest_allowed(subject.gauge) else return collision.expected
   }
 
   time_left(subject.gauge, collision.trend, max(limit.soft, highest)) else far_off
