@@ -1,18 +1,16 @@
 // One watched process: its readings so far, and what's worth telling the user as it happens.
 import io
-import printf
-import system
-import tasks
+import ./announcing
 import ./fits/series
 import ./forecast { Track }
 import ./kernel { Refusal }
-import ./limits { Limit, Resource, warning_seconds }
-import ./policy { Cause, Gain, Obstacle, Policy, Raise }
+import ./limits { Limit, Resource }
+import ./news
+import ./policy { Cause, Policy, Raise }
 import ./procfs { Gauge, Identity, ReadError, Reading }
 import ./raising { Outcome }
 import ./report { Low, Row }
 import ./reserve
-import ./units { amount_text, duration_text, exact_limit_text, moment_text }
 
 pub type Watched {
   pub readonly process: Identity,
@@ -33,9 +31,6 @@ pub type State = running | unreadable | exited
 // A spell begins when a limit is announced as LOW, and ends once it has gone a whole window without
 // that mark. `why` is the reason in its latest mark.
 data LowSpell { why: Text, unmarked_since: MonotonicTime? = none }
-
-// How long news may wait for its reader before it's logged too. That's well within main's `grace`.
-const print_patience = 1s
 
 pub fn Watched.new(reading: Reading) -> Watched {
   claim result.process == reading.process and result.has_recorded(reading)
@@ -114,12 +109,7 @@ fn Watched.notice_limit(edit self, resource: Resource, limit: Limit) {
   before = @tracks[Int(resource)].gauge.limit
   if limit == before { return }
   @tracks[Int(resource)].set_limit(limit)
-  change = "from {pair_text(resource, before)} to {pair_text(resource, limit)}"
-  @announce("{resource.title}: someone else changed the limit {change}")
-}
-
-fn pair_text(resource: Resource, limit: Limit) -> Text {
-  "{exact_limit_text(resource, limit.soft)} (hard {exact_limit_text(resource, limit.hard)})"
+  @announce(news.change_text(resource, before, limit))
 }
 
 pub fn Watched.raise_limits(edit self, rules: Policy) {
@@ -170,7 +160,7 @@ pub fn Watched.raise_limits(edit self, rules: Policy) {
     earlier = @not_raised.swap_remove(resource)
     why: Text? = match rules.decide(forecasts[Int(resource)], forecasts) {
       :leave => none
-      :hold(obstacle) => obstacle_text(obstacle)
+      :hold(obstacle) => news.obstacle_text(obstacle)
       :raise(raise, cause) => {
         prove raise.resource == resource and Int(resource) == next
         spec tracks_before = @tracks
@@ -234,12 +224,12 @@ fn Watched.carry_out(edit self, raise: Raise, cause: Cause) -> Text? {
 
   // A raise is announced if it was made, and only then. So is one that couldn't be taken back.
   claim after raising.apply returned :raised {
-    Watched.announce(_, raise_text(raise, cause)) called
+    Watched.announce(_, news.raise_text(raise, cause)) called
   }
 
-  claim before raise_text(_, _) { raising.apply returned :raised }
+  claim before news.raise_text(_, _) { raising.apply returned :raised }
   claim after raising.apply returned :not_restored(theirs, _) {
-    Watched.announce(_, warning_text(raise.resource, theirs)) called
+    Watched.announce(_, news.warning_text(raise.resource, theirs)) called
   }
 
   claim every raising.apply returned outcome { @follows(raise, outcome) }
@@ -263,58 +253,16 @@ fn Watched.carry_out(edit self, raise: Raise, cause: Cause) -> Text? {
   match outcome {
     :raised => {
       @tracks[Int(resource)].set_limit(Limit { ..raise.from, soft: raise.soft })
-      @announce(raise_text(raise, cause))
+      @announce(news.raise_text(raise, cause))
     }
     :changed(limit) => @notice_limit(resource, limit)
     :not_restored(theirs, ours) => {
       @tracks[Int(resource)].set_limit(ours)
-      @announce(warning_text(resource, theirs))
+      @announce(news.warning_text(resource, theirs))
     }
   }
 
   none
-}
-
-fn raise_text(raise: Raise, cause: Cause) -> Text {
-  from = exact_limit_text(raise.resource, raise.from.soft)
-  to = exact_limit_text(raise.resource, raise.soft)
-  change = "{raise.resource.title}: raised the soft limit from {from} to {to}"
-  match cause {
-    :trend(gain) => change + gain_text(gain)
-    :low(relief) => {
-      had = free_text(raise.resource, relief.before)
-      has = free_text(raise.resource, relief.after)
-      "{change} to keep {relief.share}% free (it had {had} free, and now has {has})"
-        + (relief.gain.map(gain => gain_text(gain)) else "")
-    }
-  }
-}
-
-fn gain_text(gain: Gain) -> Text {
-  cut = if gain.cut_short_by is some(other) { " before {other.title} runs out" } else { "" }
-  ", which bought {duration_text(gain.bought)}{cut} "
-    + "(it had {duration_text(gain.before)} left, and now has {duration_text(gain.after)})"
-}
-
-fn free_text(resource: Resource, free: i128) -> Text {
-  amount_text(resource, resource.in_limit_units(F64(free)))
-}
-
-fn warning_text(resource: Resource, theirs: Limit) -> Text {
-  "{resource.title}: WARNING: a raise replaced the limit {pair_text(resource, theirs)} that "
-    + "someone else had just set, and the kernel refused to put it back"
-}
-
-fn obstacle_text(obstacle: Obstacle) -> Text {
-  match obstacle {
-    :hard_limit => "it's at the hard limit"
-    :warning => "it's within {warning_seconds}s of the hard limit, and SIGXCPU has to come first"
-    :no_allowance => "there's no allowance for it"
-    :allowance => "the allowance is used up"
-    :too_little(Gain { cut_short_by: some(other), .. }) => "{other.title} would run out anyway"
-    :too_little(gain) => "it would buy only {duration_text(gain.bought)}"
-    :few_readings => "the raise awaits more readings"
-  }
 }
 
 // Announces each limit that this round's raises have left low, once in a spell.
@@ -340,7 +288,7 @@ fn Watched.low_mark(self, rules: Policy, gauge: Gauge) -> Low? {
   claim (result is not none) == rules.finds_low(gauge)
   claim if result is some(low) {
     low.percent_free == reserve.percent_free(gauge)
-      and if rules.obstacle(gauge) is some(obstacle) { low.why == obstacle_text(obstacle) }
+      and if rules.obstacle(gauge) is some(obstacle) { low.why == news.obstacle_text(obstacle) }
   }
 
   if not reserve.is_low(gauge, try rules.keep_free) { return none }
@@ -348,7 +296,7 @@ fn Watched.low_mark(self, rules: Policy, gauge: Gauge) -> Low? {
   // With nothing in its way, a raise has just been tried. It was refused, or else the limit
   // changed.
   why: Text = if rules.obstacle(gauge) is some(obstacle) {
-    obstacle_text(obstacle)
+    news.obstacle_text(obstacle)
   } else {
     @not_raised.get(gauge.resource) else "it has only just changed, and awaits the next reading"
   }
@@ -385,33 +333,13 @@ pub fn Watched.rows(self, rules: Policy) -> List<Row> {
   })
 }
 
-pub fn Watched.announce(self, news: Str) {
+pub fn Watched.announce(self, text: Str) {
   claim if succeeds {
-    last Clock.now returned now and io.printed() == "{@news_line(now, news)}\n".bytes
+    last Clock.now returned now
+      and io.printed() == "{news.line(now, @process.pid, @name, text)}\n".bytes
   }
 
   claim if fails { Log.line called }
 
-  line = @news_line(Clock.now(), news)
-
-  // A raise has been made by now, so the user has to hear of it even if this write fails, or is
-  // still waiting for its reader when the program is stopped.
-  tasks.cancel_when(
-    () => io.write_stdout("{line}\n"),
-    () => {
-      if tasks.sleep(print_patience) is :woke {
-        log_news(line)
-        _ = tasks.sleep(forever)
-      }
-    },
-  ) catch e {
-    log_news(line)
-    fail e
-  }
-}
-
-fn log_news(line: Str) { Log.line("timeleft: {system.unquoted_line(line)}") }
-
-fn Watched.news_line(self, now: Moment, news: Str) -> Text {
-  printf.replace_control_chars("{moment_text(now)} {@process.pid} ({@name}) {news}")
+  announcing.print(news.line(Clock.now(), @process.pid, @name, text))
 }
