@@ -1,5 +1,6 @@
 // Words the news about a process.
 import printf
+import ./holdups { Reason }
 import ./limits { Limit, Resource, warning_seconds }
 import ./policy { Cause, Gain, Obstacle, Raise }
 import ./procfs { Pid }
@@ -47,6 +48,19 @@ fn free_text(resource: Resource, free: i128) -> Text {
 pub fn warning_text(resource: Resource, theirs: Limit) -> Text {
   "{resource.title}: WARNING: a raise replaced the limit {pair_text(resource, theirs)} that "
     + "someone else had just set, and the kernel refused to put it back"
+}
+
+pub fn refusal_text(resource: Resource, reason: Reason) -> Text {
+  "{resource.title}: couldn't raise the limit: {reason_text(reason)}"
+}
+
+pub fn reason_text(reason: Reason) -> Text {
+  match reason {
+    :obstacle(obstacle) => obstacle_text(obstacle)
+    :denied => "permission denied"
+    :system_error(errno) => "system error {errno}"
+    :just_changed => "it has only just changed, and awaits the next reading"
+  }
 }
 
 pub fn obstacle_text(obstacle: Obstacle) -> Text {

@@ -3,6 +3,7 @@ import io
 import ./announcing
 import ./fits/series
 import ./forecast { Track }
+import ./holdups { Holdups, Reason }
 import ./kernel { Refusal }
 import ./limits { Limit, Resource }
 import ./news
@@ -16,9 +17,7 @@ pub type Watched {
   pub readonly process: Identity,
   name: Text,
   tracks: List<Track>,
-  // Why each limit that needed raising in the last round wasn't raised.
-  not_raised: Map<Resource, Text> = Map(),
-  low_spells: Map<Resource, LowSpell> = Map(),
+  holdups: Holdups = Holdups.new(),
   pub readonly state: State = :running,
 }
   // There's a track for each resource, in the order of `Resource.all`.
@@ -27,10 +26,6 @@ pub type Watched {
   claim every method { @process == old @process }
 
 pub type State = running | unreadable | exited
-
-// A spell begins when a limit is announced as LOW, and ends once it has gone a whole window without
-// that mark. `why` is the reason in its latest mark.
-data LowSpell { why: Text, unmarked_since: MonotonicTime? = none }
 
 pub fn Watched.new(reading: Reading) -> Watched {
   claim result.process == reading.process and result.has_recorded(reading)
@@ -157,10 +152,9 @@ pub fn Watched.raise_limits(edit self, rules: Policy) {
     invariant every done in Resource.all { Int(done) >= next or was_considered(done) }
 
     if @state is not :running { return }
-    earlier = @not_raised.swap_remove(resource)
-    why: Text? = match rules.decide(forecasts[Int(resource)], forecasts) {
+    why: Reason? = match rules.decide(forecasts[Int(resource)], forecasts) {
       :leave => none
-      :hold(obstacle) => news.obstacle_text(obstacle)
+      :hold(obstacle) => :obstacle(obstacle)
       :raise(raise, cause) => {
         prove raise.resource == resource and Int(resource) == next
         spec tracks_before = @tracks
@@ -177,20 +171,21 @@ pub fn Watched.raise_limits(edit self, rules: Policy) {
 
         // That may have changed the limit, or found it changed, and the next decision has to know.
         forecasts[Int(resource)] = @tracks[Int(resource)].forecast()
-
-        // A limit that's low on and off isn't tried in every round, but its refusal is the same
-        // news.
-        is_news = refusal != earlier and refusal != @low_spells.get(resource)?.why
-        if refusal is some(text) and is_news {
-          @announce("{resource.title}: couldn't raise the limit: {text}")
-        }
-
         refusal
       }
     }
 
-    if why is some(text) { @not_raised[resource] = text }
+    @note_holdup(resource, why)
   }
+}
+
+// Records why a limit wasn't raised in this round, and announces a refusal that's news.
+fn Watched.note_holdup(edit self, resource: Resource, why: Reason?) {
+  if why is some(reason) and @holdups.is_new_refusal(resource, reason) {
+    @announce(news.refusal_text(resource, reason))
+  }
+
+  @holdups.set_reason(resource, why)
 }
 
 spec fn was_considered(resource: Resource) -> Bool {
@@ -218,7 +213,7 @@ spec fn Watched.keeps_other_tracks(self, before: Watched) -> Bool {
 }
 
 // Returns the kernel's reason, if it refuses.
-fn Watched.carry_out(edit self, raise: Raise, cause: Cause) -> Text? {
+fn Watched.carry_out(edit self, raise: Raise, cause: Cause) -> Reason? {
   claim before raising.apply(process, asked) { process == (old self).process and asked == raise }
   claim raising.apply.calls.size == 1
 
@@ -243,8 +238,8 @@ fn Watched.carry_out(edit self, raise: Raise, cause: Cause) -> Text? {
     match e {
       ReadError(failure) => @notice_failure(failure)
       Refusal(:gone) => @notice_failure(:gone)
-      Refusal(:denied) => return "permission denied"
-      Refusal(:other(errno)) => return "system error {errno}"
+      Refusal(:denied) => return :denied
+      Refusal(:other(errno)) => return :system_error(errno)
     }
 
     return none
@@ -271,13 +266,11 @@ pub fn Watched.announce_low_limits(edit self, rules: Policy, window: Duration) {
 
   now = Clock.monotonic()
   for resource in Resource.all {
-    var spell = @low_spells.swap_remove(resource)
-    if spell?.unmarked_since is some(since) and now - since >= window { spell = none }
-    if @state is :running and @low_mark(rules, @tracks[Int(resource)].gauge) is some(low) {
-      if spell is none { @announce("{resource.title}: {low.text()}") }
-      @low_spells[resource] = LowSpell { why: low.why }
-    } else if spell is some(open) {
-      @low_spells[resource] = LowSpell { ..open, unmarked_since: open.unmarked_since else now }
+    gauge = @tracks[Int(resource)].gauge
+    why: Reason? = if @state is :running { @why_low(rules, gauge) } else { none }
+    begins_spell = @holdups.track_low_spell(resource, why, now, window)
+    if begins_spell and @low_mark(rules, gauge) is some(low) {
+      @announce("{resource.title}: {low.text()}")
     }
   }
 }
@@ -291,17 +284,18 @@ fn Watched.low_mark(self, rules: Policy, gauge: Gauge) -> Low? {
       and if rules.obstacle(gauge) is some(obstacle) { low.why == news.obstacle_text(obstacle) }
   }
 
+  why = try @why_low(rules, gauge)
+  Low { percent_free: reserve.percent_free(gauge), why: news.reason_text(why) }
+}
+
+// Returns why a limit is still low, or none if it isn't.
+fn Watched.why_low(self, rules: Policy, gauge: Gauge) -> Reason? {
   if not reserve.is_low(gauge, try rules.keep_free) { return none }
+  if rules.obstacle(gauge) is some(obstacle) { return :obstacle(obstacle) }
 
   // With nothing in its way, a raise has just been tried. It was refused, or else the limit
   // changed.
-  why: Text = if rules.obstacle(gauge) is some(obstacle) {
-    news.obstacle_text(obstacle)
-  } else {
-    @not_raised.get(gauge.resource) else "it has only just changed, and awaits the next reading"
-  }
-
-  Low { percent_free: reserve.percent_free(gauge), why }
+  @holdups.reason(gauge.resource) else :just_changed
 }
 
 // A process that couldn't be read has no rows, since its limits and its use may be out of date.
@@ -328,7 +322,7 @@ pub fn Watched.rows(self, rules: Policy) -> List<Row> {
     pid: @process.pid,
     name: @name,
     forecast: track.forecast(),
-    not_raised: copy @not_raised.get(track.gauge.resource),
+    not_raised: @holdups.reason(track.gauge.resource).map(reason => news.reason_text(reason)),
     low: @low_mark(rules, track.gauge),
   })
 }
