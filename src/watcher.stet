@@ -35,8 +35,7 @@ pub fn watch(
     for edit process in processes {
       invariant has_each_pid_once(processes)
 
-      process.raise_limits(rules)
-      process.announce_low_limits(rules, schedule.window)
+      act_on_reading(edit process, schedule, rules)
     }
   })
 
@@ -78,13 +77,18 @@ fn read_round(
 
   for edit process in processes {
     process.refresh(schedule.window)
-    process.raise_limits(rules)
-    process.announce_low_limits(rules, schedule.window)
+    act_on_reading(edit process, schedule, rules)
   }
 
   // A service may restart with the same PID, so its old process has to go first.
   drop_exited(edit processes)
   for edit file in files { follow(edit file, edit processes, schedule, rules) }
+}
+
+// The raises come first, since a limit is only LOW if they leave it so.
+fn act_on_reading(edit process: Watched, schedule: Schedule, rules: Policy) {
+  process.raise_limits(rules)
+  process.announce_low_limits(rules, schedule.window)
 }
 
 fn drop_exited(edit processes: List<Watched>) {
@@ -123,8 +127,7 @@ fn follow(edit file: PidFile, edit processes: List<Watched>, schedule: Schedule,
   if has_pid(processes, reading.process.pid) { return }
   var process = Watched.new(reading)
   process.announce("is now watched, from {file.name}")
-  process.raise_limits(rules)
-  process.announce_low_limits(rules, schedule.window)
+  act_on_reading(edit process, schedule, rules)
   processes.push(process)
 }
 
