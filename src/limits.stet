@@ -1,11 +1,15 @@
 // The resources that are watched, and the kernel's limits on them.
 
+// /proc gives times in clock ticks, both for processor time and for when a process started. Linux
+// fixes their rate for programs (USER_HZ), whatever its own timer's is.
+pub const ticks_per_second = 100
+
 // Use is counted in descriptors, bytes and clock ticks. The kernel's limits are in descriptors,
 // bytes and seconds, and `scale` is how many units of use make one unit of the limit.
 pub table Resource | title: Str       | scale: Int {
   files            | "open files"     | 1
   memory           | "address space"  | 1
-  cpu              | "processor time" | 100
+  cpu              | "processor time" | ticks_per_second
 }
 
 // This is RLIM_INFINITY. It's the largest u64, so limits compare as plain numbers.

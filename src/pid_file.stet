@@ -1,6 +1,6 @@
 // A file in which a service writes its PID.
 import io
-import system { Stat }
+import system
 import ./procfs { Identity, Pid, ReadError, Reading }
 import ./units { duration_text }
 
@@ -9,16 +9,18 @@ pub type PidFile {
   pub readonly name: Text,
   // The last process that it gave.
   pub readonly process: Identity,
-  // What it last meant by each PID.
-  meanings: Map<Pid, Meaning>,
+  // For each PID that it has named, the last version that did, and which process had the PID then.
+  found_by_pid: Map<Pid, ProcessFound>,
 }
 
-// The version changes whenever the file is written.
-data Entry { pid: Pid, version: Stat }
+// The file's details, such as its modification time, which change whenever it's written.
+type FileVersion = system.Stat
 
-// A version of the file only ever stands for one process, so that a file which is left behind
-// doesn't give a stranger. `process` is none once a reading has found none with that PID.
-data Meaning { version: Stat, process: Identity? }
+data Entry { pid: Pid, version: FileVersion }
+
+// A version of the file only ever gives one process, so that a file which is left behind doesn't
+// give a stranger. `process` is none once a reading has found none with that PID.
+data ProcessFound { version: FileVersion, process: Identity? }
 
 // `problem` gives the file's path and the reason.
 pub data Unusable { problem: Text }
@@ -33,7 +35,7 @@ pub fn open(path: Path) -> (PidFile, Reading) {
       and last procfs.read_any(entry.pid) returned reading
       and result.1 == reading
       and result.0.process == reading.process
-      and result.0.stands_for(entry, reading.process)
+      and result.0.remembers_process(entry, reading.process)
   }
 
   // A file that can be read, with its process, is refused just when it's stale.
@@ -56,8 +58,8 @@ pub fn open(path: Path) -> (PidFile, Reading) {
     fail unusable(path, "it's stale: {pid} started {duration_text(gap)} after the file was written")
   }
 
-  meanings = Map.of_pairs([(pid, Meaning { version, process: reading.process })])
-  (PidFile { path, name: path.display(), process: reading.process, meanings }, reading)
+  found_by_pid = Map.of_pairs([(pid, ProcessFound { version, process: reading.process })])
+  (PidFile { path, name: path.display(), process: reading.process, found_by_pid }, reading)
 }
 
 // Reads the file again, and the process that it names, if that can be watched and is no stranger.
@@ -70,7 +72,7 @@ pub fn PidFile.reread(edit self) -> Reading? {
       and last procfs.read_any(entry.pid) returned reading
       and given == reading
       and @process == given.process
-      and @stands_for(entry, given.process)
+      and @remembers_process(entry, given.process)
   } else {
     @process == old @process
   }
@@ -80,45 +82,48 @@ pub fn PidFile.reread(edit self) -> Reading? {
   claim result is not none
     or read_entry failed _
     or procfs.read_any failed _
-    or (last read_entry(_) returned entry and (old self).has_met(entry))
+    or (last read_entry(_) returned entry and (old self).remembers_version(entry))
 
   // One that hasn't never gives another process than it did.
   claim every read_entry(_) returned entry {
-    if (old self).has_met(entry) {
-      @has_met(entry) and if result is some(given) { (old self).stands_for(entry, given.process) }
+    if (old self).remembers_version(entry) {
+      @remembers_version(entry)
+        and if result is some(given) { (old self).remembers_process(entry, given.process) }
     }
   }
 
-  // Once its PID is found to be no process's, it stands for none, until that PID is written again.
+  // Once its PID is found to be no process's, it remembers none, until that PID is written again.
   claim not (procfs.read_any failed :gone or procfs.read_any failed :thread_of(_))
-    or (last read_entry(_) returned entry and @stands_for(entry, none))
+    or (last read_entry(_) returned entry and @remembers_process(entry, none))
   claim every left: Entry {
-    not (old self).stands_for(left, none)
-      or @stands_for(left, none)
+    not (old self).remembers_process(left, none)
+      or @remembers_process(left, none)
       or (last read_entry(_) returned entry and entry.pid == left.pid and entry != left)
   }
 
   Entry { pid, version } = read_entry(@path) catch _ { return none }
   reading = procfs.read_any(pid) catch e {
-    if e is :gone | :thread_of(_) { @meanings[pid] = Meaning { version, process: none } }
+    if e is :gone | :thread_of(_) { @found_by_pid[pid] = ProcessFound { version, process: none } }
     return none
   }
 
-  if @meanings.get(pid) is some(meant) and meant.version == version {
-    if meant.process != reading.process { return none }
+  if @found_by_pid.get(pid) is some(found) and found.version == version {
+    if found.process != reading.process { return none }
   }
 
-  @meanings[pid] = Meaning { version, process: reading.process }
+  @found_by_pid[pid] = ProcessFound { version, process: reading.process }
   @process = reading.process
   reading
 }
 
-spec fn PidFile.has_met(self, entry: Entry) -> Bool {
-  @meanings.get(entry.pid) is some(meant) and meant.version == entry.version
+// Whether a reading has already looked up the PID in this version of the file.
+spec fn PidFile.remembers_version(self, entry: Entry) -> Bool {
+  @found_by_pid.get(entry.pid) is some(found) and found.version == entry.version
 }
 
-spec fn PidFile.stands_for(self, entry: Entry, process: Identity?) -> Bool {
-  @meanings.get(entry.pid) == Meaning { version: entry.version, process }
+// Whether it found this process there, or no process if this is none.
+spec fn PidFile.remembers_process(self, entry: Entry, process: Identity?) -> Bool {
+  @found_by_pid.get(entry.pid) == ProcessFound { version: entry.version, process }
 }
 
 fn unusable(path: Path, why: Str) -> Unusable { Unusable { problem: "{path.display()}: {why}" } }
@@ -130,7 +135,7 @@ fn read_entry(path: Path) -> Entry {
 }
 
 // This stops early at a line that can't be a PID, since the path may lead to a huge file.
-fn read_first_line(path: Path) -> (List<u8>, Stat) {
+fn read_first_line(path: Path) -> (List<u8>, FileVersion) {
   file = io.open(path)
   version = file.stat()
 

@@ -1,6 +1,6 @@
 // Reads a process's limits and use from /proc. The formats are those of proc(5).
 import io
-import ./limits { Limit, Resource, unlimited }
+import ./limits { Limit, Resource, ticks_per_second, unlimited }
 
 pub type Pid = Int where 1 <= it <= 0x7fff_ffff, "isn't a process ID"
 
@@ -53,7 +53,8 @@ pub fn ReadError.why(self) -> Text {
   }
 }
 
-data Stat {
+// The fields that are needed from a process's stat file.
+data ProcessStat {
   name: Text,
   has_exited: Bool,
   threads: u64,
@@ -121,14 +122,14 @@ pub fn read_start(process: Identity) -> Moment {
     else fail ReadError.unreadable("/proc/stat isn't in Linux's format")
 }
 
-fn read_running(process: Identity) -> Stat {
+fn read_running(process: Identity) -> ProcessStat {
   stat = read_leader(process.pid)
   is_zombie = stat.has_exited and stat.threads <= 1
   if stat.started != process.started or is_zombie { fail ReadError.gone }
   stat
 }
 
-fn read_gauges(pid: Pid, leader: Stat) -> List<Gauge> {
+fn read_gauges(pid: Pid, leader: ProcessStat) -> List<Gauge> {
   claim if succeeds { has_each_resource(result) }
 
   // Each gauge has the limit that's listed for its own resource.
@@ -160,7 +161,7 @@ fn read_gauges(pid: Pid, leader: Stat) -> List<Gauge> {
 
 // When only the main thread has exited, the process's own folder shows no memory or descriptors,
 // but the folder of any other thread does.
-fn live_folder(pid: Pid, leader: Stat) -> Path {
+fn live_folder(pid: Pid, leader: ProcessStat) -> Path {
   if not leader.has_exited { return "/proc/{pid}" }
   threads = io.list_names("/proc/{pid}/task") catch e { fail read_error(e) }
   thread = threads.first_where(name => name != "{pid}") else fail ReadError.gone
@@ -187,7 +188,7 @@ fn read_descriptors(folder: Path, limit: Limit) -> Gauge {
   Gauge { resource: :files, limit, used: numbers.size, high_descriptors }
 }
 
-fn read_leader(pid: Pid) -> Stat { read_stat("/proc/{pid}") }
+fn read_leader(pid: Pid) -> ProcessStat { read_stat("/proc/{pid}") }
 
 // Returns the PID of the process that a thread belongs to.
 fn read_owner(thread: Pid) -> Int {
@@ -197,7 +198,7 @@ fn read_owner(thread: Pid) -> Int {
 
 fn read_limits(pid: Pid) -> Text { read_file("/proc/{pid}/limits").utf8_lossy() }
 
-fn read_stat(folder: Path) -> Stat {
+fn read_stat(folder: Path) -> ProcessStat {
   parse_stat(read_file("{folder}/stat").utf8_lossy())
     else fail ReadError.unreadable("its stat file isn't in Linux's format")
 }
@@ -210,7 +211,7 @@ fn read_error(e: io.Error) -> ReadError {
   if e.reason is :missing { :gone } else { :unreadable(e.unquoted()) }
 }
 
-fn parse_stat(text: Str) -> Stat? {
+fn parse_stat(text: Str) -> ProcessStat? {
   // A process can put anything in its name, including spaces, line breaks and parentheses.
   (head, some(tail)) = text.cut_last(')') else return none
   (_, some(name)) = head.cut('(') else return none
@@ -220,7 +221,7 @@ fn parse_stat(text: Str) -> Stat? {
   blocked = try stat_field(fields, 32)
   ignored = try stat_field(fields, 33)
   caught = try stat_field(fields, 34)
-  Stat {
+  ProcessStat {
     name,
     has_exited: (try fields.first()) is "Z" | "X",
     threads: try stat_field(fields, 20),
@@ -245,7 +246,9 @@ fn parse_owner(status: Str) -> Int? {
 fn parse_start(listing: Str, process: Identity) -> Moment? {
   seconds = try listing.lines().filter_map(line => line.strip_prefix("btime ")?.to_int()).first()
   booted = try Moment.checked_from_seconds(seconds)
-  booted + 1s / Resource.cpu.scale * (try Size.of(process.started))
+
+  // A process's start is given in clock ticks since the boot.
+  booted + 1s / ticks_per_second * (try Size.of(process.started))
 }
 
 table limit_label(resource: Resource) -> Str {

@@ -35,7 +35,7 @@ test "a real kernel's files are understood" {
     + "18446744073709551615 94436302675968 94436302693897 140730801936592 0 0 0 0 8388608 0 1 0 0 "
     + "17 0 0 0 0 0 0 94436302707984 94436302709248 94436731723776 140730801940586 "
     + "140730801940594 140730801940594 140730801942505 0\n"
-  expect parse_stat(stat) == Stat {
+  expect parse_stat(stat) == ProcessStat {
     name: "sleep",
     has_exited: false,
     threads: 1,
