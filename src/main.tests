@@ -1,12 +1,12 @@
 // These tests run the real main in simulated time, beside a task that plays the processes.
-import file_details
 import io
 import random
 import settings { SizeBase }
 import sim
 import sockets { FakeSignals }
-import system { FakeDisk, FakeEnv, FakeLog, FakeStdout, FileTime }
+import system { FakeDisk, FakeEnv, FakeLog, FakeStdout }
 import tasks
+import ./dated_files { save_dated }
 import ./fake_kernel { FakeKernel }
 import ./fake_proc { FakeProcess, just_started, no_limit, sigxcpu }
 import ./kernel { Kernel }
@@ -26,6 +26,14 @@ fn run_with(arguments: Str, play: concurrent fn(Int) fails io.Error) -> u8 {
   run_with_state(arguments, 0, (edit _unused, second) => play(second))
 }
 
+// Runs it at a fiftieth of the default times, so that 6s stands for five minutes. `play(n)` sets up
+// what it will find at reading n, after n tenths of a second.
+fn run_briskly(arguments: Str, play: concurrent fn(Int) fails io.Error) -> u8 {
+  brisk = "{arguments} --every 100ms --window 18s"
+  run_with_state(brisk, 0, (edit _unused, reading) => play(reading), 100ms)
+}
+
+// Runs it beside a `play` that keeps state, and is called halfway between readings.
 fn run_with_state<S: Copy>(
   arguments: Str,
   take state: S,
@@ -325,21 +333,14 @@ test "processor time only cuts a gain short where it's sure to stop the process"
   }
 }
 
-// Runs the program at a fiftieth of the default times, so that 6s stands for five minutes.
-// `process(n)` is what it will find at reading n, after n tenths of a second.
-fn run_briskly_with(options: Str, process: concurrent fn(Int) -> FakeProcess) -> u8 {
-  run_with_state(
-    "7 --every 100ms --window 18s --report-every 1s {options}",
-    0,
-    (edit _unused, reading) => show_with_kernel(process(reading)),
-    100ms,
-  )
-}
-
 const ample = "--allow-files 100000 --allow-memory 100G --allow-cpu 10h"
 
-fn run_briskly(seconds: Int, process: concurrent fn(Int) -> FakeProcess) -> u8 {
-  run_briskly_with("--lead 72s --min-gain 2s --for {seconds}s {ample}", process)
+// Lets every limit be raised, with the default lead at the brisk speed.
+const may_raise = "--lead 72s --min-gain 2s {ample}"
+
+// Lists process 7 each second. `process(n)` is what it's like at reading n.
+fn run_briskly_on(options: Str, process: concurrent fn(Int) -> FakeProcess) -> u8 {
+  run_briskly("7 --report-every 1s {options}", reading => show_with_kernel(process(reading)))
 }
 
 fn soft_limit(resource: Resource) -> u64 {
@@ -347,7 +348,7 @@ fn soft_limit(resource: Resource) -> u64 {
 }
 
 test "a process that saves its work on SIGXCPU is left 5s to do it" {
-  code = run_briskly(6, reading => FakeProcess {
+  code = run_briskly_on("{may_raise} --for 6s", reading => FakeProcess {
     pid: 7,
     user_ticks: 10 * reading,
     cpu: Limit { soft: 4, hard: 12 },
@@ -359,7 +360,7 @@ test "a process that saves its work on SIGXCPU is left 5s to do it" {
 
 test "the hard limit decides how far processor time is raised, if at all" {
   (hard, raised) = each((u64(12), 8), (14, 9), (unlimited, 62))
-  code = run_briskly(15, reading => {
+  code = run_briskly_on("{may_raise} --for 15s", reading => {
     FakeProcess { pid: 7, user_ticks: 4 * reading, cpu: Limit { soft: 8, hard } }
   })
 
@@ -561,15 +562,15 @@ test "use that jitters about a flat line gets no date, and no raise" {
   expect code == 0 and lines_with("its first").is_empty() and Kernel.swap_limit never called
 }
 
+const warm_up_options = "7 --every 1s --window 3m --lead 5m --allow-files 1000"
+
 // From second `start`, it opens two descriptors each second for 15 seconds, and then no more.
-fn run_warm_up(start: Int, options: Str) -> u8 {
-  run_with("7 --every 1s --window 3m --lead 5m --allow-files 1000 {options}", second => {
-    show_with_kernel(FakeProcess { pid: 7, descriptors: 3 + 2 * (second - start).clamp(0, 15) })
-  })
+fn show_warm_up(start: Int, second: Int) {
+  show_with_kernel(FakeProcess { pid: 7, descriptors: 3 + 2 * (second - start).clamp(0, 15) })
 }
 
 test "a new watch dates a warm-up until it's over, and doesn't raise its limit" {
-  expect run_warm_up(0, "--for 40s --report-every 15s") == 0
+  expect run_with("{warm_up_options} --for 40s --report-every 15s", at => show_warm_up(0, at)) == 0
   expect lines_with("open files")[1..] == [
     "7 api open files 33 100 1000 +2/s 33s 33s to 33s its first; not raised: the raise awaits more readings",
     "7 api open files 33 100 1000 +1/s 1m02s 31s to never its first; not raised: the raise awaits more readings",
@@ -588,13 +589,13 @@ fn mapping(bytes: Int) -> FakeProcess {
 }
 
 test "a process that opens 150 files as it starts isn't raised" {
-  expect run_briskly(5, reading => holding(3 + 10 * min(reading, 15))) == 0
+  expect run_briskly_on("{may_raise} --for 5s", reading => holding(3 + 10 * min(reading, 15))) == 0
   expect Kernel.swap_limit never called
 }
 
 test "a leak is raised when the window is full, or sooner if it's that urgent" {
   (rate, raised_at) = each((15, 180), (100, 52))
-  code = run_briskly(raised_at / 10 + 1, reading => {
+  code = run_briskly_on("{may_raise} --for {raised_at / 10 + 1}s", reading => {
     if reading > 0 { expect (soft_limit(:files) > 1024) == (reading > raised_at) }
     holding(3 + rate * reading / 10)
   })
@@ -604,7 +605,7 @@ test "a leak is raised when the window is full, or sooner if it's that urgent" {
 }
 
 test "a leak is dated after 16 readings, though its raise has to wait" {
-  expect run_briskly(2, reading => holding(3 + 15 * reading / 10)) == 0
+  expect run_briskly_on("{may_raise} --for 2s", reading => holding(3 + 15 * reading / 10)) == 0
   expect lines_with("open files")[1..] == [
     "7 api open files 18 1024 100000 learning, with 11 of 16 readings",
     "7 api open files 33 1024 100000 +15/s 1m06s 59s to 1m14s its first; "
@@ -614,7 +615,7 @@ test "a leak is dated after 16 readings, though its raise has to wait" {
 
 test "files that are opened and then closed every 7s are never raised" {
   are_batched = each(false, true)
-  code = run_briskly(30, reading => {
+  code = run_briskly_on("{may_raise} --for 30s", reading => {
     holding(50 + if are_batched { reading % 70 / 10 * 40 } else { reading % 70 * 4 })
   })
 
@@ -624,7 +625,7 @@ test "files that are opened and then closed every 7s are never raised" {
 test "a process that maps 48MiB more every 6s is raised after its third step" {
   first = each(1, 30, 60)
   third = first + 120
-  code = run_briskly(third / 10 + 2, reading => {
+  code = run_briskly_on("{may_raise} --for {third / 10 + 2}s", reading => {
     if reading > 0 {
       expect (soft_limit(:memory) > 200 << 20) == (reading > third)
     }
@@ -657,12 +658,16 @@ fn borrowing_job(reading: Int, kept: Int) -> Int {
 }
 
 test "a job that borrows more than it keeps is dated by what it keeps, and raised in time" {
-  expect run_briskly(120, reading => mapping_within_limit(borrowing_job(reading, 50))) == 0
+  expect run_briskly_on(
+    "{may_raise} --for 120s",
+    reading => mapping_within_limit(borrowing_job(reading, 50)),
+  ) == 0
   expect_dates(20, 120, 9.0)
 }
 
 test "a job that keeps nothing gets no date and no raise" {
-  expect run_briskly(120, reading => mapping(borrowing_job(reading, 0))) == 0
+  expect run_briskly_on("{may_raise} --for 120s", reading => mapping(borrowing_job(reading, 0)))
+    == 0
   expect lines_with("its first") == [] and Kernel.swap_limit never called
 }
 
@@ -672,17 +677,17 @@ fn reloading(reading: Int) -> Int {
 }
 
 test "a moment's dip leaves a leak in steps its date" {
-  expect run_briskly_with("--for 43s", reading => mapping(reloading(reading))) == 0
+  expect run_briskly_on("--for 43s", reading => mapping(reloading(reading))) == 0
   expect_dates(31, 43, 22.0)
 }
 
 test "and its raise, though that's only due after the dip" {
   options = "--lead 8s --for 50s {ample}"
-  expect run_briskly_with(options, reading => mapping_within_limit(reloading(reading))) == 0
+  expect run_briskly_on(options, reading => mapping_within_limit(reloading(reading))) == 0
 }
 
 test "a job that spends 0.7s every 6s is listed at its average, and not at the trickle between" {
-  code = run_briskly(40, reading => {
+  code = run_briskly_on("{may_raise} --for 40s", reading => {
     job = 70 * (reading / 60) + 10 * min(reading % 60, 7)
     FakeProcess { pid: 7, user_ticks: job + reading / 25, cpu: Limit { soft: 60, hard: 60 } }
   })
@@ -695,7 +700,7 @@ test "a job that spends 0.7s every 6s is listed at its average, and not at the t
 
 test "batches that keep growing are dated from their peaks, and raised in time" {
   // The batch at reading 384 is the first that needs over 1024.
-  code = run_briskly(20, reading => {
+  code = run_briskly_on("{may_raise} --for 20s", reading => {
     mapping(50 + if reading % 12 < 3 { 30 * (reading / 12 + 1) } else { 0 })
   })
 
@@ -713,7 +718,7 @@ fn regular_peaks(reading: Int) -> Int {
 }
 
 test "a leak under far larger peaks is dated, and raised in time" {
-  code = run_briskly(100, reading => {
+  code = run_briskly_on("{may_raise} --for 100s", reading => {
     if reading == 840 { expect soft_limit(:memory) > 1024 }
     mapping_within_limit(regular_peaks(reading) + reading / 2)
   })
@@ -723,8 +728,7 @@ test "a leak under far larger peaks is dated, and raised in time" {
 }
 
 test "its date is counted from the peaks" {
-  expect run_briskly_with("--for 60s", reading => mapping(regular_peaks(reading) + reading / 2))
-    == 0
+  expect run_briskly_on("--for 60s", reading => mapping(regular_peaks(reading) + reading / 2)) == 0
   for second in 20..=60 {
     left = lines_with("7 api address space")[second].words().get(8) else "none"
     expect [83, 84, 85, 86].any(end => left == duration_text(1s * (end - second)))
@@ -732,14 +736,14 @@ test "its date is counted from the peaks" {
 }
 
 test "the same peaks without the leak get no date and no raise" {
-  expect run_briskly(100, reading => mapping(regular_peaks(reading))) == 0
+  expect run_briskly_on("{may_raise} --for 100s", reading => mapping(regular_peaks(reading))) == 0
   expect Kernel.swap_limit never called
   expect lines_with("7 api address space")[20..].all(row => row.ends_with("no steady rise"))
 }
 
 test "two steps, level peaks and fading peaks get no date and no raise" {
   pattern = each("steps", "level", "fading")
-  code = run_briskly(45, reading => {
+  code = run_briskly_on("{may_raise} --for 45s", reading => {
     extra = match pattern {
       "steps" => 200 * [210, 280].count(step => reading >= step)
       "level" => if reading % 60 < 5 { 300 } else { 0 }
@@ -755,7 +759,7 @@ test "two steps, level peaks and fading peaks get no date and no raise" {
 test "two steps get no date though the use between them jitters" {
   var rng = random.new(each(1..=3))
   jitter = List.filled_by(451, _ => rng.below(20))
-  code = run_briskly(45, reading => {
+  code = run_briskly_on("{may_raise} --for 45s", reading => {
     mapping(50 + jitter[reading] + 200 * [210, 280].count(step => reading >= step))
   })
 
@@ -770,12 +774,15 @@ fn two_bursts(reading: Int, size: Int, length: Duration) -> Int {
 
 test "two bursts that take a while get no date and no raise" {
   length = each(1300ms, 2s, 2500ms)
-  code = run_briskly(44, reading => holding(100 + two_bursts(reading, 300, length)))
+  code = run_briskly_on(
+    "{may_raise} --for 44s",
+    reading => holding(100 + two_bursts(reading, 300, length)),
+  )
   expect code == 0 and lines_with("its first") == [] and soft_limit(:files) == 1024
 }
 
 test "nor do two spells of work in a process that's otherwise asleep" {
-  code = run_briskly(44, reading => {
+  code = run_briskly_on("{may_raise} --for 44s", reading => {
     FakeProcess {
       pid: 7,
       user_ticks: two_bursts(reading, 200, 2s),
@@ -787,18 +794,14 @@ test "nor do two spells of work in a process that's otherwise asleep" {
 }
 
 test "the same rise is a burst once there are enough readings before it" {
-  expect run_warm_up(30, "--for 70s --report-every 1s") == 0
+  expect run_with("{warm_up_options} --for 70s --report-every 1s", at => show_warm_up(30, at)) == 0
   expect Kernel.swap_limit never called and lines_with("its first").is_empty()
 }
 
-// Keeps a quarter of each limit free, with a reading each tenth of a second.
-fn run_with_reserve(arguments: Str, play: concurrent fn(Int) fails io.Error) -> u8 {
-  options = "--every 100ms --window 18s --lead 72s --keep-free 25%"
-  run_with_state("{arguments} {options}", 0, (edit _unused, reading) => play(reading), 100ms)
-}
+const keep_a_quarter = "--lead 72s --keep-free 25%"
 
 test "a sudden, fast leak is raised before it has a date, and never meets its limit" {
-  code = run_with_reserve("7 {ample} --for 42s", reading => {
+  code = run_briskly("7 {ample} {keep_a_quarter} --for 42s", reading => {
     bytes = 50 + 20 * max(reading - 220, 0)
     show_with_kernel(mapping(bytes))
     expect bytes < Int(soft_limit(:memory)) and (soft_limit(:memory) > 1024) == (reading > 256)
@@ -811,7 +814,7 @@ test "a sudden, fast leak is raised before it has a date, and never meets its li
 }
 
 test "a burst is raised once if it makes the limit low, and has no date" {
-  code = run_with_reserve("7 {ample} --for 45s --report-every 100ms", reading => {
+  code = run_briskly("7 {ample} {keep_a_quarter} --for 45s --report-every 100ms", reading => {
     show_with_kernel(holding(if 210 <= reading < 215 { 850 } else { 50 }))
   })
 
@@ -823,7 +826,7 @@ test "a burst is raised once if it makes the limit low, and has no date" {
 }
 
 test "a warm-up that leaves the share free isn't raised" {
-  code = run_with_reserve("7 {ample} --for 20s", reading => {
+  code = run_briskly("7 {ample} {keep_a_quarter} --for 20s", reading => {
     show_with_kernel(holding(3 + 10 * min(reading, 15)))
   })
 
@@ -840,7 +843,7 @@ test "a leak whose limit is lowered gets one raise, for being low or for its tre
     (15, "3060B, which bought 2m20s (it had 3.3s left, and now has 2m24s)"),
   )
 
-  code = run_with_reserve("7 {ample} --for 22s", reading => {
+  code = run_briskly("7 {ample} {keep_a_quarter} --for 22s", reading => {
     if reading == 200 {
       Kernel.limits[(7, :memory)] = Limit { soft: 950, hard: 100_000 }
     }
@@ -858,7 +861,7 @@ test "a leak whose limit is lowered gets one raise, for being low or for its tre
 }
 
 test "low limits are raised at the first reading, and the first list has the new ones" {
-  code = run_with_reserve("7 8 9 10 {ample} --for 0s", _ => {
+  code = run_briskly("7 8 9 10 {ample} {keep_a_quarter} --for 0s", _ => {
     for at, count in [768, 769, 1024] {
       show_with_kernel(FakeProcess { ..holding(count), pid: 7 + at })
     }
@@ -889,7 +892,7 @@ test "low limits are raised at the first reading, and the first list has the new
 test "one raise is enough for a limit that was lowered below some descriptors" {
   (from, to, soft, free) =
     each((400, 900, 1800, 900), (700, 800, 1000, 500), (1000, 1100, 800, 400))
-  code = run_with_reserve("7 {ample} --for 300ms", _ => {
+  code = run_briskly("7 {ample} {keep_a_quarter} --for 300ms", _ => {
     show_with_kernel(FakeProcess { ..holding(400), files: Limit { soft: 500, hard: 100_000 } })
     for number in from..to { io.save("/proc/7/fd/{number}", "", durable: false) }
   })
@@ -909,7 +912,8 @@ fn sleeper(hard: u64) -> FakeProcess {
 
 test "processor time that's low is raised by whole seconds, to 5s below the hard limit at most" {
   (hard, soft, free) = each((unlimited, 7, "3.8s"), (11, 6, "2.8s"))
-  expect run_with_reserve("7 {ample} --for 1s", _ => show_with_kernel(sleeper(hard))) == 0
+  expect run_briskly("7 {ample} {keep_a_quarter} --for 1s", _ => show_with_kernel(sleeper(hard)))
+    == 0
   expect lines_with("(api)") == [
     "7 (api) processor time: raised the soft limit from 4s to {soft}s to keep 25% free "
       + "(it had 0.8s free, and now has {free})",
@@ -918,13 +922,14 @@ test "processor time that's low is raised by whole seconds, to 5s below the hard
 
 test "a process that exits during its first raise is announced once, and isn't listed" {
   Kernel.next_refusal = :gone
-  expect run_with_reserve("7 {ample} --for 1s", _ => show_with_kernel(mapping(900))) == 0
+  expect run_briskly("7 {ample} {keep_a_quarter} --for 1s", _ => show_with_kernel(mapping(900)))
+    == 0
   expect lines_with("") == ["7 (api) has exited"]
 }
 
 test "a first raise that can't be printed is logged, and is the last" {
   Stdout.write_unbuffered.answer_next(:failed(:full))
-  code = run_with_reserve("7 8 {ample} --for 0s", _ => {
+  code = run_briskly("7 8 {ample} {keep_a_quarter} --for 0s", _ => {
     for pid in 7..=8 { show_with_kernel(FakeProcess { ..mapping(900), pid }) }
   })
 
@@ -952,7 +957,7 @@ test "a limit that's still low is marked, with the reason" {
     ("--allow-files 9000", 1024, 1024, ["12% free; not raised: it's at the hard limit"]),
   )
 
-  code = run_with_reserve("7 {allowance} --for 0s", _ => {
+  code = run_briskly("7 {allowance} {keep_a_quarter} --for 0s", _ => {
     show_with_kernel(FakeProcess { ..holding(900), files: Limit { soft: 1024, hard } })
   })
 
@@ -967,7 +972,7 @@ test "without --keep-free, no limit is low" {
 }
 
 test "processor time within 5s of the hard limit stays low" {
-  expect run_with_reserve("7 {ample} --for 0s", _ => show_with_kernel(sleeper(9))) == 3
+  expect run_briskly("7 {ample} {keep_a_quarter} --for 0s", _ => show_with_kernel(sleeper(9))) == 3
   expect Kernel.swap_limit never called
   expect listed_marks()
     == ["20% free; not raised: it's within 5s of the hard limit, and SIGXCPU has to come first"]
@@ -977,7 +982,8 @@ const just_changed = "not raised: it has only just changed, and awaits the next 
 
 test "a low limit that a rival sets during a raise stands until the next reading" {
   Kernel.rivals = [Limit { soft: 1000, hard: 100_000 }]
-  expect run_with_reserve("7 {ample} --for 100ms", _ => show_with_kernel(mapping(900))) == 0
+  expect run_briskly("7 {ample} {keep_a_quarter} --for 100ms", _ => show_with_kernel(mapping(900)))
+    == 0
   expect listed_marks() == ["10% free; {just_changed}"]
   expect lines_with("raised the").map(line => line.cut_text(" to keep").0)
     == ["7 (api) address space: raised the soft limit from 1000B to 1800B"]
@@ -999,7 +1005,8 @@ test "a trend's raise that takes in enough descriptors to be low is marked, and 
 
 test "a low limit whose raise is refused is marked with the refusal, and tried again" {
   Kernel.next_refusal = :other(12)
-  expect run_with_reserve("7 {ample} --for 100ms", _ => show_with_kernel(mapping(900))) == 0
+  expect run_briskly("7 {ample} {keep_a_quarter} --for 100ms", _ => show_with_kernel(mapping(900)))
+    == 0
   expect listed_marks() == ["12% free; not raised: system error 12"] and soft_limit(:memory) == 1800
 }
 
@@ -1011,7 +1018,7 @@ fn wavering(reading: Int) -> Int {
 }
 
 test "a limit that's low on and off is announced once a spell, and marked only while it's low" {
-  code = run_with_reserve("7 --for 45s --report-every 100ms", reading => {
+  code = run_briskly("7 {keep_a_quarter} --for 45s --report-every 100ms", reading => {
     if reading is 7 | 8 | 400 | 401 {
       expect low_news_count() == [7, 400].count(start => reading > start)
     }
@@ -1031,7 +1038,7 @@ test "a limit that's low on and off is announced once a spell, and marked only w
 test "it's only announced again after a whole window without the mark" {
   (unmarked, count) = each((179, 1), (180, 2))
   is_unreadable = each(false, true)
-  code = run_with_reserve("7 --for 40s", reading => {
+  code = run_briskly("7 {keep_a_quarter} --for 40s", reading => {
     // The first stretch of being low is longer than a window too.
     is_marked = reading < 200 or reading >= 200 + unmarked
     show_with_kernel(mapping(if is_marked or is_unreadable { 900 } else { 700 }))
@@ -1042,7 +1049,7 @@ test "it's only announced again after a whole window without the mark" {
 }
 
 test "each limit of each process is announced for itself" {
-  code = run_with_reserve("7 8 --for 1s", _ => {
+  code = run_briskly("7 8 {keep_a_quarter} --for 1s", _ => {
     for pid in 7..=8 {
       show_with_kernel(FakeProcess { ..mapping(900), pid, descriptors: 80 })
     }
@@ -1059,7 +1066,10 @@ test "each limit of each process is announced for itself" {
 
 test "a refusal is announced once a spell, though the limit is low on and off" {
   Kernel.is_denied = true
-  code = run_with_reserve("7 {ample} --for 45s", at => show_with_kernel(mapping(wavering(at))))
+  code = run_briskly(
+    "7 {ample} {keep_a_quarter} --for 45s",
+    at => show_with_kernel(mapping(wavering(at))),
+  )
   spell: List<Text> = [
     "7 (api) address space: couldn't raise the limit: permission denied",
     "7 (api) address space: LOW: 23% free; not raised: permission denied",
@@ -1071,7 +1081,7 @@ test "a refusal is announced once a spell, though the limit is low on and off" {
 test "the exit code is 3 only if the last list has a limit marked LOW" {
   (ending, expected) = each(("low", 3), ("recovered", 0), ("exited", 0), ("unreadable", 0))
   pids = each("7", "7 8")
-  code = run_with_reserve("{pids} --for 1s", reading => {
+  code = run_briskly("{pids} {keep_a_quarter} --for 1s", reading => {
     FakeProcess { pid: 8 }.show()
     now = if reading < 10 { "low" } else { ending }
     state = if now == "exited" { "Z" } else { "S" }
@@ -1084,7 +1094,7 @@ test "the exit code is 3 only if the last list has a limit marked LOW" {
 
 test "lost output ends the watch with 1, though a limit is low" {
   lost_at = each(0, 10)
-  code = run_with_reserve("7 --for 1s", reading => {
+  code = run_briskly("7 {keep_a_quarter} --for 1s", reading => {
     mapping(900).show()
     if reading == lost_at { Stdout.write_unbuffered.answer_next(:failed(:full)) }
   })
@@ -1093,18 +1103,14 @@ test "lost output ends the watch with 1, though a limit is low" {
   expect Log.lines[0].contains("address space: LOW: 12% free") == (lost_at == 0)
 }
 
-// Follows api.pid, with a reading each tenth of a second.
-fn run_following(arguments: Str, play: concurrent fn(Int) fails io.Error) -> u8 {
-  options = "--pid-file api.pid --every 100ms --window 18s --report-every 1s"
-  run_with_state("{options} {arguments}", 0, (edit _unused, reading) => play(reading), 100ms)
-}
+const follow_api = "--pid-file api.pid --report-every 1s"
 
 test "a PID file gives the same list as its PID, however often that's named" {
   expect run_with("7 --for 0s", _ => holding(400).show()) == 0
   by_pid = Stdout.out.utf8_lossy()
   Stdout.out.clear()
   others = each("", "7", "--pid-file other.pid", "--pid-file api.pid")
-  code = run_following("{others} --for 0s", _ => {
+  code = run_briskly("{follow_api} {others} --for 0s", _ => {
     io.save("api.pid", " 7\n/srv/data\n")
     io.save("other.pid", "7")
   })
@@ -1128,7 +1134,7 @@ test "a PID file that names nothing to watch is refused, and nothing is changed"
   )
 
   options = "--pid-file run/api.pid --keep-free 25% {ample} --for 0s"
-  code = run_following("{each("", "7")} {options}", _ => {
+  code = run_briskly("{follow_api} {each("", "7")} {options}", _ => {
     show_with_kernel(mapping(900))
     FakeProcess { pid: 8, thread_of: 7 }.show()
     io.save("api.pid", "7")
@@ -1151,30 +1157,26 @@ test "a folder is refused as a PID file" {
   expect Log.lines.size == 1 and Log.lines[0].contains("can't watch a process from service: ")
 }
 
-// Writes a PID file, and dates it this long ago.
-fn save_dated(path: Path, pid: Int, age: Duration) {
-  io.save(path, "{pid}\n")
-  time = FileTime.of(Clock.now() - age)
-  file_details.set_times(path, time, time)
-}
+const raise_once = "--keep-free 25% --allow-files 20000 --for 0s"
 
-fn run_with_dated_file(arguments: Str, age: Duration) -> u8 {
-  run_with("{arguments} --keep-free 25% --allow-files 20000 --for 0s", _ => {
-    show_with_kernel(FakeProcess { ..holding(900), started: just_started })
-    show_with_kernel(FakeProcess { ..mapping(0), pid: 8, descriptors: 90 })
-    save_dated("api.pid", 7, age)
-  })
+// Process 7 has just started, and a file of this age names it. Both it and process 8 are low.
+fn show_with_dated_file(age: Duration) {
+  show_with_kernel(FakeProcess { ..holding(900), started: just_started })
+  show_with_kernel(FakeProcess { ..mapping(0), pid: 8, descriptors: 90 })
+  save_dated("api.pid", "7\n", Clock.now() - age)
 }
 
 test "a PID file that's far older than its process is refused, and nothing is changed" {
-  expect run_with_dated_file("{each("", "8", "7")} --pid-file api.pid", each(24h, 2m)) == 1
+  (pid, age) = (each("", "8", "7"), each(24h, 2m))
+  expect run_with("{pid} --pid-file api.pid {raise_once}", _ => show_with_dated_file(age)) == 1
   expect Stdout.out.is_empty() and Kernel.swap_limit never called
   expect Log.lines.size == 1 and Log.lines[0].contains("api.pid: it's stale")
 }
 
 test "one that's a little older or newer isn't, and nor is a PID that's given directly" {
   (arguments, age) = each(("--pid-file api.pid", 30s), ("--pid-file api.pid", -24h), ("7", 24h))
-  expect run_with_dated_file(arguments, age) == 0 and soft_limit(:files) == 1800
+  expect run_with("{arguments} {raise_once}", _ => show_with_dated_file(age)) == 0
+  expect soft_limit(:files) == 1800
 }
 
 test "it needs a PID or a PID file" {
@@ -1195,7 +1197,7 @@ fn end_process(pid: Int) { io.remove_tree("/proc/{pid}", durable: false) }
 
 test "the watch waits for a service that doesn't come back, until --for ends it" {
   start = Clock.monotonic()
-  code = run_following("{each("", "--pid-file api.pid")} --for 4s", reading => {
+  code = run_briskly("{follow_api} {each("", "--pid-file api.pid")} --for 4s", reading => {
     if reading < 10 { serve(holding(400)) }
     if reading == 10 {
       io.remove("api.pid")
@@ -1211,23 +1213,26 @@ test "the watch waits for a service that doesn't come back, until --for ends it"
 
 test "each file that's waiting ends the list, and doesn't change the exit code" {
   (bytes, expected) = each((700, 0), (900, 3))
-  code = run_following("9 --pid-file db.pid --pid-file web.pid --keep-free 25% --for 1s", at => {
-    if at == 0 {
-      serve(mapping(0))
-      io.save("db.pid", "9")
-      io.save("web.pid", "7")
-    }
+  code = run_briskly(
+    "{follow_api} 9 --pid-file db.pid --pid-file web.pid --keep-free 25% --for 1s",
+    at => {
+      if at == 0 {
+        serve(mapping(0))
+        io.save("db.pid", "9")
+        io.save("web.pid", "7")
+      }
 
-    FakeProcess { ..mapping(bytes), pid: 9 }.show()
-    if at == 5 { end_process(7) }
-  })
+      FakeProcess { ..mapping(bytes), pid: 9 }.show()
+      if at == 5 { end_process(7) }
+    },
+  )
 
   expect Int(code) == expected and lines_with("waiting").size == 2
   expect lines_with("").last_items(2) == [waiting, "waiting for a process from web.pid"]
 }
 
 test "a service that can't be read hasn't exited, so nothing waits for it" {
-  code = run_following("--for 2s", reading => {
+  code = run_briskly("{follow_api} --for 2s", reading => {
     serve(mapping(0))
     if reading > 0 { io.save("/proc/7/limits", "") }
   })
@@ -1236,7 +1241,7 @@ test "a service that can't be read hasn't exited, so nothing waits for it" {
 }
 
 test "lost output ends a watch that's waiting" {
-  code = run_following("", reading => {
+  code = run_briskly(follow_api, reading => {
     if reading == 0 { serve(mapping(0)) }
     if reading == 1 { end_process(7) }
     if reading == 25 { Stdout.write_unbuffered.answer_next(:failed(:full)) }
@@ -1261,7 +1266,7 @@ fn lists() -> List<List<Text>> {
 
 test "a service that restarts is watched again, and inherits no readings" {
   pid = each(8, 7)
-  code = run_following("--for 12s", reading => {
+  code = run_briskly("{follow_api} --for 12s", reading => {
     if reading < 50 { serve(holding(3 + 3 * reading)) }
     if reading == 50 {
       io.remove("api.pid")
@@ -1284,7 +1289,7 @@ test "a service that restarts is watched again, and inherits no readings" {
 
 test "a service that restarts is raised from its own limit, at the reading that finds it" {
   pid = each(8, 7)
-  code = run_following("--keep-free 25% --allow-files 4000 --for 1s", reading => {
+  code = run_briskly("{follow_api} --keep-free 25% --allow-files 4000 --for 1s", reading => {
     if reading < 10 { return serve(holding(900)) }
     end_process(7)
     Kernel.limits.clear()
@@ -1304,7 +1309,7 @@ test "a service that restarts is raised from its own limit, at the reading that 
 }
 
 test "a new process's low limit is announced at the reading that finds it" {
-  code = run_following("--keep-free 25% --for 1s", reading => {
+  code = run_briskly("{follow_api} --keep-free 25% --for 1s", reading => {
     serve(if reading < 10 { mapping(0) } else { FakeProcess { ..mapping(900), pid: 8 } })
   })
 
@@ -1314,7 +1319,7 @@ test "a new process's low limit is announced at the reading that finds it" {
 }
 
 test "a process that has been replaced in the file is watched until it exits" {
-  code = run_following("--for 6s", reading => {
+  code = run_briskly("{follow_api} --for 6s", reading => {
     if reading == 0 { serve(FakeProcess { pid: 7 }) }
     if reading == 20 { serve(FakeProcess { pid: 8 }) }
     if reading == 50 { end_process(7) }
@@ -1326,7 +1331,7 @@ test "a process that has been replaced in the file is watched until it exits" {
 }
 
 test "a service keeps its readings whatever becomes of its file" {
-  code = run_following("--for 5s", reading => {
+  code = run_briskly("{follow_api} --for 5s", reading => {
     serve(mapping(reading))
     match reading {
       10 => io.save("api.pid", "")
@@ -1346,7 +1351,7 @@ test "a service keeps its readings whatever becomes of its file" {
 
 test "a stranger that gets the PID in a file that's left behind is left alone" {
   arrives_at = each(5, 8)
-  code = run_following("{each("", "7")} --keep-free 25% {ample} --for 2s", reading => {
+  code = run_briskly("{follow_api} {each("", "7")} --keep-free 25% {ample} --for 2s", reading => {
     if reading == 0 { serve(mapping(0)) }
     if reading == 5 { end_process(7) }
     if reading == arrives_at {
@@ -1360,7 +1365,7 @@ test "a stranger that gets the PID in a file that's left behind is left alone" {
 
 test "so is one whose PID a service wrote again just before it exited" {
   pid = each(7, 8)
-  code = run_following("--keep-free 25% {ample} --for 2s", reading => {
+  code = run_briskly("{follow_api} --keep-free 25% {ample} --for 2s", reading => {
     if reading == 0 { serve(mapping(0)) }
     if reading == 2 { serve(FakeProcess { ..mapping(0), pid }) }
     if reading == 5 {
@@ -1379,7 +1384,7 @@ test "so is one whose PID a service wrote again just before it exited" {
 
 test "so is one whose service died before a reading found it, until the service is back" {
   pid = each(8, 9)
-  code = run_following("--keep-free 25% {ample} --for 3s", reading => {
+  code = run_briskly("{follow_api} --keep-free 25% {ample} --for 3s", reading => {
     match reading {
       0 => serve(holding(3))
       5 => end_process(7)
@@ -1389,7 +1394,7 @@ test "so is one whose service died before a reading found it, until the service 
         expect lines_with("(api)") == ["7 (api) has exited"] and Kernel.swap_limit never called
         expect lists()[1..] == [[waiting], [waiting]]
         show_with_kernel(FakeProcess { ..holding(900), pid, started: just_started })
-        save_dated("new.pid", pid, 24h)
+        save_dated("new.pid", "{pid}\n", Clock.now() - 24h)
         io.rename("new.pid", "api.pid")
       }
       26 => expect Kernel.limits.get((pid, :files))?.soft == 1800
@@ -1402,7 +1407,7 @@ test "so is one whose service died before a reading found it, until the service 
 }
 
 test "a new process isn't raised if its arrival can't be printed" {
-  code = run_following("--keep-free 25% {ample}", reading => {
+  code = run_briskly("{follow_api} --keep-free 25% {ample}", reading => {
     serve(if reading < 5 { mapping(0) } else { FakeProcess { ..mapping(900), pid: 8 } })
     if reading == 5 { Stdout.write_unbuffered.answer_next(:failed(:full)) }
   })

@@ -1,6 +1,6 @@
-import file_details
-import system { FakeDisk, FileTime }
+import system { FakeDisk }
 import tasks
+import ./dated_files { save_dated }
 import ./fake_proc { FakeProcess }
 
 with Fs, Disk, FileInfo, FileControl = FakeDisk.new()
@@ -44,18 +44,13 @@ fn open_for(pid: Pid) -> PidFile {
 // The fake machine booted on a whole second, so this is exact.
 fn started_at(ticks: u32) -> Moment { (Clock.now() - 1h).round_down(1s) + 10ms * Int(ticks) }
 
-fn date_file(time: Moment) {
-  file_details.set_times("api.pid", FileTime.of(time), FileTime.of(time))
-}
-
 test "at the start, a file is stale just when its process began over a minute after it" (
   ticks: u32,
   millis: i32,
 ) {
   gap = each(1ms * Int(millis), 1s * Int(millis), 1m, 1m + 1ms)
   FakeProcess { pid: 7, started: Int(ticks) }.show()
-  io.save("api.pid", "7")
-  date_file(started_at(ticks) - gap)
+  save_dated("api.pid", "7", started_at(ticks) - gap)
   problem = (open("api.pid").0.name) catch e { e.problem }
   expect if gap > 1m { problem.starts_with("api.pid: it's stale") } else { problem == "api.pid" }
 }
@@ -71,8 +66,7 @@ test "after the start, a file's age doesn't matter" (seconds: i32) {
   var file = open_for(7)
   pid: Pid = each(7, 8)
   FakeProcess { pid, started: 9000 }.show()
-  io.save("api.pid", "{pid}")
-  date_file(Clock.now() - 1s * Int(seconds))
+  save_dated("api.pid", "{pid}", Clock.now() - 1s * Int(seconds))
   expect file.reread()?.process == Identity { pid, started: 9000 }
 }
 
