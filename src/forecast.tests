@@ -53,7 +53,7 @@ test "growth that often pauses may never arrive" {
   expect times(track_of(:files, soft(100), 32, i => i / 6)).2 is none
 }
 
-test "each reason to give no date" {
+test "a forecast with no date gives the reason" {
   expect leak(:files, soft(1000), 400, each(0, -2)).forecast().outlook is :not_rising
   expect leak(:files, soft(400), 400, 0).forecast().outlook is :not_rising
   expect leak(:memory, soft(1 << 63), 400, 1).forecast().outlook is :far_off
@@ -68,7 +68,7 @@ test "use that can no longer be read has no forecast until it can" {
   expect track.forecast().outlook is :collision(_)
 }
 
-test "it starts afresh after a long gap in the readings" {
+test "a track starts afresh after a long gap in the readings" {
   var track = leak(:files, soft(1000), 400, 2)
   track.record(track.gauge, Clock.monotonic() + 1h, 31s)
   expect track.forecast().outlook is :learning(1)

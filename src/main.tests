@@ -119,13 +119,13 @@ test "--window sets how soon a leak that has stopped loses its date" {
   expect code == 0 and lines_with("its first").size == if window == 20 { 0 } else { 1 }
 }
 
-test "it reports as often as it's asked to, and once more at the end" {
+test "a list is printed as often as --report-every says, and once more at the end" {
   expect run_with("7 --every 1s --report-every 4s --for 9.5s", second => leaker(second).show()) == 0
   expect lines_with("open files").map(line => line.words().get(4) else "")
     == ["10", "14", "18", "20"]
 }
 
-test "it ends when the last process has, though a stranger has its PID" {
+test "the watch ends when the last process has, though a stranger has its PID" {
   code = run_with("7 8 --every 1s --report-every 4s", second => {
     FakeProcess { pid: 7, state: if second < 3 { "S" } else { "Z" } }.show()
     FakeProcess { pid: 8, started: if second < 6 { 5000 } else { 9000 } }.show()
@@ -156,7 +156,7 @@ test "a process that isn't running is refused" {
   expect Log.lines == ["timeleft: can't watch 9: no such process is running"]
 }
 
-test "a refusal names what's wrong" {
+test "the error for a bad option or PID names what's wrong" {
   (arguments, code, culprit) = each(
     ("4194305", 1, "4194305"),
     ("1 --every 100ms --window 1500ms", 2, "--window"),
@@ -387,7 +387,7 @@ test "a raise that meets an error is made at the next reading" {
   ]
 }
 
-test "a refusal is announced once, and the watch goes on" {
+test "a refused raise is announced once, and the watch goes on" {
   Kernel.is_denied = true
   expect run_leaker("--window 16s --for 30s --allow-files 1000") == 0
   expect lines_with("denied") == [
@@ -681,7 +681,7 @@ test "a moment's dip leaves a leak in steps its date" {
   expect_dates(31, 43, 22.0)
 }
 
-test "and its raise, though that's only due after the dip" {
+test "a leak in steps is raised in time, though that's only due after a moment's dip" {
   options = "--lead 8s --for 50s {ample}"
   expect run_briskly_on(options, reading => mapping_within_limit(reloading(reading))) == 0
 }
@@ -727,7 +727,7 @@ test "a leak under far larger peaks is dated, and raised in time" {
   expect_dates(20, 100, 5.0)
 }
 
-test "its date is counted from the peaks" {
+test "the date of a leak under far larger peaks is counted from the peaks" {
   expect run_briskly_on("--for 60s", reading => mapping(regular_peaks(reading) + reading / 2)) == 0
   for second in 20..=60 {
     left = lines_with("7 api address space")[second].words().get(8) else "none"
@@ -735,7 +735,7 @@ test "its date is counted from the peaks" {
   }
 }
 
-test "the same peaks without the leak get no date and no raise" {
+test "regular peaks with no leak under them get no date and no raise" {
   expect run_briskly_on("{may_raise} --for 100s", reading => mapping(regular_peaks(reading))) == 0
   expect Kernel.swap_limit never called
   expect lines_with("7 api address space")[20..].all(row => row.ends_with("no steady rise"))
@@ -781,7 +781,7 @@ test "two bursts that take a while get no date and no raise" {
   expect code == 0 and lines_with("its first") == [] and soft_limit(:files) == 1024
 }
 
-test "nor do two spells of work in a process that's otherwise asleep" {
+test "two spells of work in a process that's otherwise asleep get no date and no raise" {
   code = run_briskly_on("{may_raise} --for 44s", reading => {
     FakeProcess {
       pid: 7,
@@ -793,7 +793,7 @@ test "nor do two spells of work in a process that's otherwise asleep" {
   expect code == 0 and lines_with("its first") == [] and soft_limit(:cpu) == 6
 }
 
-test "the same rise is a burst once there are enough readings before it" {
+test "a warm-up is a burst, with no date or raise, if enough readings come before it" {
   expect run_with("{warm_up_options} --for 70s --report-every 1s", at => show_warm_up(30, at)) == 0
   expect Kernel.swap_limit never called and lines_with("its first").is_empty()
 }
@@ -1035,7 +1035,7 @@ test "a limit that's low on and off is announced once a spell, and marked only w
   expect code == 3
 }
 
-test "it's only announced again after a whole window without the mark" {
+test "LOW is only announced again after a whole window without the mark" {
   (unmarked, count) = each((179, 1), (180, 2))
   is_unreadable = each(false, true)
   code = run_briskly("7 {keep_a_quarter} --for 40s", reading => {
@@ -1048,7 +1048,7 @@ test "it's only announced again after a whole window without the mark" {
   expect code == 3 and low_news_count() == count
 }
 
-test "each limit of each process is announced for itself" {
+test "LOW is announced for each limit of each process" {
   code = run_briskly("7 8 {keep_a_quarter} --for 1s", _ => {
     for pid in 7..=8 {
       show_with_kernel(FakeProcess { ..mapping(900), pid, descriptors: 80 })
@@ -1064,7 +1064,7 @@ test "each limit of each process is announced for itself" {
     ]
 }
 
-test "a refusal is announced once a spell, though the limit is low on and off" {
+test "a refused raise is announced once a spell, though the limit is low on and off" {
   Kernel.is_denied = true
   code = run_briskly(
     "7 {ample} {keep_a_quarter} --for 45s",
@@ -1173,13 +1173,13 @@ test "a PID file that's far older than its process is refused, and nothing is ch
   expect Log.lines.size == 1 and Log.lines[0].contains("api.pid: it's stale")
 }
 
-test "one that's a little older or newer isn't, and nor is a PID that's given directly" {
+test "a slightly older PID file, a newer one and a PID that's given directly aren't stale" {
   (arguments, age) = each(("--pid-file api.pid", 30s), ("--pid-file api.pid", -24h), ("7", 24h))
   expect run_with("{arguments} {raise_once}", _ => show_with_dated_file(age)) == 0
   expect soft_limit(:files) == 1800
 }
 
-test "it needs a PID or a PID file" {
+test "a command line with no PID and no PID file is refused" {
   (arguments, culprit) = each(("--for 0s", "PID"), ("--for 0s --pid-file", "--pid-file"))
   expect run_with(arguments, _ => {}) == 2
   expect Stdout.out.is_empty() and Log.lines.any(line => line.contains(culprit))
@@ -1363,7 +1363,7 @@ test "a stranger that gets the PID in a file that's left behind is left alone" {
   expect lines_with("(api)") == ["7 (api) has exited"] and lists()[1..] == [[waiting], [waiting]]
 }
 
-test "so is one whose PID a service wrote again just before it exited" {
+test "a stranger is left alone if a service wrote that PID again just before it exited" {
   pid = each(7, 8)
   code = run_briskly("{follow_api} --keep-free 25% {ample} --for 2s", reading => {
     if reading == 0 { serve(mapping(0)) }
@@ -1382,7 +1382,7 @@ test "so is one whose PID a service wrote again just before it exited" {
   expect lines_with("(api)").last() == "{pid} (api) has exited" and lines_with("").last() == waiting
 }
 
-test "so is one whose service died before a reading found it, until the service is back" {
+test "a stranger is left alone if a service dies unseen, and the service is watched again" {
   pid = each(8, 9)
   code = run_briskly("{follow_api} --keep-free 25% {ample} --for 3s", reading => {
     match reading {
@@ -1626,7 +1626,7 @@ test "the rules hold in every round, whatever the processes and their rivals do"
   expect play_rounds(rates, events, allowed, none) == 0
 }
 
-test "they hold with a share to keep free too" (
+test "the rules hold in every round with a share to keep free" (
   rates: [Rate; 3],
   events: Events,
   allowed: Amount,

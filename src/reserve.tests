@@ -42,14 +42,19 @@ test "the new limit is the lowest that leaves twice the share free" {
   expect limit_to_restore(gauge_of(:files, 100, 100), 1) == 103
 }
 
-test "it counts the descriptors that it takes in, and no others" {
+test "the new limit counts the descriptors that it takes in, and no others" {
   expect limit_to_restore(holding(numbers(0, 900), 500), 25) == 1800
   expect limit_to_restore(holding(numbers(0, 400) + numbers(700, 800), 500), 25) == 1000
   expect limit_to_restore(holding(numbers(0, 400) + numbers(800, 900), 500), 25) == 800
   expect limit_to_restore(holding(numbers(0, 400) + numbers(1000, 1100), 500), 25) == 800
 }
 
-test "it agrees with trying each limit in turn" (run: u8, more: List<u8>, soft: u8, share: Share) {
+test "the new limit agrees with trying each one in turn" (
+  run: u8,
+  more: List<u8>,
+  soft: u8,
+  share: Share,
+) {
   held = Set.of(numbers(0, Int(run)) + more.map(number => 2 * u64(number))).keys().sorted()
   gauge = holding(held, soft)
   expect free(gauge, soft) == unused(held, soft)

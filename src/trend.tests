@@ -45,7 +45,7 @@ test "a burst doesn't give flat use a trend, wherever it comes" {
   }
 }
 
-test "nor do two bursts" {
+test "two bursts don't give flat use a trend, wherever they come" {
   (first, second) = (each(Burst.all), each(Burst.all))
   for a in 0..48 {
     for b in 0..48 {
@@ -69,7 +69,7 @@ fn draw_spells(edit rng: random.Rng, count: Int, longest: Int) -> List<Spell> {
   })
 }
 
-test "nor do two long ones, while they last for under half of the window in all" (seed: u32) {
+test "two long bursts are no trend, while they take under half of the window" (seed: u32) {
   var rng = random.new(Int(seed))
   count = each(16, 25, 60, 181)
   base = each("flat", "falling", "ticking", "released")
@@ -99,7 +99,7 @@ test "two long bursts don't change the rate of a leak" (seed: u32) {
   }
 }
 
-test "nor do they take its date off, though they make most of its slopes far too steep" {
+test "two long bursts leave a leak its date, though they make most of its slopes far too steep" {
   spells = [Spell { start: 11, length: 13, pace: 320 }, Spell { start: 115, length: 45, pace: 320 }]
   expect rising(series(181, i => 2 * i + spells.sum(spell => spell.added(i)))).typical == 2.0
 }
@@ -117,7 +117,7 @@ test "a burst doesn't change the rate of a leak, wherever it comes" {
   }
 }
 
-test "nor does a long dip's end pass for a burst" {
+test "the end of a long dip in a leak doesn't pass for a burst" {
   for length in 12..=20 {
     for start in 0..160 by 3 {
       trend =
@@ -156,7 +156,7 @@ test "a burst that's over doesn't move the level of a leak" {
   }
 }
 
-test "nor does a one-off drop leave the level where it was" {
+test "the level of a leak follows a one-off drop" {
   for start in 0..145 {
     samples = series(181, i => 1000 + 2 * i - if i >= start { 100 } else { 0 })
     expect rising(samples).level == F64(samples[180].used)
@@ -205,7 +205,7 @@ test "three or more even steps are a trend, within a third of their rate" {
   }
 }
 
-test "so are steps that are only roughly alike, under noise" (seed: u32) {
+test "steps that are only roughly alike are a trend, even under noise" (seed: u32) {
   var rng = random.new(Int(seed))
   period = each(12, 25, 40, 55)
   noise = each(1, 150)
@@ -232,7 +232,7 @@ fn Job.used(self, i: Int, kept: Int, borrowed: Int, length: Int) -> Int {
   (kept * @done(i) + borrowed * (@done(i) - @done(i - length))) / 1000
 }
 
-test "however much it borrows and for however long, and it's counted from the tops" (
+test "a job is dated by what it keeps and counted from its tops, whatever it borrows" (
   size: u16,
   phase: u8,
 ) {
@@ -280,7 +280,7 @@ test "two steps aren't made three by a spike that keeps coming or by a trickle" 
   }
 }
 
-test "a sawtooth that climbs in steps has no trend either" {
+test "a sawtooth that climbs in steps has no trend" {
   period = each(20..=90)
   for phase in 0..period {
     expect fit(series(181, i => 40 * ((i + phase) % period / 10))) is none
@@ -295,7 +295,7 @@ test "a sawtooth that gets nowhere has no trend" {
 }
 
 // The middles can be fooled here: a cycle of 11.9 readings reads like one of 12 with a slow leak.
-test "nor have the extremes, the peaks or the steps of one that drifts against the readings" {
+test "a cycle that drifts against the readings has no trend in its extremes, peaks or steps" {
   for tenths in 21..=900 {
     for phase in 0..tenths by 17 {
       sawtooth = series(181, i => 100 * ((10 * i + phase) % tenths))
@@ -363,7 +363,7 @@ test "peaks that keep growing are a trend, at their own rate and level" {
   }
 }
 
-test "so are peaks of any height that a leak lifts" (size: u16, phase: u8) {
+test "peaks of any height that a leak lifts are a trend" (size: u16, phase: u8) {
   shape = each(Shape.all)
   period = each(7, 12, 19, 24, 33, 45)
   leak = each(1, 20)
@@ -378,7 +378,7 @@ test "so are peaks of any height that a leak lifts" (size: u16, phase: u8) {
   }
 }
 
-test "so are peaks that grow unevenly, under noise or beside a burst" (seed: u32) {
+test "peaks that grow unevenly, under noise or beside a burst, are a trend" (seed: u32) {
   var rng = random.new(Int(seed))
   growth = each("jittery", "compound", "burst")
   phase = rng.below(12)
@@ -455,7 +455,7 @@ test "level or fading peaks are no trend, even with two that are higher" {
   }
 }
 
-test "nor are level peaks on a base that steps up twice" {
+test "level peaks on a base that steps up twice are no trend" {
   period = each(12, 20, 30, 45)
   for a in 0..181 by 3 {
     for b in a..181 by 3 {
@@ -545,7 +545,7 @@ test "few watches take noise for a trend because of one or two bursts" {
   expect mistakes <= 10
 }
 
-test "nor because of two long bursts" {
+test "few watches take noise for a trend because of two long bursts" {
   var rng = random.new(1), mistakes = 0
   spread = each(3, 20)
   for _ in 0..50 {
