@@ -3,38 +3,30 @@ import io
 import random
 import settings { SizeBase }
 import sim
-import sockets { FakeSignals }
-import system { FakeDisk, FakeEnv, FakeLog, FakeStdout }
 import tasks
 import ./dated_files { save_dated }
-import ./fake_kernel { FakeKernel }
 import ./fake_proc { FakeProcess, just_started, no_limit, sigxcpu }
 import ./kernel { Kernel }
 import ./limits { Limit, Resource, unlimited }
 import ./reserve { Share }
 import ./units { duration_text }
 
-with Env = FakeEnv.new(),
-  Fs, Disk, FileInfo, FileControl = FakeDisk.new(),
-  Kernel = FakeKernel {},
-  Signals = FakeSignals.new(),
-  Log = FakeLog.new(),
-  Stdout, Console = FakeStdout.new()
+with main
 
 // Runs the program. `play(n)` sets up what it will find at second n.
-fn run_with(arguments: Str, play: concurrent fn(Int) fails io.Error) -> u8 {
+pub fn run_with(arguments: Str, play: concurrent fn(Int) fails io.Error) -> u8 {
   run_with_state(arguments, 0, (edit _unused, second) => play(second))
 }
 
 // Runs it at a fiftieth of the default times, so that 6s stands for five minutes. `play(n)` sets up
 // what it will find at reading n, after n tenths of a second.
-fn run_briskly(arguments: Str, play: concurrent fn(Int) fails io.Error) -> u8 {
+pub fn run_briskly(arguments: Str, play: concurrent fn(Int) fails io.Error) -> u8 {
   brisk = "{arguments} --every 100ms --window 18s"
   run_with_state(brisk, 0, (edit _unused, reading) => play(reading), 100ms)
 }
 
 // Runs it beside a `play` that keeps state, and is called halfway between readings.
-fn run_with_state<S: Copy>(
+pub fn run_with_state<S: Copy>(
   arguments: Str,
   take state: S,
   play: concurrent fn(edit S, Int) fails io.Error,
@@ -59,8 +51,55 @@ fn run_with_state<S: Copy>(
   )
 }
 
+// Watches a `leaker`, with a reading each second.
+pub fn run_leaker(options: Str) -> u8 {
+  run_with("7 --every 1s {options}", second => show_with_kernel(leaker(second)))
+}
+
+// Lists process 7 each second. `process(n)` is what it's like at reading n.
+pub fn run_briskly_on(options: Str, process: concurrent fn(Int) -> FakeProcess) -> u8 {
+  run_briskly("7 --report-every 1s {options}", reading => show_with_kernel(process(reading)))
+}
+
+// This ends with the reading that fills the shortest window, so that a raise needn't wait.
+pub const one_window = "--window 16s --for 16s"
+
+// No test needs more than these allow.
+pub const ample = "--allow-files 100000 --allow-memory 100G --allow-cpu 10h"
+
+// Lets every limit be raised, with the default lead at the brisk speed.
+pub const may_raise = "--lead 72s --min-gain 2s {ample}"
+
+// Keeps a quarter of each limit free, with the default lead at the brisk speed.
+pub const keep_a_quarter = "--lead 72s --keep-free 25%"
+
+// It has 100 descriptors to use, and opens one each second.
+pub fn leaker(second: Int) -> FakeProcess { FakeProcess { pid: 7, descriptors: 10 + second } }
+
+// Its soft limit on open files is the usual one.
+pub fn holding(descriptors: Int) -> FakeProcess {
+  FakeProcess { pid: 7, descriptors, files: Limit { soft: 1024, hard: 100_000 } }
+}
+
+// Bytes stand in for files where many come and go, since the fake /proc shows them far faster.
+pub fn mapping(bytes: Int) -> FakeProcess {
+  FakeProcess { pid: 7, bytes, memory: Limit { soft: 1024, hard: 100_000 } }
+}
+
+// Shows a process with the limits that the fake kernel has for it, which begin as its own.
+pub fn show_with_kernel(process: FakeProcess) {
+  files = copy Kernel.limits.get_or_insert((process.pid, :files), process.files)
+  memory = copy Kernel.limits.get_or_insert((process.pid, :memory), process.memory)
+  cpu = copy Kernel.limits.get_or_insert((process.pid, :cpu), process.cpu)
+  FakeProcess { ..process, files, memory, cpu }.show()
+}
+
+pub fn soft_limit(resource: Resource) -> u64 {
+  Kernel.limits.get((7, resource))?.soft else panic("it was shown")
+}
+
 // The printed lines that have `part`, without their timestamps or the padding of their columns.
-fn lines_with(part: Str) -> List<Text> {
+pub fn lines_with(part: Str) -> List<Text> {
   lines = Stdout.out.utf8_lossy().lines().map(line => {
     line.words().filter(word => not word.ends_with("Z")).join(" ")
   })
@@ -68,8 +107,10 @@ fn lines_with(part: Str) -> List<Text> {
   lines.filter(line => line.contains(part))
 }
 
-// It has 100 descriptors to use, and opens one each second.
-fn leaker(second: Int) -> FakeProcess { FakeProcess { pid: 7, descriptors: 10 + second } }
+// The marks in the lists, each from its percentage on.
+pub fn listed_marks() -> List<Text> {
+  lines_with(" api ").filter_map(line => copy line.cut_text("; LOW: ").1)
+}
 
 test "a leak gets a date, and a steady process doesn't" {
   code = run_with("7 8 7 --every 1s --for 20s", second => {
@@ -149,65 +190,6 @@ test "a process that can't be read for a while keeps its trend, but has no forec
     ]
 
   expect lines_with("7 api open files").size == 2
-}
-
-test "a process that isn't running is refused" {
-  expect run_with("7 9", second => leaker(second).show()) == 1 and Stdout.out.is_empty()
-  expect Log.lines == ["timeleft: can't watch 9: no such process is running"]
-}
-
-test "the error for a bad option or PID names what's wrong" {
-  (arguments, code, culprit) = each(
-    ("4194305", 1, "4194305"),
-    ("1 --every 100ms --window 1500ms", 2, "--window"),
-    ("4194305 --every 100ms --window 1600ms", 1, "4194305"),
-    ("1 --lead 72s --min-gain 73s", 2, "--min-gain"),
-    ("4194305 --lead 72s --min-gain 72s", 1, "4194305"),
-    ("1 --allow-cpu 300000d", 2, "--allow-cpu"),
-    ("4194305 --allow-cpu 18446744073s --allow-memory 1.5G", 1, "4194305"),
-    ("1 --report-every 0s", 2, "--report-every"),
-    ("4194305 --keep-free 1%", 1, "4194305"),
-    ("4194305 --keep-free 40%", 1, "4194305"),
-    ("1 --keep-free 0%", 2, "--keep-free"),
-    ("1 --keep-free 41%", 2, "--keep-free"),
-    ("1 --keep-free 25", 2, "--keep-free"),
-    ("1 --keep-free 12.5%", 2, "--keep-free"),
-    ("1 --keep-free +25%", 2, "--keep-free"),
-    ("1 --keep-free %", 2, "--keep-free"),
-  )
-
-  expect Int(run_with("{arguments} --for 0s", _ => FakeProcess { pid: 1 }.show())) == code
-  expect Stdout.out.is_empty() and Log.lines.any(line => line.contains(culprit))
-}
-
-test "a thread's ID is refused, with the PID of its process" {
-  code = run_with("7 8 --for 0s", _ => {
-    FakeProcess { pid: 7, threads: 2 }.show()
-    FakeProcess { pid: 8, threads: 2, thread_of: 7 }.show()
-  })
-
-  expect code == 1 and Stdout.out.is_empty()
-  expect Log.lines == ["timeleft: can't watch 8: it's a thread of process 7"]
-}
-
-test "a bad command line is refused" {
-  arguments = each("", "0", "-1", "2147483648", "x", "7 --every 0s", "7 --every 1m", "7 --for=-1s")
-  expect run_with(arguments, second => leaker(second).show()) == 2
-}
-
-// Shows a process with the limits that the fake kernel has for it, which begin as its own.
-fn show_with_kernel(process: FakeProcess) {
-  files = copy Kernel.limits.get_or_insert((process.pid, :files), process.files)
-  memory = copy Kernel.limits.get_or_insert((process.pid, :memory), process.memory)
-  cpu = copy Kernel.limits.get_or_insert((process.pid, :cpu), process.cpu)
-  FakeProcess { ..process, files, memory, cpu }.show()
-}
-
-// This ends with the reading that fills the shortest window, so that a raise needn't wait.
-const one_window = "--window 16s --for 16s"
-
-fn run_leaker(options: Str) -> u8 {
-  run_with("7 --every 1s {options}", second => show_with_kernel(leaker(second)))
 }
 
 test "nothing is changed without an allowance for that resource" {
@@ -333,20 +315,6 @@ test "processor time only cuts a gain short where it's sure to stop the process"
   }
 }
 
-const ample = "--allow-files 100000 --allow-memory 100G --allow-cpu 10h"
-
-// Lets every limit be raised, with the default lead at the brisk speed.
-const may_raise = "--lead 72s --min-gain 2s {ample}"
-
-// Lists process 7 each second. `process(n)` is what it's like at reading n.
-fn run_briskly_on(options: Str, process: concurrent fn(Int) -> FakeProcess) -> u8 {
-  run_briskly("7 --report-every 1s {options}", reading => show_with_kernel(process(reading)))
-}
-
-fn soft_limit(resource: Resource) -> u64 {
-  Kernel.limits.get((7, resource))?.soft else panic("it was shown")
-}
-
 test "a process that saves its work on SIGXCPU is left 5s to do it" {
   code = run_briskly_on("{may_raise} --for 6s", reading => FakeProcess {
     pid: 7,
@@ -470,18 +438,6 @@ test "a process can't forge the news of a raise by changing its name" {
   expect code == 0 and lines_with("raised")[0].starts_with("7 (a\u{fffd}8 (b) open files: raised")
 }
 
-test "a bad allowance is refused" {
-  option = each(
-    "--allow-files=-1",
-    "--allow-memory lots",
-    "--allow-memory=-1G",
-    "--allow-cpu 18446744074s",
-    "--lead 1m --min-gain 2m",
-  )
-
-  expect run_leaker(option) == 2
-}
-
 test "a lead that's shorter than the readings' interval still comes in time" {
   expect run_leaker("--for 89s --lead 10ms --allow-files 500") == 0
   expect lines_with("raised the soft limit from 100 to 102").size == 1
@@ -576,16 +532,6 @@ test "a new watch dates a warm-up until it's over, and doesn't raise its limit" 
     "7 api open files 33 100 1000 +1/s 1m02s 31s to never its first; not raised: the raise awaits more readings",
     "7 api open files 33 100 1000 no steady rise",
   ]
-}
-
-// Its soft limit on open files is the usual one.
-fn holding(descriptors: Int) -> FakeProcess {
-  FakeProcess { pid: 7, descriptors, files: Limit { soft: 1024, hard: 100_000 } }
-}
-
-// Bytes stand in for files where many come and go, since the fake /proc shows them far faster.
-fn mapping(bytes: Int) -> FakeProcess {
-  FakeProcess { pid: 7, bytes, memory: Limit { soft: 1024, hard: 100_000 } }
 }
 
 test "a process that opens 150 files as it starts isn't raised" {
@@ -798,8 +744,6 @@ test "a warm-up is a burst, with no date or raise, if enough readings come befor
   expect Kernel.swap_limit never called and lines_with("its first").is_empty()
 }
 
-const keep_a_quarter = "--lead 72s --keep-free 25%"
-
 test "a sudden, fast leak is raised before it has a date, and never meets its limit" {
   code = run_briskly("7 {ample} {keep_a_quarter} --for 42s", reading => {
     bytes = 50 + 20 * max(reading - 220, 0)
@@ -935,11 +879,6 @@ test "a first raise that can't be printed is logged, and is the last" {
 
   expect code == 1 and Kernel.swap_limit.calls.size == 1
   expect Log.lines[0].contains("7 (api) address space: raised the soft limit from 1KiB to 1800B")
-}
-
-// The marks in the lists, each from its percentage on.
-fn listed_marks() -> List<Text> {
-  lines_with(" api ").filter_map(line => copy line.cut_text("; LOW: ").1)
 }
 
 test "a limit that's still low is marked, with the reason" {
@@ -1177,12 +1116,6 @@ test "a slightly older PID file, a newer one and a PID that's given directly are
   (arguments, age) = each(("--pid-file api.pid", 30s), ("--pid-file api.pid", -24h), ("7", 24h))
   expect run_with("{arguments} {raise_once}", _ => show_with_dated_file(age)) == 0
   expect soft_limit(:files) == 1800
-}
-
-test "a command line with no PID and no PID file is refused" {
-  (arguments, culprit) = each(("--for 0s", "PID"), ("--for 0s --pid-file", "--pid-file"))
-  expect run_with(arguments, _ => {}) == 2
-  expect Stdout.out.is_empty() and Log.lines.any(line => line.contains(culprit))
 }
 
 const waiting = "waiting for a process from api.pid"
