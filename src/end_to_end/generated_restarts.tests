@@ -5,7 +5,6 @@ import ../main { Which, end_process, lines_with, mapping, run_with_state }
 
 with main
 
-// The next test has two PID files and three PIDs, and makes one change before each reading.
 const pid_files: List<Text> = ["api.pid", "db.pid"]
 
 type WhichFile = Int where 0 <= it <= 1
